@@ -1,0 +1,16 @@
+// Short ways for tests to write identifiers and contacts.
+import ./contact { Address, Contact }
+import ./id { Id }
+
+// The identifier whose first byte is `number`, so that XOR distances can be worked out by hand.
+pub fn id_of(number: Int) -> Id { Id { words: [u64(number) << 56, 0, 0, 0] } }
+
+pub fn number_of(id: Id) -> Int { Int(id.words[0] >> 56) }
+
+pub fn address_of(number: Int) -> Address {
+  Address.parse("http://peer{number}.example") else panic("that is an origin")
+}
+
+pub fn peer(number: Int) -> Contact { Contact { id: id_of(number), address: address_of(number) } }
+
+pub fn numbers_of(contacts: [Contact]) -> List<Int> { contacts.map(found => number_of(found.id)) }
