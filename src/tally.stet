@@ -1,0 +1,82 @@
+// Counts the peers that have confirmed holding a file, and decides whether the file is safe.
+import ./contact { Contact }
+import ./id { Id }
+
+pub type Copies = Int where it >= 1
+
+// A file as the network knows it. The key is the SHA-256 of its bytes.
+pub data Content { key: Id, size: Size }
+
+// The peer `id` says how many bytes it keeps under `key`, or none if it doesn't have that file.
+pub data Receipt { id: Id, key: Id, size: Size? }
+
+pub type Tally {
+  pub readonly content: Content,
+  pub readonly leaver: Id,
+  pub readonly required: Copies,
+  pub readonly holders: List<Contact> = [],
+}
+  // The machine that's leaving never counts.
+  claim every holder in @holders { holder.id != @leaver }
+  // No peer counts twice, whether it has two addresses or has changed its identifier.
+  claim every i in 0..@holders.size {
+    every j in 0..i {
+      @holders[i].id != @holders[j].id and @holders[i].address != @holders[j].address
+    }
+  }
+
+pub fn Tally.new(content: Content, leaver: Id, required: Copies) -> Tally {
+  claim result.holders.is_empty()
+  claim result.content == content and result.leaver == leaver and result.required == required
+
+  Tally { content, leaver, required }
+}
+
+// Whether a receipt shows that this very peer has the whole of this very file.
+pub fn Receipt.confirms(self, peer: Contact, content: Content) -> Bool {
+  @id == peer.id and @key == content.key and @size == content.size
+}
+
+// Whether a confirmation from this peer would add a copy.
+pub fn Tally.has_place_for(self, peer: Contact) -> Bool {
+  peer.id != @leaver
+    and @holders.all(holder => holder.id != peer.id and holder.address != peer.address)
+}
+
+// Counts `peer` if its receipt confirms the file. This is the only way to become a holder.
+pub fn Tally.count(edit self, peer: Contact, receipt: Receipt) {
+  claim @holders
+    == if receipt.id == peer.id
+        and receipt.key == @content.key
+        and receipt.size == @content.size
+        and peer.id != @leaver
+        and every holder in old @holders {
+          holder.id != peer.id and holder.address != peer.address
+        } {
+          old @holders + [peer]
+        } else {
+          old @holders
+        }
+
+  claim identical(self, Tally { ..old self, holders: @holders })
+
+  if receipt.confirms(peer, @content) and @has_place_for(peer) { @holders.push(peer) }
+}
+
+// Stops counting the holders that are no longer there.
+pub fn Tally.keep_holders(edit self, living: Set<Contact>) {
+  claim @holders == (old @holders).filter(holder => living.has(holder))
+
+  @holders.retain(holder => living.has(holder))
+}
+
+pub fn Tally.is_safe(self) -> Bool {
+  claim result == (@holders.size >= @required)
+
+  // However it's set up, a safe file outlives the machine that's leaving.
+  claim if result {
+    any holder in @holders { holder.id != @leaver }
+  }
+
+  @holders.size >= @required
+}
