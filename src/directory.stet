@@ -1,0 +1,46 @@
+// What this run has learned about the network. The work on every file shares it, through `Known`.
+import ./contact { Address, Contact }
+import ./id { Id }
+
+pub type Standing = untried | alive(Id) | silent
+
+pub shared port Known = Directory {
+  contacts, standing, living, note_mentions, note_answer, note_silence,
+}
+
+pub type Directory {
+  heard_of: Set<Contact> = Set(),
+  standings: Map<Address, Standing> = Map(),
+}
+
+pub fn Directory.new() -> Directory {
+  claim result.standings.is_empty()
+
+  Directory {}
+}
+
+// Everyone that we've heard of, alive or not.
+fn Directory.contacts(self) -> List<Contact> { @heard_of.keys() }
+
+fn Directory.standing(self, address: Address) -> Standing { @standings.get(address) else :untried }
+
+// The peers that have answered for themselves, and haven't gone silent or been replaced since.
+fn Directory.living(self) -> Set<Contact> {
+  claim every contact in result { @standing(contact.address) == :alive(contact.id) }
+
+  @heard_of.filter(contact => @standing(contact.address) == :alive(contact.id))
+}
+
+fn Directory.note_mentions(edit self, contacts: [Contact]) {
+  // Hearsay neither brings a peer to life nor back from silence.
+  claim identical(@standings, old @standings)
+
+  @heard_of.extend(contacts)
+}
+
+fn Directory.note_answer(edit self, speaker: Contact) {
+  @heard_of.add(speaker)
+  @standings[speaker.address] = :alive(speaker.id)
+}
+
+fn Directory.note_silence(edit self, address: Address) { @standings[address] = :silent }

@@ -1,0 +1,57 @@
+// A network of peers in memory.
+import tasks
+import ./contact { Address, Contact }
+import ./id { Id }
+import ./lookup { Referral }
+import ./network { Network }
+import ./samples { peer }
+import ./tally { Receipt }
+
+pub data FakePeer {
+  id: Id,
+  knows: List<Contact> = [],
+  files: Map<Id, Size> = Map(),
+  is_silent: Bool = false,
+  misses: Int = 0,  // It leaves this many more questions unanswered.
+}
+
+pub shared type FakeNetwork { pub peers: Map<Address, FakePeer> = Map() }
+
+// Adds peers that all know each other.
+pub fn FakeNetwork.add_group(edit self, numbers: [Int]) {
+  for number in numbers { @add(number, numbers) }
+}
+
+pub fn FakeNetwork.add(edit self, number: Int, knows: [Int]) {
+  @peers[peer(number).address] = FakePeer {
+    id: peer(number).id,
+    knows: knows.filter(other => other != number).map(other => peer(other)),
+  }
+}
+
+fn FakeNetwork.answers(edit self, address: Address) -> Bool {
+  edit there = @peers.get(address) else return false
+  there.misses -= 1
+  there.misses < 0 and not there.is_silent
+}
+
+// XOR distance, worked out a byte at a time and without the program's own code.
+pub fn plain_distance(a: Id, b: Id) -> List<u8> {
+  List.filled_by(32, i => a.words[i / 8].be_bytes()[i % 8] ^ b.words[i / 8].be_bytes()[i % 8])
+}
+
+pub FakeNetwork is Network {
+  fn nearest(edit self, address: Address, key: Id, count: Size) -> Network.nearest {
+    if not @answers(address) { return :ok(none) }
+    there = @peers[address]
+    var contacts = there.knows.sorted_by(known => plain_distance(known.id, key))
+    contacts.truncate(count)
+    :ok(Referral { id: there.id, contacts })
+  }
+
+  fn holds(edit self, address: Address, key: Id) -> Network.holds {
+    if not @answers(address) { return :ok(none) }
+    there = @peers[address]
+    :ok(Receipt { id: there.id, key, size: there.files.get(key) })
+  }
+}

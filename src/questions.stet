@@ -1,0 +1,54 @@
+// Puts questions to peers, tries again if they don't answer, and notes what was learned.
+import tasks
+import ./contact { Address, Contact }
+import ./directory { Known, Standing }
+import ./id { Id }
+import ./lookup { Referral }
+import ./network { Network }
+import ./tally { Receipt }
+
+const first_pause = 200ms
+
+// Routing tables are full of dead peers, so a stranger gets little patience. A peer that has
+// answered gets more, or over thousands of files a lossy link would silence every one of them.
+table max_attempts(standing: Standing) -> Int {
+  :untried  => 2
+  :alive(_) => 5
+  :silent   => 0
+}
+
+// Once an address has been given up on, no other file waits for it.
+fn with_patience<T: Owned>(address: Address, ask: fn() -> T?) -> T? {
+  var attempts = 0, pause = first_pause
+  while attempts < max_attempts(Known.standing(address)) {
+    if attempts > 0 {
+      _ = tasks.sleep(pause)
+      pause = pause * 2
+    }
+
+    if ask() is some(answer) { return answer }
+    attempts += 1
+  }
+
+  Known.note_silence(address)
+  none
+}
+
+pub fn ask_nearest(address: Address, key: Id, count: Size) -> Referral? {
+  referral = try with_patience(address, () => {
+    if Network.nearest(address, key, count) is :ok(answer) { answer } else { none }
+  })
+
+  Known.note_answer(Contact { id: referral.id, address })
+  Known.note_mentions(referral.contacts)
+  referral
+}
+
+pub fn ask_holds(address: Address, key: Id) -> Receipt? {
+  receipt = try with_patience(address, () => {
+    if Network.holds(address, key) is :ok(answer) { answer } else { none }
+  })
+
+  Known.note_answer(Contact { id: receipt.id, address })
+  receipt
+}

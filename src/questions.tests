@@ -1,0 +1,40 @@
+import ./directory { Directory }
+import ./fake_network { FakeNetwork }
+import ./samples { address_of, id_of, peer }
+
+with Network = FakeNetwork {}, Known = Directory.new()
+
+test "whoever answers is alive, and those that it mentions are only known" {
+  Network.add(1, [2])
+  expect ask_nearest(address_of(1), id_of(0), 20)?.contacts == [peer(2)]
+  expect Known.contacts() == [peer(1), peer(2)]
+  expect Known.living() == Set.of([peer(1)])
+}
+
+test "a silent address is tried twice, and never waited for again" {
+  expect ask_nearest(address_of(1), id_of(0), 20) is none
+  expect ask_nearest(address_of(1), id_of(9), 20) is none
+  expect ask_holds(address_of(1), id_of(9)) is none
+  expect Network.nearest.calls.size == 2
+  expect Network.holds never called
+}
+
+test "a peer that has answered may miss four questions in a row, but not five" {
+  Network.add(1, [])
+  _ = ask_holds(address_of(1), id_of(0))
+
+  Network.peers[address_of(1)].misses = 4
+  expect ask_holds(address_of(1), id_of(0)) is not none
+
+  Network.peers[address_of(1)].misses = 5
+  expect ask_holds(address_of(1), id_of(0)) is none
+  expect Known.living().is_empty()
+}
+
+test "a peer that another has replaced is no longer alive" {
+  Network.add(1, [])
+  _ = ask_holds(address_of(1), id_of(0))
+  Network.peers[address_of(1)].id = id_of(2)
+  _ = ask_holds(address_of(1), id_of(0))
+  expect Known.living() == Set.of([Contact { id: id_of(2), address: address_of(1) }])
+}
