@@ -55,3 +55,27 @@ pub FakeNetwork is Network {
     :ok(Receipt { id: there.id, key, size: there.files.get(key) })
   }
 }
+
+// Makes each call of the enclosing network take a second, or five if it gets no answer.
+pub data Slow {}
+
+pub Slow is Network {
+  fn nearest(self, address: Address, key: Id, count: Size) -> Network.nearest {
+    answer = Network.nearest(address, key, count)
+    _ = tasks.sleep(if answer is :ok(some(_)) { 1s } else { 5s })
+    answer
+  }
+
+  fn holds(self, address: Address, key: Id) -> Network.holds {
+    answer = Network.holds(address, key)
+    _ = tasks.sleep(if answer is :ok(some(_)) { 1s } else { 5s })
+    answer
+  }
+}
+
+// The whole seconds that `work` takes.
+pub fn seconds_for(work: fn()) -> Int {
+  start = Clock.monotonic()
+  work()
+  (Clock.monotonic() - start).seconds()
+}

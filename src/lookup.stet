@@ -103,3 +103,6 @@ pub fn Lookup.living(self) -> List<Contact> {
 
   @window.filter(contact => @answered.has(contact) and contact.id != @leaver)
 }
+
+// A copy for the caller of a port that holds this lookup.
+pub fn Lookup.snapshot(self) -> Lookup { self }

@@ -1,6 +1,7 @@
-// Short ways for tests to write identifiers and contacts.
+// Short ways for tests to write identifiers, contacts and a policy.
 import ./contact { Address, Contact }
 import ./id { Id }
+import ./policy { Policy }
 
 // The identifier whose first byte is `number`, so that XOR distances can be worked out by hand.
 pub fn id_of(number: Int) -> Id { Id { words: [u64(number) << 56, 0, 0, 0] } }
@@ -14,3 +15,6 @@ pub fn address_of(number: Int) -> Address {
 pub fn peer(number: Int) -> Contact { Contact { id: id_of(number), address: address_of(number) } }
 
 pub fn numbers_of(contacts: [Contact]) -> List<Int> { contacts.map(found => number_of(found.id)) }
+
+// Peer 255 is the one that's leaving.
+pub const usual_policy = Policy { leaver: id_of(255), copies: 3, parallel: 3, jobs: 8, max_peers: 1000 }
