@@ -5,12 +5,13 @@ import ./id { Id }
 pub type Standing = untried | alive(Id) | silent
 
 pub shared port Known = Directory {
-  contacts, standing, living, note_mentions, note_answer, note_silence,
+  contacts, standing, living, note_mentions, note_answer, note_silence, may_have_room, note_full,
 }
 
 pub type Directory {
   heard_of: Set<Contact> = Set(),
   standings: Map<Address, Standing> = Map(),
+  smallest_refused: Map<Address, Size> = Map(),
 }
 
 pub fn Directory.new() -> Directory {
@@ -44,3 +45,12 @@ fn Directory.note_answer(edit self, speaker: Contact) {
 }
 
 fn Directory.note_silence(edit self, address: Address) { @standings[address] = :silent }
+
+// A peer that had no room for one file may still take a smaller one.
+fn Directory.may_have_room(self, address: Address, size: Size) -> Bool {
+  size < (@smallest_refused.get(address) else return true)
+}
+
+fn Directory.note_full(edit self, address: Address, size: Size) {
+  if @may_have_room(address, size) { @smallest_refused[address] = size }
+}

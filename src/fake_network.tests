@@ -3,14 +3,18 @@ import tasks
 import ./contact { Address, Contact }
 import ./id { Id }
 import ./lookup { Referral }
-import ./network { Network }
+import ./network { Network, Parcel }
 import ./samples { peer }
-import ./tally { Receipt }
+import ./tally { Content, Receipt }
+
+pub type Storing = properly | forgets | refuses | loses_file | loses_reply | dies | unreadable
 
 pub data FakePeer {
   id: Id,
   knows: List<Contact> = [],
   files: Map<Id, Size> = Map(),
+  room: Int = 1 << 40,
+  storing: Storing = :properly,
   is_silent: Bool = false,
   misses: Int = 0,  // It leaves this many more questions unanswered.
 }
@@ -54,6 +58,25 @@ pub FakeNetwork is Network {
     there = @peers[address]
     :ok(Receipt { id: there.id, key, size: there.files.get(key) })
   }
+
+  fn store(edit self, address: Address, parcel: Parcel) -> Network.store {
+    if not @answers(address) { return :ok(:broke_off) }
+    edit there = @peers[address]
+    Content { key, size } = parcel.content
+    if size > there.room { return :ok(:full) }
+    if there.storing is :properly | :loses_reply {
+      there.files[key] = size
+      there.room -= size
+    }
+
+    there.is_silent = there.storing is :dies
+    :ok(match there.storing {
+      :properly | :forgets | :dies => :accepted
+      :refuses => :refused
+      :loses_file | :loses_reply => :broke_off
+      :unreadable => :unreadable
+    })
+  }
 }
 
 // Makes each call of the enclosing network take a second, or five if it gets no answer.
@@ -71,6 +94,8 @@ pub Slow is Network {
     _ = tasks.sleep(if answer is :ok(some(_)) { 1s } else { 5s })
     answer
   }
+
+  forward store
 }
 
 // The whole seconds that `work` takes.

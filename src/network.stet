@@ -1,8 +1,19 @@
 // What can be asked of a peer. A provider makes one attempt, within a time limit of its own.
+import system
 import ./contact { Address }
 import ./id { Id }
 import ./lookup { Referral }
-import ./tally { Receipt }
+import ./tally { Content, Receipt }
+
+// A file to hand over. `stat` is from when its bytes were hashed.
+pub data Parcel { content: Content, path: Path, stat: system.Stat }
+
+pub type Upload =
+  | accepted    // The peer says that it stored the file, which doesn't yet count as a copy.
+  | full
+  | refused
+  | broke_off   // The file may or may not have arrived.
+  | unreadable  // Our own file can't be read, or has changed.
 
 // An error, or an answer that makes no sense, is none, just as silence is.
 pub port Network {
@@ -11,4 +22,7 @@ pub port Network {
 
   // Asks whether this peer has the file.
   holds(address: Address, key: Id) within forever -> Receipt?
+
+  // Sends the file.
+  store(address: Address, parcel: Parcel) within forever -> Upload
 }

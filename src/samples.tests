@@ -1,7 +1,10 @@
-// Short ways for tests to write identifiers, contacts and a policy.
+// Short ways for tests to write identifiers, contacts, files and a policy.
+import system
 import ./contact { Address, Contact }
 import ./id { Id }
+import ./network { Parcel }
 import ./policy { Policy }
+import ./tally { Content }
 
 // The identifier whose first byte is `number`, so that XOR distances can be worked out by hand.
 pub fn id_of(number: Int) -> Id { Id { words: [u64(number) << 56, 0, 0, 0] } }
@@ -18,3 +21,8 @@ pub fn numbers_of(contacts: [Contact]) -> List<Int> { contacts.map(found => numb
 
 // Peer 255 is the one that's leaving.
 pub const usual_policy = Policy { leaver: id_of(255), copies: 3, parallel: 3, jobs: 8, max_peers: 1000 }
+
+pub fn parcel_for(key: Id, size: Size = 10) -> Parcel {
+  stat = system.Stat { kind: :file, size, modified: system.FileTime.from_seconds(0), device: 1, inode: 1 }
+  Parcel { content: Content { key, size }, path: "file", stat }
+}

@@ -1,0 +1,44 @@
+// Gets one peer to hold one file.
+import ./contact { Contact }
+import ./directory { Known }
+import ./network { Network, Parcel, Upload }
+import ./questions
+import ./tally { Receipt }
+
+const max_uploads = 3
+
+pub type Response = had_it(Receipt) | took_it(Receipt) | full | refused | silent | unreadable
+
+// Sends the file only if the peer lacks it. Whatever an upload seemed to do, the peer is asked
+// again afterward, and only that answer counts.
+pub fn offer(peer: Contact, parcel: Parcel) -> Response {
+  claim if result is :had_it(receipt) | :took_it(receipt) {
+    questions.ask_holds(peer.address, parcel.content.key) returned some(receipt)
+  }
+
+  content = parcel.content
+  var uploads = 0
+  var last_upload: Upload? = none
+  loop {
+    receipt = questions.ask_holds(peer.address, content.key) else return :silent
+    if receipt.confirms(peer, content) {
+      return if uploads == 0 { :had_it(receipt) } else { :took_it(receipt) }
+    }
+
+    is_worth_sending = last_upload is none | some(:broke_off) and uploads < max_uploads
+    if receipt.id != peer.id or not is_worth_sending { return :refused }
+    if not Known.may_have_room(peer.address, content.size) { return :full }
+
+    upload = if Network.store(peer.address, parcel) is :ok(ended) { ended } else { :broke_off }
+    match upload {
+      :full => {
+        Known.note_full(peer.address, content.size)
+        return :full
+      }
+      :unreadable => return :unreadable
+      :accepted | :refused | :broke_off => last_upload = upload
+    }
+
+    uploads += 1
+  }
+}

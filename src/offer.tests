@@ -1,0 +1,67 @@
+import ./directory { Directory }
+import ./fake_network { FakeNetwork, Storing }
+import ./samples { address_of, id_of, parcel_for, peer }
+
+with Network = one_peer(), Known = Directory.new()
+
+fn one_peer() -> FakeNetwork {
+  var network = FakeNetwork {}
+  network.add(1, [])
+  network
+}
+
+fn offer_file(number: Int = 0, size: Size = 10) -> Response {
+  offer(peer(1), parcel_for(id_of(number), size))
+}
+
+test "a missing file is sent once" {
+  expect offer_file() is :took_it(_)
+  expect offer_file() is :had_it(_)
+  expect Network.store.calls.size == 1
+}
+
+test "a copy of the wrong size is sent again" {
+  Network.peers[address_of(1)].files[id_of(0)] = 9
+  expect offer_file() is :took_it(_)
+}
+
+test "a peer that takes a file but doesn't keep it isn't believed" {
+  storing: Storing = each(:forgets, :refuses)
+  Network.peers[address_of(1)].storing = storing
+  expect offer_file() == :refused
+  expect Network.store.calls.size == 1
+}
+
+test "a peer that dies after the upload has confirmed nothing" {
+  Network.peers[address_of(1)].storing = :dies
+  expect offer_file() == :silent
+}
+
+test "an upload whose reply was lost isn't repeated" {
+  Network.peers[address_of(1)].storing = :loses_reply
+  expect offer_file() is :took_it(_)
+  expect Network.store.calls.size == 1
+}
+
+test "an upload that broke off is tried three times" {
+  Network.peers[address_of(1)].storing = :loses_file
+  expect offer_file() == :refused
+  expect Network.store.calls.size == 3
+}
+
+test "a full peer is only sent smaller files, and still confirms what it has" {
+  Network.peers[address_of(1)].room = 9
+  Network.peers[address_of(1)].files[id_of(5)] = 100
+  expect offer_file(2, size: 10) == :full
+  expect offer_file(3, size: 10) == :full
+  expect Network.store.calls.size == 1
+
+  expect offer_file(4, size: 9) is :took_it(_)
+  expect offer_file(5, size: 100) is :had_it(_)
+}
+
+test "nothing is sent to an address where another peer now answers" {
+  Network.peers[address_of(1)].id = id_of(2)
+  expect offer_file() == :refused
+  expect Network.store never called
+}
