@@ -1,0 +1,76 @@
+// Gets one file onto the nearest living peers that will take it.
+import tasks
+import ./contact { Address, Contact }
+import ./network { Parcel }
+import ./offer { Response }
+import ./policy { Policy }
+import ./search
+import ./tally { Tally }
+
+// Kademlia's k. A lookup looks this wide even for a few copies, since one that followed only the
+// nearest few peers would be misled by a single poor routing table.
+const first_width = 20
+
+// Why the work on a file was given up before the peers ran out.
+pub type Obstacle = too_many_peers | unreadable
+
+pub type Placement {
+  pub readonly tally: Tally,
+  pub readonly responses: Map<Address, Response> = Map(),
+  pub readonly obstacle: Obstacle? = none,
+}
+
+pub fn place(parcel: Parcel, policy: Policy) -> Placement {
+  var placement = Placement { tally: Tally.new(parcel.content, policy.leaver, policy.copies) }
+  var width: Size = max(first_width, policy.copies)
+  loop {
+    // An unfinished lookup may have found only far peers, where nobody would look for the file.
+    found = search.look_up(parcel.content.key, width, policy)
+    if not found.is_complete() { break }
+
+    placement.offer_in_turn(found.living(), parcel)
+    is_whole_network = found.window.size < width
+    if placement.is_over() or is_whole_network { return placement }
+
+    // Too many of the nearest were full or dead, so look past them.
+    if width >= policy.max_peers { break }
+    width *= 2
+  }
+
+  placement.obstacle = :too_many_peers
+  placement
+}
+
+fn Placement.is_over(self) -> Bool { @tally.is_safe() or @obstacle is not none }
+
+// Offers the file to as many peers at once as it lacks copies, so it never gets more than it needs,
+// and a peer is only passed over for a farther one if it has failed.
+fn Placement.offer_in_turn(edit self, ranked: [Contact], parcel: Parcel) {
+  while not @is_over() {
+    peers = @next_peers(ranked)
+    if peers.is_empty() { return }
+
+    responses = tasks.map(peers, peer => offer.offer(peer, parcel))
+    for i, peer in peers { @record(peer, responses[i]) }
+  }
+}
+
+fn Placement.next_peers(self, ranked: [Contact]) -> List<Contact> {
+  var chosen = List<Contact>()
+  for peer in ranked {
+    if @tally.holders.size + chosen.size >= @tally.required { break }
+    is_new = not @responses.has(peer.address) and chosen.all(other => other.id != peer.id)
+    if is_new and @tally.has_place_for(peer) { chosen.push(peer) }
+  }
+
+  chosen
+}
+
+fn Placement.record(edit self, peer: Contact, response: Response) {
+  @responses[peer.address] = response
+  match response {
+    :had_it(receipt) | :took_it(receipt) => @tally.count(peer, receipt)
+    :unreadable => @obstacle = :unreadable
+    :full | :refused | :silent => {}
+  }
+}

@@ -1,0 +1,87 @@
+import ./directory { Directory, Known }
+import ./fake_network { FakeNetwork, FakePeer }
+import ./network { Network }
+import ./samples { address_of, id_of, numbers_of, parcel_for, peer, usual_policy }
+
+with Network = FakeNetwork {}, Known = Directory.new()
+
+// Peers 1 to `count` all know each other, and we know the last.
+fn start_network(count: Size) {
+  Network.add_group(List.filled_by(count, i => i + 1))
+  Known.note_mentions([peer(count)])
+}
+
+// The file's key is 0, so a peer's number is its distance.
+fn place_file(policy: Policy = usual_policy) -> Placement { place(parcel_for(id_of(0)), policy) }
+
+fn Placement.numbers(self) -> List<Int> { numbers_of(@tally.holders) }
+
+test "a file goes to the nearest peers that lack it, and to no others" {
+  start_network(30)
+  Network.peers[address_of(2)].files[id_of(0)] = 10
+  expect place_file().numbers() == [1, 2, 3]
+  expect Set.of(Network.store.calls.map(call => call.args.address))
+    == Set.of([address_of(1), address_of(3)])
+}
+
+test "full, silent and forgetful peers are replaced by the next nearest" {
+  start_network(30)
+  Network.peers[address_of(1)].room = 0
+  Network.peers[address_of(3)].is_silent = true
+  Network.peers[address_of(4)].storing = :forgets
+  Network.peers[address_of(5)].storing = :dies
+  expect simulate(only: [], () => place_file()).numbers() == [2, 6, 7]
+}
+
+test "the lookup widens past more useless peers than one referral names" {
+  are_dead = each(false, true)
+  start_network(80)
+  for number in 1..=50 {
+    Network.peers[address_of(number)].room = 0
+    Network.peers[address_of(number)].is_silent = are_dead
+  }
+
+  expect place_file().numbers() == [51, 52, 53]
+}
+
+test "more copies can be asked for than a lookup's usual width" {
+  start_network(40)
+  expect place_file(Policy { ..usual_policy, copies: 25 }).numbers()
+    == List.filled_by(25, i => i + 1)
+}
+
+test "with too few other peers, the file gets what there is and isn't safe" {
+  Network.add_group([1, 2, 255])
+  Known.note_mentions([peer(255), peer(2)])
+  placement = place_file()
+  expect placement.numbers() == [1, 2]
+  expect not placement.tally.is_safe() and placement.obstacle is none
+}
+
+test "a peer with two addresses gets one copy" {
+  start_network(4)
+  Network.peers[address_of(2)].id = id_of(1)
+  expect place_file().numbers() == [1, 3, 4]
+  expect Network.store.calls.size == 3
+}
+
+test "nothing is sent after a lookup that hit the limit" {
+  start_network(30)
+  expect place_file(Policy { ..usual_policy, max_peers: 5 }).obstacle == :too_many_peers
+  expect Network.store never called
+}
+
+test "widening stops at the limit, though one address has endless identifiers" {
+  aliases = List.filled_by(200, i => Contact { id: id_of(i), address: address_of(1) })
+  Network.peers[address_of(1)] = FakePeer { id: id_of(1), knows: aliases }
+  Known.note_mentions([peer(1)])
+  placement = place_file(Policy { ..usual_policy, max_peers: 50 })
+  expect placement.numbers() == [1] and placement.obstacle == :too_many_peers
+}
+
+test "a file that we can't read isn't offered to every peer" {
+  start_network(30)
+  Network.peers[address_of(1)].storing = :unreadable
+  expect place_file().obstacle == :unreadable
+  expect Network.store.calls.size == 3
+}
