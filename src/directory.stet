@@ -1,17 +1,28 @@
 // What this run has learned about the network. The work on every file shares it, through `Known`.
 import ./contact { Address, Contact }
 import ./id { Id }
+import ./region { Region }
 
 pub type Standing = untried | alive(Id) | silent
 
 pub shared port Known = Directory {
-  contacts, standing, living, note_mentions, note_answer, note_silence, may_have_room, note_full,
+  contacts,
+  standing,
+  living,
+  note_mentions,
+  note_answer,
+  note_silence,
+  may_have_room,
+  note_full,
+  surveyed_near,
+  note_region,
 }
 
 pub type Directory {
   heard_of: Set<Contact> = Set(),
   standings: Map<Address, Standing> = Map(),
   smallest_refused: Map<Address, Size> = Map(),
+  regions: List<Region> = [],  // None of these overlap.
 }
 
 pub fn Directory.new() -> Directory {
@@ -53,4 +64,20 @@ fn Directory.may_have_room(self, address: Address, size: Size) -> Bool {
 
 fn Directory.note_full(edit self, address: Address, size: Size) {
   if @may_have_room(address, size) { @smallest_refused[address] = size }
+}
+
+// The nearest living peers to `key`, in order, as far as earlier lookups have settled them.
+fn Directory.surveyed_near(self, key: Id) -> List<Contact> {
+  region = @regions.first_where(known => known.covers(key)) else return []
+  region.ranked_for(key)
+}
+
+fn Directory.note_region(edit self, take region: Region) {
+  if region.living.is_empty()
+      or @regions.any(known => known.is_around(region) and not region.is_around(known)) {
+    return
+  }
+
+  @regions.retain(known => not region.is_around(known))
+  @regions.push(region)
 }

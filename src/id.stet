@@ -46,3 +46,41 @@ pub proof fn distances_are_exact(key: Id, a: Id, b: Id) {
   claim (key.distance_to(a) < key.distance_to(b)) == (xor_number(key, a) < xor_number(key, b))
   claim (key.distance_to(a) == key.distance_to(b)) == (a == b)
 }
+
+// How many leading bits two identifiers have in common.
+pub fn Id.shared_bits(self, other: Id) -> Int {
+  (first, second, third, fourth) = @distance_to(other)
+  if first != 0 { return first.leading_zeros() }
+  if second != 0 { return 64 + second.leading_zeros() }
+  if third != 0 { return 128 + third.leading_zeros() }
+  192 + fourth.leading_zeros()
+}
+
+// Of two peers, the one that shares more bits with some third identifier is the nearer to any key
+// that does too.
+pub proof fn prefixes_decide(center: Id, key: Id, inside: Id, outside: Id) {
+  require center.shared_bits(outside) < center.shared_bits(inside)
+  require center.shared_bits(outside) < center.shared_bits(key)
+  claim key.distance_to(inside) < key.distance_to(outside)
+
+  word_prefixes_decide(center.words[0], key.words[0], inside.words[0], outside.words[0])
+  word_prefixes_decide(center.words[1], key.words[1], inside.words[1], outside.words[1])
+  word_prefixes_decide(center.words[2], key.words[2], inside.words[2], outside.words[2])
+  word_prefixes_decide(center.words[3], key.words[3], inside.words[3], outside.words[3])
+}
+
+proof fn word_prefixes_decide(center: u64, key: u64, inside: u64, outside: u64) {
+  claim if (center ^ outside).leading_zeros() < (center ^ inside).leading_zeros()
+      and (center ^ outside).leading_zeros() < (center ^ key).leading_zeros() {
+    (key ^ inside) < (key ^ outside)
+  }
+
+  zeros = (center ^ outside).leading_zeros()
+  if zeros < (center ^ inside).leading_zeros() and zeros < (center ^ key).leading_zeros() {
+    // This is the first bit at which `outside` leaves the other three.
+    bit = u64(1) << (63 - zeros)
+    prove (center ^ key) < bit and (center ^ inside) < bit and (center ^ outside) >= bit by bits
+    prove (key ^ inside) < bit by bits
+    prove (key ^ outside) >= bit by bits
+  }
+}

@@ -23,3 +23,12 @@ test "distance is by XOR, and not by subtraction" {
   key = Id { words: [8, 0, 0, 0] }
   expect key.distance_to(Id { words: [15, 0, 0, 0] }) < key.distance_to(Id { words: [7, 0, 0, 0] })
 }
+
+test "shared bits are counted across words" {
+  zero = Id { words: [0; 4] }
+  bit = each(0..256)
+  var other = copy zero
+  other.words[bit / 64] = u64(1) << (63 - bit % 64)
+  expect zero.shared_bits(other) == bit
+  expect other.shared_bits(other) == 256
+}

@@ -104,5 +104,10 @@ pub fn Lookup.living(self) -> List<Contact> {
   @window.filter(contact => @answered.has(contact) and contact.id != @leaver)
 }
 
+// The farthest in the window, or none if there was room for everyone that we heard of.
+pub fn Lookup.edge(self) -> Id? {
+  if @window.size < @width { none } else { @window.last()?.id }
+}
+
 // A copy for the caller of a port that holds this lookup.
 pub fn Lookup.snapshot(self) -> Lookup { self }

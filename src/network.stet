@@ -9,7 +9,7 @@ import ./tally { Content, Receipt }
 pub data Parcel { content: Content, path: Path, stat: system.Stat }
 
 pub type Upload =
-  | accepted    // The peer says that it stored the file, which doesn't yet count as a copy.
+  | accepted  // The peer says that it stored the file, which doesn't yet count as a copy.
   | full
   | refused
   | broke_off   // The file may or may not have arrived.

@@ -1,9 +1,11 @@
 // Gets one file onto the nearest living peers that will take it.
 import tasks
 import ./contact { Address, Contact }
+import ./directory { Known }
 import ./network { Parcel }
 import ./offer { Response }
 import ./policy { Policy }
+import ./region { Region }
 import ./search
 import ./tally { Tally }
 
@@ -22,14 +24,20 @@ pub type Placement {
 
 pub fn place(parcel: Parcel, policy: Policy) -> Placement {
   var placement = Placement { tally: Tally.new(parcel.content, policy.leaver, policy.copies) }
+
+  // Most files are near one that has been looked up already, and need no lookup of their own.
+  placement.offer_in_turn(Known.surveyed_near(parcel.content.key), parcel)
+  if placement.is_over() { return placement }
+
   var width: Size = max(first_width, policy.copies)
   loop {
     // An unfinished lookup may have found only far peers, where nobody would look for the file.
     found = search.look_up(parcel.content.key, width, policy)
     if not found.is_complete() { break }
 
+    Known.note_region(Region.surveyed_by(found))
     placement.offer_in_turn(found.living(), parcel)
-    is_whole_network = found.window.size < width
+    is_whole_network = found.edge() is none
     if placement.is_over() or is_whole_network { return placement }
 
     // Too many of the nearest were full or dead, so look past them.

@@ -85,3 +85,22 @@ test "a file that we can't read isn't offered to every peer" {
   expect place_file().obstacle == :unreadable
   expect Network.store.calls.size == 3
 }
+
+test "a file near an earlier one needs no lookup, and still gets its own nearest peers" {
+  start_network(100)
+  _ = place_file()
+  questions = Network.nearest.calls.size
+  expect place(parcel_for(id_of(13)), usual_policy).numbers() == [13, 12, 15]
+  expect Network.nearest.calls.size == questions
+
+  // Peers 1 to 20 were asked, which settles 0 to 15 and only a part of 16 to 31.
+  expect place(parcel_for(id_of(22)), usual_policy).numbers() == [22, 23, 20]
+  expect Network.nearest.calls.size > questions
+}
+
+test "a file looks for itself if the peers that it was told of won't do" {
+  start_network(100)
+  _ = place_file()
+  for number in 2..16 { Network.peers[address_of(number)].room = 0 }
+  expect place(parcel_for(id_of(13)), usual_policy).numbers() == [1, 29, 28]
+}

@@ -20,9 +20,22 @@ pub fn peer(number: Int) -> Contact { Contact { id: id_of(number), address: addr
 pub fn numbers_of(contacts: [Contact]) -> List<Int> { contacts.map(found => number_of(found.id)) }
 
 // Peer 255 is the one that's leaving.
-pub const usual_policy = Policy { leaver: id_of(255), copies: 3, parallel: 3, jobs: 8, max_peers: 1000 }
+pub const usual_policy = Policy {
+  leaver: id_of(255),
+  copies: 3,
+  parallel: 3,
+  jobs: 8,
+  max_peers: 1000,
+}
 
 pub fn parcel_for(key: Id, size: Size = 10) -> Parcel {
-  stat = system.Stat { kind: :file, size, modified: system.FileTime.from_seconds(0), device: 1, inode: 1 }
+  stat = system.Stat {
+    kind: :file,
+    size,
+    modified: system.FileTime.from_seconds(0),
+    device: 1,
+    inode: 1,
+  }
+
   Parcel { content: Content { key, size }, path: "file", stat }
 }
