@@ -1,0 +1,63 @@
+// Finds out what the leaving peer holds.
+import cores
+import io
+import sha256
+import system
+import ./id { Id }
+import ./network { Parcel }
+import ./tally { Content }
+
+// What can't be handed over is listed too, since leaving would take it away all the same.
+pub type Holding = file(Parcel) | not_a_file | unreadable(Text) | changed
+
+// Each holding, by its path below the folder.
+pub type Inventory = Map<Text, Holding>
+
+// Hashes every file in the folder and below it. It only fails if the folder itself can't be read.
+pub fn take_stock(folder: Path) -> Inventory {
+  var inventory = Map<Text, Holding>()
+  entries = list_entries(folder, edit inventory)
+  holdings = cores.map(entries, entry => examine(entry))
+  for i, entry in entries { inventory[entry.name] = holdings[i] }
+  inventory
+}
+
+// The peer may still be running, so this marks whatever has appeared or changed since. What has
+// gone stays listed, or a disk that was unmounted meanwhile would look safe to switch off.
+pub fn mark_changes(folder: Path, edit inventory: Inventory) {
+  for entry in list_entries(folder, edit inventory) {
+    has_changed = match inventory.get(entry.name) {
+      some(:file(parcel)) => parcel.stat != entry.stat
+      some(:not_a_file | :unreadable(_) | :changed) => false
+      none => true
+    }
+
+    if has_changed { inventory[entry.name] = :changed }
+  }
+}
+
+// Returns everything but folders, and adds the folders that can't be read to the inventory.
+fn list_entries(folder: Path, edit inventory: Inventory) -> List<io.WalkEntry> {
+  entries = io.walk(folder, _ => true, (name, e) => inventory[name] = :unreadable("{e.reason}"))
+  entries.filter(entry => entry.stat.kind is not :folder)
+}
+
+fn examine(entry: io.WalkEntry) -> Holding {
+  if entry.stat.kind is not :file { return :not_a_file }
+  parcel = hash_file(entry.path) catch e {
+    return if e.reason is :changed { :changed } else { :unreadable("{e.reason}") }
+  }
+
+  :file(parcel)
+}
+
+fn hash_file(path: Path) -> Parcel {
+  file = io.open(path)
+  file.fail_if_changed(() => {
+    stat = file.stat()
+    var hash = sha256.Sha256.new()
+    file.read_with(chunk => hash.add(chunk))
+    key = Id.from_bytes(hash.digest()) else panic("a SHA-256 has 32 bytes")
+    Parcel { content: Content { key, size: hash.size() }, path, stat }
+  })
+}
