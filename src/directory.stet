@@ -9,6 +9,7 @@ pub shared port Known = Directory {
   contacts,
   standing,
   living,
+  silent_count,
   note_mentions,
   note_answer,
   note_silence,
@@ -42,6 +43,8 @@ fn Directory.living(self) -> Set<Contact> {
 
   @heard_of.filter(contact => @standing(contact.address) == :alive(contact.id))
 }
+
+fn Directory.silent_count(self) -> Int { @standings.count((_, standing) => standing is :silent) }
 
 fn Directory.note_mentions(edit self, contacts: [Contact]) {
   // Hearsay neither brings a peer to life nor back from silence.

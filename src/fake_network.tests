@@ -7,7 +7,7 @@ import ./network { Network, Parcel }
 import ./samples { peer }
 import ./tally { Content, Receipt }
 
-pub type Storing = properly | forgets | refuses | loses_file | loses_reply | dies | unreadable
+pub type Storing = properly | forgets | refuses | loses_file | loses_reply | dies | confirms_and_dies | unreadable
 
 pub data FakePeer {
   id: Id,
@@ -55,7 +55,8 @@ pub FakeNetwork is Network {
 
   fn holds(edit self, address: Address, key: Id) -> Network.holds {
     if not @answers(address) { return :ok(none) }
-    there = @peers[address]
+    edit there = @peers[address]
+    there.is_silent = there.storing is :confirms_and_dies and there.files.has(key)
     :ok(Receipt { id: there.id, key, size: there.files.get(key) })
   }
 
@@ -64,14 +65,14 @@ pub FakeNetwork is Network {
     edit there = @peers[address]
     Content { key, size } = parcel.content
     if size > there.room { return :ok(:full) }
-    if there.storing is :properly | :loses_reply {
+    if there.storing is :properly | :loses_reply | :confirms_and_dies {
       there.files[key] = size
       there.room -= size
     }
 
     there.is_silent = there.storing is :dies
     :ok(match there.storing {
-      :properly | :forgets | :dies => :accepted
+      :properly | :forgets | :dies | :confirms_and_dies => :accepted
       :refuses => :refused
       :loses_file | :loses_reply => :broke_off
       :unreadable => :unreadable

@@ -17,48 +17,57 @@ const first_width = 20
 pub type Obstacle = too_many_peers | unreadable
 
 pub type Placement {
+  parcel: Parcel,
   pub readonly tally: Tally,
   pub readonly responses: Map<Address, Response> = Map(),
   pub readonly obstacle: Obstacle? = none,
 }
 
-pub fn place(parcel: Parcel, policy: Policy) -> Placement {
-  var placement = Placement { tally: Tally.new(parcel.content, policy.leaver, policy.copies) }
+pub fn Placement.new(parcel: Parcel, policy: Policy) -> Placement {
+  Placement { parcel, tally: Tally.new(parcel.content, policy.leaver, policy.copies) }
+}
+
+// Goes on until the file is safe, or there's nobody left to try.
+pub fn Placement.find_holders(edit self, policy: Policy) {
+  key = @parcel.content.key
 
   // Most files are near one that has been looked up already, and need no lookup of their own.
-  placement.offer_in_turn(Known.surveyed_near(parcel.content.key), parcel)
-  if placement.is_over() { return placement }
+  @offer_in_turn(Known.surveyed_near(key))
 
   var width: Size = max(first_width, policy.copies)
-  loop {
+  while not @is_over() {
     // An unfinished lookup may have found only far peers, where nobody would look for the file.
-    found = search.look_up(parcel.content.key, width, policy)
-    if not found.is_complete() { break }
+    found = search.look_up(key, width, policy)
+    if found.is_complete() {
+      Known.note_region(Region.surveyed_by(found))
+      @offer_in_turn(found.living())
+      is_whole_network = found.edge() is none
+      if @is_over() or is_whole_network { return }
+    }
 
-    Known.note_region(Region.surveyed_by(found))
-    placement.offer_in_turn(found.living(), parcel)
-    is_whole_network = found.edge() is none
-    if placement.is_over() or is_whole_network { return placement }
-
-    // Too many of the nearest were full or dead, so look past them.
-    if width >= policy.max_peers { break }
-    width *= 2
+    // Too many of the nearest were full or dead, so look past them if we may.
+    if found.is_complete() and width < policy.max_peers { width *= 2 } else { @obstacle = :too_many_peers }
   }
+}
 
-  placement.obstacle = :too_many_peers
-  placement
+// Stops counting the holders that aren't among the living, and says whether there were any.
+pub fn Placement.drop_departed(edit self, living: Set<Contact>) -> Bool {
+  departed = @tally.holders.filter(holder => not living.has(holder))
+  for holder in departed { @responses[holder.address] = :silent }
+  @tally.keep_holders(living)
+  not departed.is_empty()
 }
 
 fn Placement.is_over(self) -> Bool { @tally.is_safe() or @obstacle is not none }
 
 // Offers the file to as many peers at once as it lacks copies, so it never gets more than it needs,
 // and a peer is only passed over for a farther one if it has failed.
-fn Placement.offer_in_turn(edit self, ranked: [Contact], parcel: Parcel) {
+fn Placement.offer_in_turn(edit self, ranked: [Contact]) {
   while not @is_over() {
     peers = @next_peers(ranked)
     if peers.is_empty() { return }
 
-    responses = tasks.map(peers, peer => offer.offer(peer, parcel))
+    responses = tasks.map(peers, peer => offer.offer(peer, @parcel))
     for i, peer in peers { @record(peer, responses[i]) }
   }
 }

@@ -11,6 +11,12 @@ fn start_network(count: Size) {
   Known.note_mentions([peer(count)])
 }
 
+fn place(parcel: Parcel, policy: Policy) -> Placement {
+  var placement = Placement.new(parcel, policy)
+  placement.find_holders(policy)
+  placement
+}
+
 // The file's key is 0, so a peer's number is its distance.
 fn place_file(policy: Policy = usual_policy) -> Placement { place(parcel_for(id_of(0)), policy) }
 
