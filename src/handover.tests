@@ -72,3 +72,11 @@ test "if holders keep leaving, the run ends, and none of them counts" {
   expect hand_over_keys([0], Policy { ..usual_policy, copies: 1 }).holders_of(0).is_empty()
   expect Network.store.calls.size == 3
 }
+
+test "the leaving peer will do as the only seed, though its nearest neighbor is dead" {
+  Network.add(255, [254, 1])
+  Network.add_group([1, 2, 3])
+  outcome = hand_over([parcel_for(id_of(0))], [address_of(255)], usual_policy)
+  expect outcome.holders_of(0) == [1, 2, 3]
+  expect outcome.living_peers == 3
+}

@@ -51,8 +51,9 @@ fn nearest(contacts: [Contact], key: Id, count: Size) -> List<Contact> {
   distinct_contacts
 }
 
+// The leaver is asked like any other, since it may be the only peer that the user could name.
 fn Lookup.nearest_unasked(self) -> Address? {
-  @window.first_where(contact => contact.id != @leaver and not @asked.has(contact.address))?.address
+  @window.first_where(contact => not @asked.has(contact.address))?.address
 }
 
 // Says what to do next. Whoever is told to ask has to pass the outcome to `hear`.

@@ -60,8 +60,10 @@ test "peers that fall out of the window aren't asked" {
   expect numbers_of(lookup.living()) == [1, 2]
 }
 
-test "the leaver isn't asked, and doesn't count if it answers for another" {
-  var lookup = lookup_from([255, 7])
+test "the leaver gives referrals but doesn't count, even at another's address" {
+  var lookup = lookup_from([255])
+  expect lookup.next() == :ask(address_of(255))
+  lookup.hear(address_of(255), referral(255, [7]))
   expect lookup.next() == :ask(address_of(7))
   lookup.hear(address_of(7), referral(255, []))
   expect lookup.next() == :stop and lookup.living().is_empty()
