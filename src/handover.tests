@@ -1,5 +1,8 @@
+import random
+import sha256
 import sim
-import ./fake_network { FakeNetwork, Slow, seconds_for }
+import ./contact { Contact }
+import ./fake_network { FakeNetwork, FakePeer, Slow, plain_distance, seconds_for }
 import ./network { Network }
 import ./samples { address_of, id_of, numbers_of, parcel_for, usual_policy }
 
@@ -79,4 +82,66 @@ test "the leaving peer will do as the only seed, though its nearest neighbor is 
   outcome = hand_over([parcel_for(id_of(0))], [address_of(255)], usual_policy)
   expect outcome.holders_of(0) == [1, 2, 3]
   expect outcome.living_peers == 3
+}
+
+// ## Against a model
+
+type PeerCount = Int where 2 <= it <= 150
+type Percent = Int where 0 <= it <= 40
+type FewCopies = Int where 1 <= it <= 5
+
+fn random_id(edit rng: random.Rng) -> Id {
+  Id.from_bytes(sha256.sha256("{rng.below(1 << 60)}")) else panic("a SHA-256 has 32 bytes")
+}
+
+// A Kademlia routing table has at most 20 peers for each length of shared prefix.
+fn routing_table(owner: Id, everyone: [Contact]) -> List<Contact> {
+  var bucket_sizes = Map<Int, Int>(), known = List<Contact>()
+  for other in everyone {
+    edit size = bucket_sizes.get_or_insert(owner.shared_bits(other.id), 0)
+    size += 1
+    if size <= 20 and other.id != owner { known.push(other) }
+  }
+
+  known
+}
+
+test "each file ends up on just the nearest peers that are alive and have room" (
+  seed: u32,
+  peer_count: PeerCount,
+  dead: Percent,
+  full: Percent,
+  copies: FewCopies,
+) {
+  set_time_limit(120s)
+  var rng = random.new(seed)
+  var everyone =
+    List.filled_by(peer_count, i => Contact { id: random_id(edit rng), address: address_of(i) })
+  leaver = everyone[0].id
+  var willing = List<Contact>()
+  for contact in copy everyone {
+    rng.shuffle(edit everyone)
+    is_silent = contact.address != address_of(1) and rng.below(100) < dead
+    room = if rng.below(100) < full { 0 } else { 1000 }
+    Network.peers[contact.address] = FakePeer {
+      id: contact.id,
+      knows: routing_table(contact.id, everyone),
+      is_silent,
+      room,
+    }
+
+    if not is_silent and room > 0 and contact.id != leaver { willing.push(contact) }
+  }
+
+  keys = List.filled_by(24, _ => random_id(edit rng))
+  policy = Policy { ..usual_policy, leaver, copies }
+  outcome = hand_over(keys.map(key => parcel_for(key)), [address_of(1)], policy)
+
+  for key in keys {
+    expected = Set.of(willing.sorted_by(peer => plain_distance(peer.id, key)).first_items(copies))
+    tally = outcome.placements[key].tally
+    expect Set.of(tally.holders) == expected
+    expect tally.is_safe() == (willing.size >= copies)
+    expect Set.of(everyone.filter(peer => Network.peers[peer.address].files.has(key))) == expected
+  }
 }
