@@ -1,0 +1,88 @@
+// The peers' protocol over HTTP, which README.md describes.
+import io
+import json { Json }
+import web
+import ./contact { Address, Contact }
+import ./id { Id }
+import ./lookup { Referral }
+import ./network { Network, Parcel, Upload }
+import ./tally { Receipt }
+
+// A peer may have to hash and sync a large file before it answers an upload.
+const upload_patience = 12
+
+// An upload has to end some time, even if the peer takes a few bytes now and then.
+const min_bytes_per_second = 1024
+
+// Referrals are strangers' words, so they only lead to public hosts and to those in `allowed`.
+pub data HttpNetwork { allowed: List<Url>, timeout: Duration }
+
+data NearestReply is Json { id: Id, peers: List<Mention> }
+data Mention is Json { id: Text, url: Text }
+data HoldsReply is Json { id: Id, key: Id, size: Size? }
+
+pub HttpNetwork is Network {
+  fn nearest(self, address: Address, key: Id, count: Size) -> Network.nearest {
+    reply = @get<NearestReply>(address, "/nearest/{key}?count={count}") else return :ok(none)
+
+    // One bad entry in a routing table doesn't make the others useless.
+    contacts = reply.peers.first_items(count).filter_map(mention => mention.contact())
+    :ok(Referral { id: reply.id, contacts })
+  }
+
+  fn holds(self, address: Address, key: Id) -> Network.holds {
+    reply = @get<HoldsReply>(address, "/holds/{key}") else return :ok(none)
+    :ok(Receipt { id: reply.id, key: reply.key, size: reply.size })
+  }
+
+  fn store(self, address: Address, parcel: Parcel) -> Network.store {
+    sent = @put(address, parcel) catch io.Error(_) { return :ok(:unreadable) }
+    :ok(upload_for(sent.status()))
+  }
+}
+
+fn Mention.contact(self) -> Contact? {
+  Contact { id: try Id.read(@id), address: try Address.parse(@url) }
+}
+
+table upload_for(status: u16?) -> Upload {
+  some(200..=299)        => :accepted
+  some(413) or some(507) => :full
+  none or some(408) or some(429) or some(500..=599) => :broke_off
+  some(_)                => :refused
+}
+
+fn HttpNetwork.send(self, address: Address, path: Url, request: web.Request) -> web.SendResult {
+  to = web.join_url(address.origin, path)
+  web.send_public(to, request, network: web.Network { reuse: :if_repeatable }, also: @allowed)
+}
+
+fn HttpNetwork.get<T: Json + Owned>(self, address: Address, path: Url) -> T? {
+  :response(response) = @send(address, path, web.Request { timeout: @timeout }) else return none
+  if response.status != 200 { return none }
+  json.try_decode<T>(try response.body.utf8())
+}
+
+fn HttpNetwork.put(self, address: Address, parcel: Parcel) -> web.SendResult {
+  // Other bytes must not go out under this key.
+  file = io.open(parcel.path)
+  if file.stat() != parcel.stat { fail file.error(:changed) }
+
+  content = parcel.content
+  stall_limit = @timeout * upload_patience
+  request = web.Request {
+    method: "PUT",
+    headers: [("content-type", "application/octet-stream")],
+    timeout: stall_limit,
+  }
+
+  file.fail_if_changed(
+    () => web.upload(
+      request,
+      content.size,
+      stall_limit + 1s * (content.size / min_bytes_per_second),
+      opened => @send(address, "/files/{content.key}", opened),
+      (edit at) => file.next_at(edit at),
+    )
+  )
+}
