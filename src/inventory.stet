@@ -36,6 +36,10 @@ pub fn mark_changes(folder: Path, edit inventory: Inventory) {
   }
 }
 
+pub fn parcels_in(inventory: Inventory) -> List<Parcel> {
+  inventory.values().filter_map(holding => if holding is :file(parcel) { parcel } else { none })
+}
+
 // Returns everything but folders, and adds the folders that can't be read to the inventory.
 fn list_entries(folder: Path, edit inventory: Inventory) -> List<io.WalkEntry> {
   entries = io.walk(folder, _ => true, (name, e) => inventory[name] = :unreadable("{e.reason}"))

@@ -1,0 +1,105 @@
+// Decides whether leaving is safe, and says why.
+import printf
+import ./handover { Outcome }
+import ./id { Id }
+import ./inventory { Holding, Inventory }
+import ./placement { Obstacle, Placement }
+import ./policy { Policy }
+
+pub fn is_safe_to_leave(inventory: Inventory, outcome: Outcome, policy: Policy) -> Bool {
+  // Nothing in the folder is passed over, and each tally is for that file and this machine.
+  claim result == every _, holding in inventory {
+    holding is :file(parcel)
+      and outcome.placements.get(parcel.content.key) is some(placement)
+      and placement.tally.content == parcel.content
+      and placement.tally.leaver == policy.leaver
+      and placement.tally.holders.size >= policy.copies
+  }
+
+  inventory.all((_, holding) => is_safe(holding, outcome, policy))
+}
+
+fn is_safe(holding: Holding, outcome: Outcome, policy: Policy) -> Bool {
+  :file(parcel) = holding else return false
+  placement = outcome.placements.get(parcel.content.key) else return false
+  tally = placement.tally
+  tally.content == parcel.content
+    and tally.leaver == policy.leaver
+    and tally.holders.size >= policy.copies
+}
+
+// A line for each file, with those that aren't safe last, and then the verdict.
+pub fn write_up(inventory: Inventory, outcome: Outcome, policy: Policy) -> Text {
+  var safe_lines = List<Text>(), unsafe_lines = List<Text>()
+  for name in inventory.keys().sorted() {
+    holding = inventory[name]
+    line = "{printf.replace_control_chars(name)}: {describe(holding, outcome)}\n"
+    if is_safe(holding, outcome, policy) {
+      safe_lines.push("safe      {line}")
+    } else {
+      unsafe_lines.push("NOT SAFE  {line}")
+    }
+  }
+
+  files = inventory.size.with_noun("file")
+  verdict = if not is_safe_to_leave(inventory, outcome, policy) {
+    "NOT SAFE to leave: {unsafe_lines.size.with_commas()} of {files} could be lost."
+  } else if inventory.is_empty() {
+    "Safe to leave: the folder holds no files."
+  } else {
+    "Safe to leave: {files}, each confirmed by {policy.copies.with_noun("other peer")}."
+  }
+
+  "{(safe_lines + unsafe_lines).join("")}{describe_network(outcome)}{verdict}\n"
+}
+
+fn describe(holding: Holding, outcome: Outcome) -> Text {
+  match holding {
+    :file(parcel) => describe_placement(outcome.placements[parcel.content.key])
+    :not_a_file => "isn't a regular file"
+    :unreadable(reason) => "can't be read ({reason})"
+    :changed => "appeared or changed during the run"
+  }
+}
+
+fn describe_placement(placement: Placement) -> Text {
+  tally = placement.tally
+  var text = "{tally.holders.size} of {tally.required.with_noun("copy", "copies")}"
+  if not tally.holders.is_empty() {
+    text += " on {tally.holders.map(holder => abbreviated(holder.id)).join(" ")}"
+  }
+
+  responses = placement.responses.values()
+  counts = [
+    (responses.count(response => response is :took_it(_)), "sent"),
+    (responses.count(response => response is :full), "full"),
+    (responses.count(response => response is :refused), "refused"),
+    (responses.count(response => response is :silent), "went silent"),
+  ]
+  for (count, word) in counts {
+    if count > 0 { text += ", {count} {word}" }
+  }
+
+  if not tally.is_safe() and placement.obstacle is some(obstacle) {
+    text += "; {explain(obstacle)}"
+  }
+
+  text
+}
+
+table explain(obstacle: Obstacle) -> Str {
+  :too_many_peers => "the search was stopped by --max-peers"
+  :unreadable     => "it changed or couldn't be read"
+}
+
+fn abbreviated(id: Id) -> Text { "{id}".first_bytes(8) }
+
+fn describe_network(outcome: Outcome) -> Text {
+  if outcome.placements.is_empty() { return "" }
+  answered = "{outcome.living_peers.with_noun("other peer")} answered"
+  if outcome.silent_addresses == 0 { return "{answered}.\n" }
+
+  // An address that we may not call looks just like one that's silent.
+  silent = outcome.silent_addresses.with_noun("address", "addresses")
+  "{answered}, and {silent} didn't. (Private addresses are only tried if --allow lists them.)\n"
+}
