@@ -7,7 +7,15 @@ import ./network { Network, Parcel }
 import ./samples { peer }
 import ./tally { Content, Receipt }
 
-pub type Storing = properly | forgets | refuses | loses_file | loses_reply | dies | confirms_and_dies | unreadable
+pub type Storing =
+  | properly
+  | forgets
+  | refuses
+  | loses_file
+  | loses_reply
+  | dies
+  | confirms_and_dies
+  | unreadable
 
 pub data FakePeer {
   id: Id,

@@ -46,7 +46,11 @@ pub fn Placement.find_holders(edit self, policy: Policy) {
     }
 
     // Too many of the nearest were full or dead, so look past them if we may.
-    if found.is_complete() and width < policy.max_peers { width *= 2 } else { @obstacle = :too_many_peers }
+    if found.is_complete() and width < policy.max_peers {
+      width *= 2
+    } else {
+      @obstacle = :too_many_peers
+    }
   }
 }
 
