@@ -2,6 +2,7 @@
 // never waits.
 import ./contact { Address, Contact, is_ranked, rank }
 import ./id { Id }
+import ./policy { Count }
 
 // A peer's answer: who it is, and the peers that it knows nearest to the key.
 pub data Referral { id: Id, contacts: List<Contact> }
@@ -12,7 +13,7 @@ pub type Lookup {
   pub readonly key: Id,
   pub readonly leaver: Id,
   pub readonly width: Size,
-  pub readonly max_questions: Size,
+  pub readonly max_questions: Count,
 
   // The nearest `width` contacts that we've heard of. Dead ones and the leaver keep their places,
   // since they take up places in referrals too. So once each living peer here has named its nearest
@@ -34,7 +35,7 @@ pub fn Lookup.new(
   key: Id,
   leaver: Id,
   width: Size,
-  max_questions: Size,
+  max_questions: Count,
   known: [Contact],
 ) -> Lookup {
   claim result.answered.is_empty()

@@ -1,7 +1,7 @@
 import ./samples { address_of, id_of, numbers_of, peer }
 
 // Peer 255 is leaving, and looks for key 0, so that a peer's number is its distance.
-fn lookup_from(known: [Int], width: Size = 20, max_questions: Size = 100) -> Lookup {
+fn lookup_from(known: [Int], width: Size = 20, max_questions: Count = 100) -> Lookup {
   Lookup.new(id_of(0), id_of(255), width, max_questions, known.map(number => peer(number)))
 }
 

@@ -34,7 +34,7 @@ pub fn Placement.find_holders(edit self, policy: Policy) {
   // Most files are near one that has been looked up already, and need no lookup of their own.
   @offer_in_turn(Known.surveyed_near(key))
 
-  var width: Size = max(first_width, policy.copies)
+  var width: Size = first_width
   while not @is_over() {
     // An unfinished lookup may have found only far peers, where nobody would look for the file.
     found = search.look_up(key, width, policy)
@@ -45,7 +45,7 @@ pub fn Placement.find_holders(edit self, policy: Policy) {
       if @is_over() or is_whole_network { return }
     }
 
-    // Too many of the nearest were full or dead, so look past them if we may.
+    // Too few of the nearest took the file, so look past them if we may.
     if found.is_complete() and width < policy.max_peers {
       width *= 2
     } else {

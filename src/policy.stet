@@ -1,12 +1,11 @@
 // The user's choices for a run.
 import ./id { Id }
-import ./tally { Copies }
 
-pub type Count = Size where it >= 1
+pub type Count = Int where it >= 1
 
 pub data Policy {
   leaver: Id,
-  copies: Copies,
+  copies: Count,
   parallel: Count,   // The questions that one lookup has open at a time. This is Kademlia's alpha.
   jobs: Count,       // The files that are worked on at a time.
   max_peers: Count,  // The most peers that one lookup asks.

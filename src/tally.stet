@@ -1,8 +1,7 @@
 // Counts the peers that have confirmed holding a file, and decides whether the file is safe.
 import ./contact { Contact }
 import ./id { Id }
-
-pub type Copies = Int where it >= 1
+import ./policy { Count }
 
 // A file as the network knows it. The key is the SHA-256 of its bytes.
 pub data Content { key: Id, size: Size }
@@ -13,7 +12,7 @@ pub data Receipt { id: Id, key: Id, size: Size? }
 pub type Tally {
   pub readonly content: Content,
   pub readonly leaver: Id,
-  pub readonly required: Copies,
+  pub readonly required: Count,
   pub readonly holders: List<Contact> = [],
 }
   // The machine that's leaving never counts.
@@ -25,7 +24,7 @@ pub type Tally {
     }
   }
 
-pub fn Tally.new(content: Content, leaver: Id, required: Copies) -> Tally {
+pub fn Tally.new(content: Content, leaver: Id, required: Count) -> Tally {
   claim result.holders.is_empty()
   claim result.content == content and result.leaver == leaver and result.required == required
 
