@@ -1,0 +1,57 @@
+#!/usr/bin/env python3
+"""Runs the built program against the demo's network, over real sockets.
+
+It takes the numbers of peers and files, and the size of the largest file in megabytes.
+"""
+import hashlib
+import os
+import subprocess
+import sys
+import time
+from pathlib import Path
+
+sys.dont_write_bytecode = True
+sys.path.insert(0, str(Path(__file__).resolve().parent.parent / "demo"))
+import network
+
+peer_count, file_count, megabytes = map(int, sys.argv[1:] or [100, 1000, 32])
+peers = network.start(peer_count)
+leaver = peers[0]
+willing = [peer for peer in peers[1:] if not peer.is_full and not peer.is_silent]
+
+os.mkdir("held")
+keys = []
+for number in range(file_count):
+    data = bytes(range(256)) * 4096 * megabytes if number == 0 else b"file %d" % number
+    Path("held", str(number)).write_bytes(data)
+    keys.append(hashlib.sha256(data).hexdigest())
+
+
+def hand_over():
+    """Returns the number of calls of each kind."""
+    for peer in peers:
+        peer.calls.clear()
+    started = time.monotonic()
+    command = [os.environ["PROGRAM"], "held", "--id", leaver.hex_id, "--peer", leaver.url]
+    options = ["--allow", "127.0.0.1", "--timeout", "2s"]
+    ended = subprocess.run(command + options, capture_output=True, text=True, timeout=900)
+    assert ended.returncode == 0, ended.stdout[-2000:] + ended.stderr
+    verdict = f"Safe to leave: {file_count:,} files, each confirmed by 3 other peers.\n"
+    assert ended.stdout.endswith(verdict), ended.stdout[-2000:]
+    calls = sum((peer.calls for peer in peers), network.Counter())
+    print(f"{time.monotonic() - started:.1f} s, {dict(calls)}")
+    return calls
+
+
+calls = hand_over()
+for key in keys:
+    number = int(key, 16)
+    nearest = sorted(willing, key=lambda peer: peer.id ^ number)[:3]
+    assert {peer for peer in peers if key in peer.sizes} == set(nearest), key
+
+# A lookup of its own would take about 20 questions for each file.
+assert calls["nearest"] < 5 * file_count, calls
+
+# The second run finds every copy in place.
+hand_over()
+assert not any(peer.calls["files"] for peer in willing)
