@@ -11,6 +11,16 @@ import ./questions
 // Peers that keep leaving mustn't keep the command running for good.
 const max_rounds = 3
 
+const progress_interval = 10s
+
+shared port Progress = Counter { add, total }
+
+type Counter { count: Int = 0 }
+
+fn Counter.add(edit self) { @count += 1 }
+
+fn Counter.total(self) -> Int { @count }
+
 pub data Outcome {
   placements: Map<Id, Placement>,  // by the file's key
   living_peers: Int,
@@ -28,11 +38,7 @@ pub fn hand_over(parcels: [Parcel], seeds: [Address], policy: Policy) -> Outcome
     if not waiting.is_empty() { call_roll(Set.of(seeds), policy) }
     for _ in 0..max_rounds {
       if waiting.is_empty() { break }
-      tasks.each(
-        edit waiting,
-        max_tasks: policy.jobs,
-        (_, placement) => placement.find_holders(policy),
-      )
+      place_all(edit waiting, policy)
       for placement in waiting { placements[placement.tally.content.key] = placement }
 
       // A long run outlasts some of the peers that confirmed a file early in it.
@@ -49,6 +55,21 @@ pub fn hand_over(parcels: [Parcel], seeds: [Address], policy: Policy) -> Outcome
       living_peers: Known.living().count(peer => peer.id != policy.leaver),
       silent_addresses: Known.silent_count(),
     }
+  }
+}
+
+fn place_all(edit placements: [Placement], policy: Policy) {
+  file_count = placements.size
+  with Progress = Counter {} {
+    tasks.cancel_when(
+      () => tasks.each(edit placements, max_tasks: policy.jobs, (_, placement) => {
+        placement.find_holders(policy)
+        Progress.add()
+      }),
+      () => while tasks.sleep(progress_interval) is :woke {
+        Log.line("hand-over: {Progress.total()} of {file_count} files done")
+      },
+    )
   }
 }
 

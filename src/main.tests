@@ -124,6 +124,14 @@ test "a file that arrives or changes during the run makes leaving unsafe" {
   })
 }
 
+test "a long run tells of its progress on standard error" {
+  with_swarm(() => {
+    set_peer("186", :slow(4s))
+    expect run_command(command("--jobs 1")).stderr
+      == "hand-over: 0 of 2 files done\nhand-over: 1 of 2 files done\n"
+  })
+}
+
 test "a referral leads to a private address only if it's allowed" {
   with_swarm(() => {
     private_url = peer_address("186").replace("127.0.0.1", "localhost")
