@@ -1,7 +1,7 @@
 // The state of one Kademlia lookup. It says whom to ask next and is told what they answered, so it
 // never waits.
 import ./contact { Address, Contact, is_ranked, rank }
-import ./id { Id }
+import ./id { Id, xor_number }
 import ./policy { Count }
 
 // A peer's answer: who it is, and the peers that it knows nearest to the key.
@@ -45,6 +45,13 @@ pub fn Lookup.new(
 
 fn nearest(contacts: [Contact], key: Id, count: Size) -> List<Contact> {
   claim is_ranked(result, key)
+
+  // A contact is only left out if there's no room, and nobody who was kept is farther.
+  claim every contact in contacts {
+    result.has(contact)
+      or result.size == count
+        and every kept in result { xor_number(key, kept.id) <= xor_number(key, contact.id) }
+  }
 
   var distinct_contacts = Set.of(contacts).keys()
   rank(edit distinct_contacts, key)
@@ -101,6 +108,10 @@ pub fn Lookup.is_complete(self) -> Bool { @awaited.is_empty() and @nearest_unask
 // The other peers in the window that answered for themselves, nearest first.
 pub fn Lookup.living(self) -> List<Contact> {
   claim every contact in result { @answered.has(contact) and contact.id != @leaver }
+  claim every contact in @window {
+    if @answered.has(contact) and contact.id != @leaver { result.has(contact) }
+  }
+
   claim is_ranked(result, @key)
 
   @window.filter(contact => @answered.has(contact) and contact.id != @leaver)

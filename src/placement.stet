@@ -5,6 +5,7 @@ import ./directory { Known }
 import ./network { Parcel }
 import ./offer { Response }
 import ./policy { Policy }
+import ./questions
 import ./region { Region }
 import ./search
 import ./tally { Tally }
@@ -67,6 +68,11 @@ fn Placement.is_over(self) -> Bool { @tally.is_safe() or @obstacle is not none }
 // Offers the file to as many peers at once as it lacks copies, so it never gets more than it needs,
 // and a peer is only passed over for a farther one if it has failed.
 fn Placement.offer_in_turn(edit self, ranked: [Contact]) {
+  // Only what a peer said at its own address is ever counted for it.
+  claim before Tally.count(_, peer, receipt) {
+    questions.ask_holds(peer.address, _) returned some(receipt)
+  }
+
   while not @is_over() {
     peers = @next_peers(ranked)
     if peers.is_empty() { return }
