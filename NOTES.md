@@ -18,3 +18,22 @@
 4. Each file goes to the nearest living peers that will take it, by exact XOR distance.
 5. A lookup ends, however the peers refer to each other.
 6. My own files are never changed or removed.
+
+## Other rules
+
+- Every regular file in the folder and below it is handed over, including hidden ones. Files with
+  the same bytes are handed over once.
+- A link, a pipe, or a file or subfolder that can't be read makes leaving unsafe. So does a file that
+  appears or changes during the run, going by its size, time and inode.
+- A folder with no files is safe to leave, and no peer is called.
+- A copy on a farther peer doesn't save a nearer one from being sent the file.
+- An address that has never answered is tried twice, and one that has is tried five times in a row.
+  After that it's silent for the rest of the run. An error or a senseless answer counts as silence.
+- A peer is who it says it is, whatever a referral called it. A malformed referral is skipped.
+- An upload that breaks off is tried three times. It may stall for twelve times `--timeout`, and may
+  take that long plus a second for each KiB.
+- A peer that had no room for a file is only sent smaller ones afterward.
+- A holder that has gone silent by the end is replaced. Files are placed three times at most.
+- Never asking an address twice ends a circle of referrals, but not a chain of ever new addresses.
+  `--max-peers` ends that, and also bounds how far a lookup widens past full or dead peers. A lookup
+  that it cuts short places nothing, since the peers found so far may be the wrong ones.
