@@ -71,6 +71,9 @@ fn Directory.note_full(edit self, address: Address, size: Size) {
 
 // The nearest living peers to `key`, in order, as far as earlier lookups have settled them.
 fn Directory.surveyed_near(self, key: Id) -> List<Contact> {
+  claim result.is_empty()
+    or any known in @regions { known.covers(key) and is_permutation(result, known.living) }
+
   region = @regions.first_where(known => known.covers(key)) else return []
   region.ranked_for(key)
 }

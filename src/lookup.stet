@@ -39,19 +39,23 @@ pub fn Lookup.new(
   known: [Contact],
 ) -> Lookup {
   claim result.answered.is_empty()
+  claim keeps_nearest(result.window, known, key, width)
 
   Lookup { key, leaver, width, max_questions, window: nearest(known, key, width) }
 }
 
+// A contact is only left out if there's no room, and nobody who was kept is farther.
+spec fn keeps_nearest(window: [Contact], contacts: [Contact], key: Id, width: Int) -> Bool {
+  every contact in contacts {
+    window.has(contact)
+      or window.size == width
+        and every kept in window { xor_number(key, kept.id) <= xor_number(key, contact.id) }
+  }
+}
+
 fn nearest(contacts: [Contact], key: Id, count: Size) -> List<Contact> {
   claim is_ranked(result, key)
-
-  // A contact is only left out if there's no room, and nobody who was kept is farther.
-  claim every contact in contacts {
-    result.has(contact)
-      or result.size == count
-        and every kept in result { xor_number(key, kept.id) <= xor_number(key, contact.id) }
-  }
+  claim keeps_nearest(result, contacts, key, count)
 
   var distinct_contacts = Set.of(contacts).keys()
   rank(edit distinct_contacts, key)
@@ -67,7 +71,9 @@ fn Lookup.nearest_unasked(self) -> Address? {
 // Says what to do next. Whoever is told to ask has to pass the outcome to `hear`.
 pub fn Lookup.next(edit self) -> Step {
   claim @asked == if result is :ask(address) { old @asked + [address] } else { old @asked }
-  claim @answered == old @answered and @max_questions == old @max_questions
+  claim @window == old @window
+    and @answered == old @answered
+    and @max_questions == old @max_questions
 
   // It only stops once nothing is left to ask, or it has run out of questions.
   claim if result is :stop {
@@ -92,6 +98,8 @@ pub fn Lookup.hear(edit self, address: Address, answer: Referral?) {
   }
 
   claim @asked == old @asked and @max_questions == old @max_questions
+  claim keeps_nearest(@window, old @window, @key, @width)
+  claim if answer is some(referral) { keeps_nearest(@window, referral.contacts, @key, @width) }
 
   @awaited.swap_remove(address)
   referral = answer else return

@@ -13,8 +13,13 @@ import ./http_network { HttpNetwork }
 import ./id { Id }
 import ./inventory
 import ./network { Network }
+import ./placement { Placement }
 import ./policy { Count, Policy }
 import ./report
+import ./tally { Tally }
+
+// Holders are only counted where that's proved to take the peer's own answer.
+claim never uses Tally.count except [Placement.offer_in_turn]
 
 // Copies the files in FOLDER to their nearest peers, and says whether leaving is safe.
 data Options {
