@@ -15,6 +15,14 @@ pub type Inventory = Map<Text, Holding>
 
 // Hashes every file in the folder and below it. It only fails if the folder itself can't be read.
 pub fn take_stock(folder: Path) -> Inventory {
+  // Whatever the walk found is listed, whatever its name.
+  claim if succeeds {
+    any io.walk(walked, _, _) returned found {
+      walked == folder
+        and every entry in found { entry.stat.kind is :folder or result.has(entry.name) }
+    }
+  }
+
   var inventory = Map<Text, Holding>()
   entries = list_entries(folder, edit inventory)
   holdings = cores.map(entries, entry => examine(entry))
@@ -25,7 +33,26 @@ pub fn take_stock(folder: Path) -> Inventory {
 // The peer may still be running, so this marks whatever has appeared or changed since. What has
 // gone stays listed, or a disk that was unmounted meanwhile would look safe to switch off.
 pub fn mark_changes(folder: Path, edit inventory: Inventory) {
-  for entry in list_entries(folder, edit inventory) {
+  // Nothing leaves the list, and nothing on it becomes a file that could be called safe.
+  claim every name, _ in old inventory { inventory.has(name) }
+  claim every name, holding in inventory {
+    if holding is :file(_) {
+      (old inventory).has(name) and identical((old inventory)[name], holding)
+    }
+  }
+
+  // Whatever is there now is listed, and only counts as a file if it's just as it was when hashed.
+  claim if succeeds {
+    any io.walk(walked, _, _) returned found {
+      walked == folder
+        and every entry in found { entry.stat.kind is :folder or accounts_for(inventory, entry) }
+    }
+  }
+
+  entries = list_entries(folder, edit inventory)
+  for at, entry in entries {
+    invariant every done in entries[..at] { accounts_for(inventory, done) }
+
     has_changed = match inventory.get(entry.name) {
       some(:file(parcel)) => parcel.stat != entry.stat
       some(:not_a_file | :unreadable(_) | :changed) => false
@@ -36,7 +63,18 @@ pub fn mark_changes(folder: Path, edit inventory: Inventory) {
   }
 }
 
+spec fn accounts_for(inventory: Inventory, entry: io.WalkEntry) -> Bool {
+  inventory.get(entry.name) is some(holding)
+    and if holding is :file(parcel) { parcel.stat == entry.stat }
+}
+
 pub fn parcels_in(inventory: Inventory) -> List<Parcel> {
+  claim every _, holding in inventory {
+    if holding is :file(parcel) {
+      any listed in result { identical(listed, parcel) }
+    }
+  }
+
   inventory.values().filter_map(holding => if holding is :file(parcel) { parcel } else { none })
 }
 

@@ -1,3 +1,4 @@
+import file_details
 import system { FakeDisk }
 
 with Fs, Disk, FileInfo, FileControl = FakeDisk.new()
@@ -23,6 +24,36 @@ test "every file is found, and its key is its SHA-256" {
     == "e3b0c44298fc1c149afbf4c8996fb92427ae41e4649b934ca495991b7852b855 0"
 }
 
+test "no file or folder is passed over for its name" {
+  name = each(".hidden", "..twice", ".git", "_a", "~a", "a~", "#a#", "a.tmp", "-", " ", "a\nb", "é")
+  io.make_folders("held/sub")
+  path = each("{name}", "{name}/a", "sub/{name}", "sub/{name}/{name}/a")
+  Fs.write_file("held/{path}", "abc")
+
+  expect take_stock("held").keys() == [path]
+  expect parcels_in(take_stock("held")).size == 1
+}
+
+test "a file of many pieces is hashed whole" {
+  Fs.write_file("held/a", "a".repeat(1_000_000))
+  expect content_of(take_stock("held")["a"])
+    == "cdc76e5c9914fb9281a1c7e284d73e67f1809a48a497200e046d39ccc7112cd0 1000000"
+}
+
+test "links, and files and folders that can't be read, are listed but aren't parcels" {
+  fill_folder()
+  io.save("held/secret", "")
+  file_details.chmod("held/secret", 0)
+  file_details.chmod("held/deep", 0)
+  file_details.make_symlink(each("a", "deep", "gone"), "held/link")
+
+  inventory = take_stock("held")
+  expect inventory.keys().sorted() == ["a", "deep", "link", "secret"]
+  expect inventory["deep"] is :unreadable(_) and inventory["secret"] is :unreadable(_)
+  expect inventory["link"] is :not_a_file
+  expect parcels_in(inventory).size == 1
+}
+
 test "a missing folder isn't an empty one" {
   expect take_stock("held") fails io.Error { reason: :missing, .. }
 }
@@ -39,6 +70,23 @@ test "new and changed files are marked, and removed ones stay listed" {
 
   expect inventory["a"] is :changed and inventory["deep/new"] is :changed
   expect inventory["same"] is :file(_) and inventory["deep/.empty"] is :file(_)
+}
+
+test "a hidden file that appears is marked too" {
+  fill_folder()
+  var inventory = take_stock("held")
+  name = each(".late", ".cache/late", "deep/.late")
+  Fs.write_file("held/{name}", "")
+  mark_changes("held", edit inventory)
+  expect inventory[name] is :changed
+}
+
+test "a folder that can't be read any more may hide new files" {
+  fill_folder()
+  var inventory = take_stock("held")
+  file_details.chmod("held/deep", 0)
+  mark_changes("held", edit inventory)
+  expect inventory["deep"] is :unreadable(_)
 }
 
 test "whatever the disk does, no file is left out or given a wrong key" {

@@ -3,8 +3,8 @@ import codec
 import sha256
 import tasks
 import server/scenarios {
-  CommandResult, FakeResponse, PeerRequest, Peers, peer_address, read_file, run_command, set_peer,
-  start_command, wait, write_file,
+  CommandResult, FakeResponse, PeerRequest, Peers, main_host, peer_address, read_file, run_command,
+  set_peer, start_command, wait, write_file,
 }
 import ./samples { id_of }
 
@@ -84,6 +84,15 @@ test "files go to their nearest peers, and a second run sends nothing" {
   })
 }
 
+test "hidden files are handed over too" {
+  name = each(".profile", ".config/keys")
+  with_swarm(() => {
+    write_file("held/{name}", "hidden")
+    expect run_command(command()).stdout.contains("Safe to leave: 3 files")
+    expect holders_of("hidden").size == 2
+  })
+}
+
 test "a peer that hangs, drops calls, is down or only gives errors is worked around" {
   with_swarm(() => {
     set_peer("186", each(:stall, :drop, :down, :status(500), :status(404)))
@@ -121,6 +130,16 @@ test "a file that arrives or changes during the run makes leaving unsafe" {
     write_file("held/{name}", "something else")
     expect process.wait_for_exit(1m) == 1
     expect process.stdout().contains("NOT SAFE  {name}: appeared or changed during the run\n")
+  })
+}
+
+test "a folder that can't be read at the end gets no verdict" {
+  with_swarm(() => {
+    set_peer("1", :slow(2s))
+    process = start_command(command())
+    wait(1s)
+    main_host().edit_disk(disk => disk.denied = ["held"])
+    expect process.wait_for_exit(1m) == 2 and process.stdout() == ""
   })
 }
 

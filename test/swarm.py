@@ -19,12 +19,15 @@ peers = network.start(peer_count)
 leaver = peers[0]
 willing = [peer for peer in peers[1:] if not peer.is_full and not peer.is_silent]
 
-os.mkdir("held")
-keys = []
+# Some names are hidden, and some differ only in a byte that isn't UTF-8.
+folders = [b"held/", b"held/.", b"held/.hidden/", b"held/\xfe/", b"held/\xff/"]
+keys = {}
 for number in range(file_count):
     data = bytes(range(256)) * 4096 * megabytes if number == 0 else b"file %d" % number
-    Path("held", str(number)).write_bytes(data)
-    keys.append(hashlib.sha256(data).hexdigest())
+    path = Path(os.fsdecode(folders[number % len(folders)] + b"%d" % (number // len(folders))))
+    path.parent.mkdir(exist_ok=True)
+    path.write_bytes(data)
+    keys[path] = hashlib.sha256(data).hexdigest()
 
 
 def hand_over():
@@ -44,7 +47,7 @@ def hand_over():
 
 
 calls = hand_over()
-for key in keys:
+for key in keys.values():
     number = int(key, 16)
     nearest = sorted(willing, key=lambda peer: peer.id ^ number)[:3]
     assert {peer for peer in peers if key in peer.sizes} == set(nearest), key
@@ -55,3 +58,7 @@ assert calls["nearest"] < 5 * file_count, calls
 # The second run finds every copy in place.
 hand_over()
 assert not any(peer.calls["files"] for peer in willing)
+
+# Our own files are just as they were.
+held = [path for path in Path("held").rglob("*") if path.is_file()]
+assert {path: hashlib.sha256(path.read_bytes()).hexdigest() for path in held} == keys
