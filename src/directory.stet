@@ -54,11 +54,23 @@ fn Directory.note_mentions(edit self, contacts: [Contact]) {
 }
 
 fn Directory.note_answer(edit self, speaker: Contact) {
+  // The speaker replaces whoever was at its address, and nobody else is affected.
+  claim every address: Address {
+    @standing(address)
+      == if address == speaker.address { :alive(speaker.id) } else { (old self).standing(address) }
+  }
+
   @heard_of.add(speaker)
   @standings[speaker.address] = :alive(speaker.id)
 }
 
-fn Directory.note_silence(edit self, address: Address) { @standings[address] = :silent }
+fn Directory.note_silence(edit self, silent: Address) {
+  claim every address: Address {
+    @standing(address) == if address == silent { :silent } else { (old self).standing(address) }
+  }
+
+  @standings[silent] = :silent
+}
 
 // A peer that had no room for one file may still take a smaller one.
 fn Directory.may_have_room(self, address: Address, size: Size) -> Bool {

@@ -25,6 +25,8 @@ pub data FakePeer {
   storing: Storing = :properly,
   is_silent: Bool = false,
   misses: Int = 0,  // It leaves this many more questions unanswered.
+  // This one takes over the address, with no files, once a file is confirmed.
+  successor: Id? = none,
 }
 
 pub shared type FakeNetwork { pub peers: Map<Address, FakePeer> = Map() }
@@ -65,7 +67,12 @@ pub FakeNetwork is Network {
     if not @answers(address) { return :ok(none) }
     edit there = @peers[address]
     there.is_silent = there.storing is :confirms_and_dies and there.files.has(key)
-    :ok(Receipt { id: there.id, key, size: there.files.get(key) })
+    receipt = Receipt { id: there.id, key, size: there.files.get(key) }
+    if there.files.has(key) and there.successor is some(id) {
+      there = FakePeer { id, knows: there.knows }
+    }
+
+    :ok(receipt)
   }
 
   fn store(edit self, address: Address, parcel: Parcel) -> Network.store {

@@ -31,31 +31,46 @@ pub data Outcome {
 pub fn hand_over(parcels: [Parcel], seeds: [Address], policy: Policy) -> Outcome {
   // Files with the same bytes are one file to the network.
   distinct_parcels = Map.of(parcels, parcel => (parcel.content.key, parcel)).values()
-  var waiting = distinct_parcels.map(parcel => Placement.new(parcel, policy))
-  var placements = Map<Id, Placement>()
 
   with Known = Directory.new() {
-    if not waiting.is_empty() { call_roll(Set.of(seeds), policy) }
-    for _ in 0..max_rounds {
-      if waiting.is_empty() { break }
-      place_all(edit waiting, policy)
-      for placement in waiting { placements[placement.tally.content.key] = placement }
-
-      // A long run outlasts some of the peers that confirmed a file early in it.
-      call_roll(holder_addresses(placements), policy)
-      living = Known.living()
-      waiting.clear()
-      for _, edit placement in placements {
-        if placement.drop_departed(living) { waiting.push(placement) }
-      }
-    }
-
+    if not distinct_parcels.is_empty() { call_roll(Set.of(seeds), policy) }
     Outcome {
-      placements,
+      placements: place_in_rounds(distinct_parcels, policy),
       living_peers: Known.living().count(peer => peer.id != policy.leaver),
       silent_addresses: Known.silent_count(),
     }
   }
+}
+
+// Places the files, and then again those that have lost a holder meanwhile.
+fn place_in_rounds(parcels: [Parcel], policy: Policy) -> Map<Id, Placement> {
+  // The roll is called after the last file is placed.
+  claim after place_all(_, _) returned _ { call_roll called }
+
+  // Each holder was then among the living, under its own identifier and at its own address.
+  claim every _, placement in result {
+    every holder in placement.tally.holders {
+      last Known.living() returned present and present.has(holder)
+    }
+  }
+
+  var waiting = parcels.map(parcel => Placement.new(parcel, policy))
+  var placements = Map<Id, Placement>()
+  for _ in 0..max_rounds {
+    if waiting.is_empty() { break }
+    place_all(edit waiting, policy)
+    for placement in waiting { placements[placement.tally.content.key] = placement }
+
+    // A long run outlasts some of the peers that confirmed a file early in it.
+    call_roll(holder_addresses(placements), policy)
+    living = Known.living()
+    waiting.clear()
+    for _, edit placement in placements {
+      if placement.drop_departed(living) { waiting.push(placement) }
+    }
+  }
+
+  placements
 }
 
 fn place_all(edit placements: [Placement], policy: Policy) {
@@ -74,6 +89,10 @@ fn place_all(edit placements: [Placement], policy: Policy) {
 }
 
 fn holder_addresses(placements: Map<Id, Placement>) -> Set<Address> {
+  claim every _, placement in placements {
+    every holder in placement.tally.holders { result.has(holder.address) }
+  }
+
   var addresses = Set<Address>()
   for _, placement in placements {
     for holder in placement.tally.holders { addresses.add(holder.address) }

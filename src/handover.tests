@@ -66,6 +66,38 @@ test "a holder that leaves after it has confirmed is replaced" {
   expect hand_over_keys([0]).holders_of(0) == [1, 3, 4]
 }
 
+test "a holder doesn't count once another peer answers at its address" {
+  // The newcomer is a stranger, another of the file's holders, or the leaver.
+  newcomer = each(99, 1, 255)
+  Network.add_group([1, 2, 3, 4])
+  Network.peers[address_of(2)].successor = id_of(newcomer)
+  expect hand_over_keys([0]).holders_of(0) == [1, 3, 4]
+}
+
+test "a holder that has moved to another address doesn't count at the old one" {
+  Network.add_group([1, 2, 3, 4])
+  Network.peers[address_of(2)].successor = id_of(99)
+  Network.peers[address_of(3)].successor = id_of(2)
+  outcome = hand_over_keys([0], Policy { ..usual_policy, copies: 4 })
+  for holder in outcome.placements[id_of(0)].tally.holders {
+    there = Network.peers[holder.address]
+    expect there.id == holder.id and there.files.has(id_of(0))
+  }
+}
+
+test "every holder of every file is checked, however early it confirmed" {
+  Network.add_group([1, 2, 3, 4, 16, 17, 18, 19])
+  (departing, first, second) = each(
+    (1, [2, 3, 4], [16, 17, 18]),
+    (3, [1, 2, 4], [16, 17, 18]),
+    (16, [1, 2, 3], [17, 18, 19]),
+    (18, [1, 2, 3], [16, 17, 19]),
+  )
+  Network.peers[address_of(departing)].storing = :confirms_and_dies
+  outcome = hand_over_keys([0, 16], Policy { ..usual_policy, jobs: 1 })
+  expect outcome.holders_of(0) == first and outcome.holders_of(16) == second
+}
+
 test "if holders keep leaving, the run ends, and none of them counts" {
   Network.add_group([1, 2, 3, 4, 5, 6])
   for number in 1..=6 {

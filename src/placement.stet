@@ -57,6 +57,10 @@ pub fn Placement.find_holders(edit self, policy: Policy) {
 
 // Stops counting the holders that aren't among the living, and says whether there were any.
 pub fn Placement.drop_departed(edit self, living: Set<Contact>) -> Bool {
+  // It takes both the identifier and the address. Another peer that answers there won't do.
+  claim @tally.holders == (old @tally.holders).filter(holder => living.has(holder))
+  claim result == any holder in old @tally.holders { not living.has(holder) }
+
   departed = @tally.holders.filter(holder => not living.has(holder))
   for holder in departed { @responses[holder.address] = :silent }
   @tally.keep_holders(living)

@@ -35,6 +35,12 @@ fn with_patience<T: Owned>(address: Address, ask: fn() -> T?) -> T? {
 }
 
 pub fn ask_nearest(address: Address, key: Id, count: Size) -> Referral? {
+  // Whoever answered is noted as being at that address now. If nobody did, it's noted as silent.
+  claim match result {
+    some(referral) => Known.note_answer(Contact { id: referral.id, address }) called
+    none => Known.note_silence(address) called
+  }
+
   referral = try with_patience(address, () => {
     if Network.nearest(address, key, count) is :ok(answer) { answer } else { none }
   })
