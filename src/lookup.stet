@@ -38,7 +38,8 @@ pub fn Lookup.new(
   max_questions: Count,
   known: [Contact],
 ) -> Lookup {
-  claim result.answered.is_empty()
+  claim result.answered.is_empty() and result.asked.is_empty()
+  claim result.key == key and result.leaver == leaver and result.max_questions == max_questions
   claim keeps_nearest(result.window, known, key, width)
 
   Lookup { key, leaver, width, max_questions, window: nearest(known, key, width) }

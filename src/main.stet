@@ -16,10 +16,26 @@ import ./network { Network }
 import ./placement { Placement }
 import ./policy { Count, Policy }
 import ./report
+import ./search
 import ./tally { Tally }
 
 // Holders are only counted where that's proved to take the peer's own answer.
 claim never uses Tally.count except [Placement.offer_in_turn]
+
+// The work and the verdict go by what the user asked for.
+claim before handover.hand_over(_, _, policy) { is_as_asked(policy) }
+claim before report.is_safe_to_leave(_, _, policy) { is_as_asked(policy) }
+claim before search.look_up(_, _, policy) { is_as_asked(policy) }
+
+spec fn is_as_asked(policy: Policy) -> Bool {
+  any cli.read<Options>(_, _, _, _, _) returned options {
+    policy.leaver == options.id
+      and policy.copies == options.copies
+      and policy.parallel == options.parallel
+      and policy.jobs == options.jobs
+      and policy.max_peers == options.max_peers
+  }
+}
 
 // Copies the files in FOLDER to their nearest peers, and says whether leaving is safe.
 data Options {
