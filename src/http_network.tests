@@ -1,4 +1,6 @@
+import sim
 import system { FakeDisk }
+import tasks
 import ./inventory
 import ./samples { address_of, id_of, peer }
 
@@ -47,9 +49,9 @@ test "an error or nonsense is no answer" {
   expect Network.holds(address_of(1), id_of(0)) == :ok(none)
 }
 
-fn saved_parcel() -> Parcel {
+fn saved_parcel(text: Str = "abc") -> Parcel {
   io.make_folders("held")
-  io.save("held/a", "abc")
+  io.save("held/a", text)
   :file(parcel) = inventory.take_stock("held")["a"] else panic("it was just saved")
   parcel
 }
@@ -61,6 +63,8 @@ test "an upload's status says how it went" {
     (413, :full),
     (400, :refused),
     (301, :refused),
+    (408, :broke_off),
+    (429, :broke_off),
     (503, :broke_off),
   )
   parcel = saved_parcel()
@@ -73,4 +77,58 @@ test "a file that has changed or gone isn't sent" {
   if each(true, false) { io.save("held/a", "abd") } else { io.remove("held/a") }
   expect Network.store(address_of(1), parcel) == :ok(:unreadable)
   expect web.Http.sent.is_empty()
+}
+
+// ## On a slow link
+
+// Holds up the enclosing provider's uploads.
+data SlowLink { bytes_per_second: Int }
+
+SlowLink is web.Http {
+  fn write(self, call: Int, bytes: [u8]) -> web.Http.write {
+    if tasks.sleep(1s * bytes.size / @bytes_per_second) is not :woke { return :timed_out }
+    web.Http.write(call, bytes)
+  }
+
+  forward send, send_listed, send_public, count_try, new_call, read, finish, close
+  forward socket_headers, accept_socket, run_socket, receive, send_message, unsent_bytes
+  forward wait_until_sent, close_socket, wait_to_retry
+}
+
+// Returns how the upload ended, and the seconds that it took.
+fn upload_slowly(parcel: Parcel, bytes_per_second: Int, timeout: Duration) -> (Upload, Int) {
+  sim.set_max_delay(0ms)
+  web.Http.replies.push(web.reply(201))
+  with web.Http = SlowLink { bytes_per_second } {
+    with Network = HttpNetwork { allowed: [], timeout } {
+      start = Clock.monotonic()
+      :ok(upload) = Network.store(address_of(1), parcel) else panic("nothing cancels it")
+      (upload, (Clock.monotonic() - start).seconds())
+    }
+  }
+}
+
+test "a file of any size arrives whole at 1 KiB a second" {
+  kibibytes = each(1, 100, 4000)
+  text = "0123456789abcdef".repeat(64 * kibibytes)
+  expect upload_slowly(saved_parcel(text), 1024, timeout: 5s) == (:accepted, kibibytes)
+  expect web.Http.sent[0].body == text.bytes
+}
+
+test "a slower upload is given up after twelve times the timeout, and a second for each KiB" {
+  (kibibytes, timeout, seconds) = each((1, 5s, 61), (100, 5s, 160), (100, 1s, 112))
+  parcel = saved_parcel("a".repeat(1024 * kibibytes))
+  expect upload_slowly(parcel, 10, timeout) == (:broke_off, seconds)
+}
+
+test "a file that changes while it's being sent isn't taken to have arrived" {
+  parcel = saved_parcel("a".repeat(10_240))
+  ((upload, _), _) = tasks.all(
+    () => upload_slowly(parcel, 1024, timeout: 5s),
+    () => {
+      _ = tasks.sleep(1s)
+      io.open_to_write("held/a").add("more")
+    },
+  )
+  expect upload == :unreadable
 }

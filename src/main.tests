@@ -19,6 +19,7 @@ shared type Swarm {
   urls: Map<Text, Text> = Map(),
   stored: Map<(Text, Text), Size> = Map(),  // sizes, by peer and key
   upload_statuses: Map<Text, Int> = Map(),  // for the peers that don't take files
+  upload_delay_ms: Int = 0,                 // before those peers say so
   delay_ms: Int = 0,                        // before each referral
   questions: List<Question> = [],           // the calls for referrals so far
 }
@@ -44,7 +45,10 @@ Swarm is Peers {
       ["PUT", "files", key] => {
         expect request.peer != "187"        // The leaver is never given a file.
         expect key == key_of(request.body)  // Nor is anyone given the wrong bytes.
-        if @upload_statuses.get(request.peer) is some(status) { return FakeResponse { status } }
+        if @upload_statuses.get(request.peer) is some(status) {
+          return FakeResponse { status, delay_ms: @upload_delay_ms }
+        }
+
         @stored[(request.peer, key)] = request.body.size
         FakeResponse { status: 201 }
       }
@@ -233,6 +237,17 @@ test "--timeout is how long an answer is waited for" {
     set_peer("186", :slow(delay))
     expect run_command(command(option)).exit_code == 0
     expect holders_of("abc").has("186") == is_in_time
+  })
+}
+
+test "the answer to an upload is waited for twelve times as long" {
+  (delay_ms, words) = each((23_000, "4 full"), (25_000, "4 refused"))
+  with_swarm(() => {
+    // This file's size would allow it 100 s more, if it were still being sent.
+    write_file("held/a", "a".repeat(102_400))
+    for name in names { Peers.upload_statuses[name] = 507 }
+    Peers.upload_delay_ms = delay_ms
+    expect run_command(command("--timeout 2s")).stdout.contains("a: 0 of 2 copies, {words}\n")
   })
 }
 
