@@ -17,8 +17,8 @@ const min_bytes_per_second = 1024
 // Referrals are strangers' words, so they only lead to public hosts and to those in `allowed`.
 pub data HttpNetwork { allowed: List<Url>, timeout: Duration }
 
-data NearestReply is Json { id: Id, peers: List<Mention> }
-data Mention is Json { id: Text, url: Text }
+data NearestReply is Json { id: Id, peers: List<json.RawJson> }
+data Mention is Json { id: Id, url: Text }
 data HoldsReply is Json { id: Id, key: Id, size: Size? }
 
 pub HttpNetwork is Network {
@@ -26,7 +26,7 @@ pub HttpNetwork is Network {
     reply = @get<NearestReply>(address, "/nearest/{key}?count={count}") else return :ok(none)
 
     // One bad entry in a routing table doesn't make the others useless.
-    contacts = reply.peers.first_items(count).filter_map(mention => mention.contact())
+    contacts = reply.peers.first_items(count).filter_map(entry => read_contact(entry))
     :ok(Referral { id: reply.id, contacts })
   }
 
@@ -41,8 +41,9 @@ pub HttpNetwork is Network {
   }
 }
 
-fn Mention.contact(self) -> Contact? {
-  Contact { id: try Id.read(@id), address: try Address.parse(@url) }
+fn read_contact(entry: json.RawJson) -> Contact? {
+  mention = try json.try_decode<Mention>(entry.text())
+  Contact { id: mention.id, address: try Address.parse(mention.url) }
 }
 
 table upload_for(status: u16?) -> Upload {

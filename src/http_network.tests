@@ -28,6 +28,21 @@ test "a referral is read, without its bad entries or more than were asked for" {
   expect web.Http.sent[0].url == "http://peer1.example:80/nearest/{id_of(0)}?count=4"
 }
 
+test "an entry of the wrong shape is skipped, and doesn't make its peer silent" {
+  entry = each(
+    "null",
+    "12",
+    "[]",
+    "\{}",
+    "\{\"id\":\"{id_of(3)}\"}",
+    "\{\"id\":\"{id_of(3)}\",\"url\":null}",
+    `{"id":3,"url":"http://peer3.example"}`,
+  )
+  reply_naming([mention(2), entry, mention(4)])
+  expect Network.nearest(address_of(1), id_of(0), 20)
+    == :ok(Referral { id: id_of(1), contacts: [peer(2), peer(4)] })
+}
+
 test "a receipt has a size only if the peer has the file" {
   (written, size) = each(("3", some(3)), ("null", none))
   web.Http.replies.push(
