@@ -74,6 +74,13 @@ test "a holder doesn't count once another peer answers at its address" {
   expect hand_over_keys([0]).holders_of(0) == [1, 3, 4]
 }
 
+test "the peer that takes over a holder's address counts once it has the file itself" {
+  Network.add_group([1, 2, 3])
+  Network.peers[address_of(2)].successor = id_of(99)
+  expect hand_over_keys([0]).holders_of(0) == [1, 3, 99]
+  expect Network.peers[address_of(2)].files.has(id_of(0))
+}
+
 test "a holder that has moved to another address doesn't count at the old one" {
   Network.add_group([1, 2, 3, 4])
   Network.peers[address_of(2)].successor = id_of(99)

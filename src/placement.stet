@@ -1,6 +1,6 @@
 // Gets one file onto the nearest living peers that will take it.
 import tasks
-import ./contact { Address, Contact }
+import ./contact { Contact }
 import ./directory { Known }
 import ./network { Parcel }
 import ./offer { Response }
@@ -20,7 +20,7 @@ pub type Obstacle = too_many_peers | unreadable
 pub type Placement {
   parcel: Parcel,
   pub readonly tally: Tally,
-  pub readonly responses: Map<Address, Response> = Map(),
+  pub readonly responses: Map<Contact, Response> = Map(),
   pub readonly obstacle: Obstacle? = none,
 }
 
@@ -62,7 +62,7 @@ pub fn Placement.drop_departed(edit self, living: Set<Contact>) -> Bool {
   claim result == any holder in old @tally.holders { not living.has(holder) }
 
   departed = @tally.holders.filter(holder => not living.has(holder))
-  for holder in departed { @responses[holder.address] = :silent }
+  for holder in departed { @responses[holder] = :silent }
   @tally.keep_holders(living)
   not departed.is_empty()
 }
@@ -90,7 +90,7 @@ fn Placement.next_peers(self, ranked: [Contact]) -> List<Contact> {
   var chosen = List<Contact>()
   for peer in ranked {
     if @tally.holders.size + chosen.size >= @tally.required { break }
-    is_new = not @responses.has(peer.address) and chosen.all(other => other.id != peer.id)
+    is_new = not @responses.has(peer) and chosen.all(other => other.id != peer.id)
     if is_new and @tally.has_place_for(peer) { chosen.push(peer) }
   }
 
@@ -98,7 +98,7 @@ fn Placement.next_peers(self, ranked: [Contact]) -> List<Contact> {
 }
 
 fn Placement.record(edit self, peer: Contact, response: Response) {
-  @responses[peer.address] = response
+  @responses[peer] = response
   match response {
     :had_it(receipt) | :took_it(receipt) => @tally.count(peer, receipt)
     :unreadable => @obstacle = :unreadable

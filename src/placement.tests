@@ -110,3 +110,10 @@ test "a file looks for itself if the peers that it was told of won't do" {
   for number in 2..16 { Network.peers[address_of(number)].room = 0 }
   expect place(parcel_for(id_of(13)), usual_policy).numbers() == [1, 29, 28]
 }
+
+test "a peer that has taken over another's address is offered the file in its own right" {
+  start_network(3)
+  _ = place_file()
+  Network.peers[address_of(2)] = FakePeer { id: id_of(9) }
+  expect place(parcel_for(id_of(1)), usual_policy).numbers() == [1, 3, 9]
+}
