@@ -8,6 +8,7 @@ import settings
 import system
 import web { Http }
 import ./contact { Address }
+import ./directory { Known }
 import ./handover
 import ./http_network { HttpNetwork }
 import ./id { Id }
@@ -15,12 +16,19 @@ import ./inventory
 import ./network { Network }
 import ./placement { Placement }
 import ./policy { Count, Policy }
+import ./questions
 import ./report
 import ./search
 import ./tally { Tally }
 
 // Holders are only counted where that's proved to take the peer's own answer.
 claim never uses Tally.count except [Placement.offer_in_turn]
+
+// Nor does anyone become alive, except on an answer from its address that gave its identifier.
+claim never uses Known.note_answer except [questions.ask_nearest, questions.ask_holds]
+
+// Files are only ever read.
+claim never uses files except [files.read]
 
 // The work and the verdict go by what the user asked for.
 claim before handover.hand_over(_, _, policy) { is_as_asked(policy) }
@@ -91,6 +99,13 @@ fn run(options: Options) -> Bool {
 }
 
 fn retire(folder: Path, seeds: [Address], policy: Policy) -> Bool {
+  // The folder is looked at again once the files are handed over, and the verdict goes by that.
+  claim before inventory.mark_changes(checked, _) {
+    checked == folder and handover.hand_over returned _
+  }
+
+  claim before report.is_safe_to_leave(_, _, _) { inventory.mark_changes returned _ }
+
   var stock = inventory.take_stock(folder) catch e { fail Failure.unreadable_folder(e) }
   outcome = handover.hand_over(inventory.parcels_in(stock), seeds, policy)
   inventory.mark_changes(folder, edit stock) catch e { fail Failure.unreadable_folder(e) }

@@ -35,6 +35,17 @@ fn with_patience<T: Owned>(address: Address, ask: fn() -> T?) -> T? {
 }
 
 pub fn ask_nearest(address: Address, key: Id, count: Size) -> Referral? {
+  // The answer is one that came from this address, and only its speaker becomes alive.
+  claim if result is some(referral) {
+    Network.nearest(address, key, count) returned :ok(some(referral))
+  }
+
+  claim before Known.note_answer(speaker) {
+    any Network.nearest(asked, _, _) returned answer {
+      asked == speaker.address and answer is :ok(some(referral)) and referral.id == speaker.id
+    }
+  }
+
   // Whoever answered is noted as being at that address now. If nobody did, it's noted as silent.
   claim match result {
     some(referral) => Known.note_answer(Contact { id: referral.id, address }) called
@@ -51,6 +62,14 @@ pub fn ask_nearest(address: Address, key: Id, count: Size) -> Referral? {
 }
 
 pub fn ask_holds(address: Address, key: Id) -> Receipt? {
+  // The receipt is one that came from this address, and only its speaker becomes alive.
+  claim if result is some(receipt) { Network.holds(address, key) returned :ok(some(receipt)) }
+  claim before Known.note_answer(speaker) {
+    any Network.holds(asked, _) returned answer {
+      asked == speaker.address and answer is :ok(some(receipt)) and receipt.id == speaker.id
+    }
+  }
+
   receipt = try with_patience(address, () => {
     if Network.holds(address, key) is :ok(answer) { answer } else { none }
   })

@@ -24,6 +24,12 @@ pub fn look_up(key: Id, width: Size, policy: Policy) -> Lookup {
 }
 
 fn keep_asking(key: Id, width: Size, heard: tasks.Notify) {
+  // Only the address that the lookup picked is asked, and the lookup hears just what it answered.
+  claim before questions.ask_nearest(address, _, _) { last Current.next() returned :ask(address) }
+  claim before Current.hear(address, answer) {
+    last questions.ask_nearest(address, key, width) returned answer
+  }
+
   loop {
     match Current.next() {
       :ask(address) => {
