@@ -1,5 +1,5 @@
 // What this run has learned about the network. The work on every file shares it, through `Known`.
-import ./contact { Address, Contact }
+import ./contact { Address, Contact, is_ranked }
 import ./id { Id }
 import ./region { Region }
 
@@ -83,6 +83,7 @@ fn Directory.note_full(edit self, address: Address, size: Size) {
 
 // The nearest living peers to `key`, in order, as far as earlier lookups have settled them.
 fn Directory.surveyed_near(self, key: Id) -> List<Contact> {
+  claim is_ranked(result, key)
   claim result.is_empty()
     or any known in @regions { known.covers(key) and is_permutation(result, known.living) }
 

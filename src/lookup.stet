@@ -76,6 +76,9 @@ pub fn Lookup.next(edit self) -> Step {
     and @answered == old @answered
     and @max_questions == old @max_questions
 
+  // Nobody is told to wait unless a question is open.
+  claim if result is :wait { not @awaited.is_empty() }
+
   // It only stops once nothing is left to ask, or it has run out of questions.
   claim if result is :stop {
     @awaited.is_empty() and (@is_complete() or @asked.size == @max_questions)
@@ -99,6 +102,7 @@ pub fn Lookup.hear(edit self, address: Address, answer: Referral?) {
   }
 
   claim @asked == old @asked and @max_questions == old @max_questions
+  claim not @awaited.has(address)
   claim keeps_nearest(@window, old @window, @key, @width)
   claim if answer is some(referral) { keeps_nearest(@window, referral.contacts, @key, @width) }
 

@@ -12,6 +12,7 @@ pub type Response = had_it(Receipt) | took_it(Receipt) | full | refused | silent
 // Sends the file only if the peer lacks it. Whatever an upload seemed to do, the peer is asked
 // again afterward, and only that answer counts.
 pub fn offer(peer: Contact, parcel: Parcel) -> Response {
+  claim Network.store.calls.size <= 3
   claim if result is :had_it(receipt) | :took_it(receipt) {
     questions.ask_holds(peer.address, parcel.content.key) returned some(receipt)
   }

@@ -2,6 +2,7 @@
 import tasks
 import ./contact { Contact }
 import ./directory { Known }
+import ./lookup { Lookup }
 import ./network { Parcel }
 import ./offer { Response }
 import ./policy { Policy }
@@ -30,6 +31,17 @@ pub fn Placement.new(parcel: Parcel, policy: Policy) -> Placement {
 
 // Goes on until the file is safe, or there's nobody left to try.
 pub fn Placement.find_holders(edit self, policy: Policy) {
+  // The peers come from a lookup or a region for this file's key, and both give them nearest first.
+  claim before search.look_up(sought, _, _) { sought == (old @parcel).content.key }
+  claim before Placement.offer_in_turn(_, ranked) {
+    Known.surveyed_near((old @parcel).content.key) returned ranked
+      or Lookup.living(_) returned ranked
+  }
+
+  // A lookup that was cut short is neither used nor kept for other files.
+  claim before Lookup.living(found) { found.is_complete() }
+  claim before Region.surveyed_by(found) { found.is_complete() }
+
   key = @parcel.content.key
 
   // Most files are near one that has been looked up already, and need no lookup of their own.
@@ -37,6 +49,8 @@ pub fn Placement.find_holders(edit self, policy: Policy) {
 
   var width: Size = first_width
   while not @is_over() {
+    decreases if @obstacle is none { 1 + max(policy.max_peers - width, 0) } else { 0 }
+
     // An unfinished lookup may have found only far peers, where nobody would look for the file.
     found = search.look_up(key, width, policy)
     if found.is_complete() {
@@ -87,6 +101,20 @@ fn Placement.offer_in_turn(edit self, ranked: [Contact]) {
 }
 
 fn Placement.next_peers(self, ranked: [Contact]) -> List<Contact> {
+  claim result.is_empty() or @tally.holders.size + result.size <= @tally.required
+  claim every peer in result {
+    ranked.has(peer) and not @responses.has(peer) and peer.id != @tally.leaver
+  }
+
+  // A peer that could add a copy and hasn't been tried is only left out for enough nearer ones.
+  claim every i, peer in ranked {
+    @responses.has(peer)
+      or not @tally.has_place_for(peer)
+      or result.any(chosen => chosen.id == peer.id)
+      or @tally.holders.size + result.size >= @tally.required
+        and every chosen in result { ranked[..i].has(chosen) }
+  }
+
   var chosen = List<Contact>()
   for peer in ranked {
     if @tally.holders.size + chosen.size >= @tally.required { break }

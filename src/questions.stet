@@ -35,6 +35,8 @@ fn with_patience<T: Owned>(address: Address, ask: fn() -> T?) -> T? {
 }
 
 pub fn ask_nearest(address: Address, key: Id, count: Size) -> Referral? {
+  claim Network.nearest.calls.size <= 5
+
   // The answer is one that came from this address, and only its speaker becomes alive.
   claim if result is some(referral) {
     Network.nearest(address, key, count) returned :ok(some(referral))
@@ -62,6 +64,8 @@ pub fn ask_nearest(address: Address, key: Id, count: Size) -> Referral? {
 }
 
 pub fn ask_holds(address: Address, key: Id) -> Receipt? {
+  claim Network.holds.calls.size <= 5
+
   // The receipt is one that came from this address, and only its speaker becomes alive.
   claim if result is some(receipt) { Network.holds(address, key) returned :ok(some(receipt)) }
   claim before Known.note_answer(speaker) {
