@@ -44,8 +44,12 @@ pub fn hand_over(parcels: [Parcel], seeds: [Address], policy: Policy) -> Outcome
 
 // Places the files, and then again those that have lost a holder meanwhile.
 fn place_in_rounds(parcels: [Parcel], policy: Policy) -> Map<Id, Placement> {
-  // The roll is called after the last file is placed.
+  // The roll is called after the last file is placed, and has the holders of earlier rounds too.
   claim after place_all(_, _) returned _ { call_roll called }
+  claim before Placement.drop_departed(placement, _) {
+    last call_roll(addresses, _) returned _
+      and every holder in placement.tally.holders { addresses.has(holder.address) }
+  }
 
   // Each holder was then among the living, under its own identifier and at its own address.
   claim every _, placement in result {
@@ -103,6 +107,8 @@ fn holder_addresses(placements: Map<Id, Placement>) -> Set<Address> {
 
 // Finds out who is at each address now. Any question would do, so this asks the smallest.
 fn call_roll(addresses: Set<Address>, policy: Policy) {
+  claim every address in addresses { questions.ask_nearest(address, _, _) returned _ }
+
   _ = tasks.map(
     addresses.keys(),
     max_tasks: policy.jobs,

@@ -33,6 +33,13 @@ test "files with the same bytes are sent once" {
   expect Network.store.calls.size == 3
 }
 
+test "files whose keys differ only in the last bit are both handed over" {
+  Network.add_group([1, 2, 3])
+  parcels = [parcel_for(Id { words: [0, 0, 0, 0] }), parcel_for(Id { words: [0, 0, 0, 1] })]
+  _ = hand_over(parcels, [address_of(1)], usual_policy)
+  expect Network.peers.all((_, there) => there.files.size == 2)
+}
+
 test "as many files are worked on at a time as there are jobs" {
   sim.set_max_delay(0ms)
   Network.add(1, [])
@@ -103,6 +110,36 @@ test "every holder of every file is checked, however early it confirmed" {
   Network.peers[address_of(departing)].storing = :confirms_and_dies
   outcome = hand_over_keys([0, 16], Policy { ..usual_policy, jobs: 1 })
   expect outcome.holders_of(0) == first and outcome.holders_of(16) == second
+}
+
+test "a file that was safe after one round is checked again after the next" {
+  Network.add_group([1, 2, 3])
+  Network.peers[address_of(1)].storing = :confirms_and_dies
+
+  // Peer 2 leaves while file 1 is being placed again, when only file 2 still counts on it.
+  (outcome, _) = tasks.all(
+    () => {
+      with Network = Slow {} { hand_over_keys([1, 2], Policy { ..usual_policy, copies: 1 }) }
+    },
+    () => {
+      while Network.store.calls.size < 3 { _ = tasks.sleep(100ms) }
+      Network.peers[address_of(2)].is_silent = true
+    },
+  )
+  expect outcome.holders_of(1) == [3] and outcome.holders_of(2) == [3]
+}
+
+test "the roll call reaches every address, as many at a time as there are jobs" {
+  sim.set_max_delay(0ms)
+  numbers = List.filled_by(120, i => i + 1)
+  for number in numbers { Network.add(number, []) }
+  jobs = each(1, 8)
+
+  with Network = Slow {}, Known = Directory.new() {
+    addresses = Set.of(numbers.map(number => address_of(number)))
+    expect seconds_for(() => call_roll(addresses, Policy { ..usual_policy, jobs })) == 120 / jobs
+    expect Known.living().size == 120
+  }
 }
 
 test "if holders keep leaving, the run ends, and none of them counts" {

@@ -30,6 +30,13 @@ test "a report names each file's holders, and puts the unsafe ones last" {
     """
 }
 
+test "a holder that left before the end isn't reported as a copy" {
+  Network.add_group([1, 2, 3])
+  Network.peers[address_of(2)].storing = :confirms_and_dies
+  expect report_on([("a", file(0))])
+    .starts_with("NOT SAFE  a: 2 of 3 copies on 01000000 03000000, 2 sent, 1 went silent\n")
+}
+
 test "anything that can't be handed over makes leaving unsafe" {
   Network.add_group([1, 2, 3])
   (holding, words) = each(
