@@ -42,6 +42,9 @@ pub fn Placement.find_holders(edit self, policy: Policy) {
   claim before Lookup.living(found) { found.is_complete() }
   claim before Region.surveyed_by(found) { found.is_complete() }
 
+  // The widening doesn't go on for good.
+  claim search.look_up.calls.size <= policy.max_peers
+
   key = @parcel.content.key
 
   // Most files are near one that has been looked up already, and need no lookup of their own.
@@ -49,7 +52,8 @@ pub fn Placement.find_holders(edit self, policy: Policy) {
 
   var width: Size = first_width
   while not @is_over() {
-    decreases if @obstacle is none { 1 + max(policy.max_peers - width, 0) } else { 0 }
+    invariant search.look_up.calls.size <= policy.max_peers
+    invariant @obstacle is not none or search.look_up.calls.size < min(width, policy.max_peers)
 
     // An unfinished lookup may have found only far peers, where nobody would look for the file.
     found = search.look_up(key, width, policy)

@@ -1,5 +1,6 @@
+import sim
 import ./directory { Directory, Known }
-import ./fake_network { FakeNetwork, FakePeer }
+import ./fake_network { FakeNetwork, FakePeer, Slow, seconds_for }
 import ./network { Network }
 import ./samples { address_of, id_of, numbers_of, parcel_for, peer, usual_policy }
 
@@ -48,6 +49,23 @@ test "the lookup widens past more useless peers than one referral names" {
   }
 
   expect place_file().numbers() == [51, 52, 53]
+}
+
+test "the lookup widens as far as the limit lets it" {
+  start_network(200)
+  for number in 1..=190 { Network.peers[address_of(number)].room = 0 }
+  expect place_file().numbers() == [191, 192, 193]
+}
+
+test "a file is offered to all of its peers at once" {
+  sim.set_max_delay(0ms)
+  start_network(3)
+  _ = place_file()
+
+  // Each peer is asked before the upload and after it.
+  with Network = Slow {} {
+    expect seconds_for(() => { _ = place(parcel_for(id_of(1)), usual_policy) }) == 2
+  }
 }
 
 test "more copies can be asked for than a lookup's usual width" {
