@@ -51,10 +51,21 @@ test "a receipt has a size only if the peer has the file" {
   expect Network.holds(address_of(1), id_of(0)) is :ok(some(receipt)) and receipt.size == size
 }
 
+test "a receipt has the peer's own words, and not what it was asked" {
+  web.Http.replies.push(
+    web.reply(200, "\{\"id\":\"{id_of(2)}\",\"key\":\"{id_of(9)}\",\"size\":3}")
+  )
+  expect Network.holds(address_of(1), id_of(0))
+    == :ok(Receipt { id: id_of(2), key: id_of(9), size: 3 })
+  expect web.Http.sent[0].url == "http://peer1.example:80/holds/{id_of(0)}"
+}
+
 test "an error or nonsense is no answer" {
   good = "\{\"id\":\"{id_of(1)}\",\"key\":\"{id_of(0)}\",\"size\":3}"
   reply = each(
     web.reply(500, good),
+    web.reply(302, good),
+    web.reply(202, good),
     web.reply(200, "<html>"),
     web.reply(200, "\{}"),
     web.reply(200, good.replace(":3", ":-3")),
@@ -74,6 +85,8 @@ fn saved_parcel(text: Str = "abc") -> Parcel {
 test "an upload's status says how it went" {
   (status, upload) = each(
     (u16(201), Upload.accepted),
+    (200, :accepted),
+    (204, :accepted),
     (507, :full),
     (413, :full),
     (400, :refused),

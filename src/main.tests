@@ -22,10 +22,16 @@ shared type Swarm {
   upload_delay_ms: Int = 0,                 // before those peers say so
   delay_ms: Int = 0,                        // before each referral
   questions: List<Question> = [],           // the calls for referrals so far
+  redirects: Map<Text, Text> = Map(),       // to whom a peer sends its callers on
 }
 
 Swarm is Peers {
   fn respond(edit self, request: PeerRequest) -> FakeResponse {
+    if @redirects.get(request.peer) is some(other) {
+      location = "{@urls[other]}/{request.route[1..].join("/")}"
+      return FakeResponse { status: 307, headers: [("location", location)] }
+    }
+
     own_id = id_named(request.peer)
     match request.route {
       ["GET", "nearest", key] => {
@@ -111,6 +117,14 @@ test "a peer that hangs, drops calls, is down or only gives errors is worked aro
     set_peer("186", each(:stall, :drop, :down, :status(500), :status(404)))
     expect run_command(command()).exit_code == 0
     expect holders_of("abc") == ["129", "200"] and holders_of("") == ["129", "200"]
+  })
+}
+
+test "an address that only redirects to a peer hasn't answered" {
+  with_swarm(() => {
+    Peers.redirects["186"] = "129"
+    expect run_command(command()).stdout.contains("3 other peers answered, and 1 address didn't")
+    expect holders_of("abc") == ["129", "200"]
   })
 }
 
@@ -260,9 +274,10 @@ test "any one --peer that answers is enough" {
 }
 
 test "a private --peer needs no --allow" {
+  option = each("", "--allow other.example")
   with_swarm(() => {
     Peers.urls["1"] = peer_address("1").replace("127.0.0.1", "localhost")
-    expect run_command(command().replace("127.0.0.1", "localhost")).exit_code == 0
+    expect run_command(command(option).replace("127.0.0.1", "localhost")).exit_code == 0
   })
 }
 
