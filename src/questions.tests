@@ -1,13 +1,14 @@
+import sim
 import ./directory { Directory }
-import ./fake_network { FakeNetwork }
+import ./fake_network { FakeNetwork, seconds_for }
 import ./samples { address_of, id_of, peer }
 
 with Network = FakeNetwork {}, Known = Directory.new()
 
 test "whoever answers is alive, and those that it mentions are only known" {
-  Network.add(1, [2])
-  expect ask_nearest(address_of(1), id_of(0), 20)?.contacts == [peer(2)]
-  expect Known.contacts() == [peer(1), peer(2)]
+  Network.add(1, [2, 3])
+  expect ask_nearest(address_of(1), id_of(0), 20)?.contacts == [peer(2), peer(3)]
+  expect Known.contacts() == [peer(1), peer(2), peer(3)]
   expect Known.living() == Set.of([peer(1)])
 }
 
@@ -29,6 +30,22 @@ test "a peer that has answered may miss four questions in a row, but not five" {
   Network.peers[address_of(1)].misses = 5
   expect ask_holds(address_of(1), id_of(0)) is none
   expect Known.living().is_empty()
+}
+
+test "the tries are spread over three seconds, so a short outage doesn't silence a peer" {
+  sim.set_max_delay(0ms)
+  Network.add(1, [])
+  _ = ask_holds(address_of(1), id_of(0))
+
+  Network.peers[address_of(1)].misses = 4
+  expect seconds_for(() => { _ = ask_holds(address_of(1), id_of(0)) }) == 3
+}
+
+test "a mention doesn't bring a silent peer back" {
+  Network.add(1, [2])
+  _ = ask_holds(address_of(2), id_of(0))
+  _ = ask_nearest(address_of(1), id_of(0), 20)
+  expect Known.standing(address_of(2)) == :silent
 }
 
 test "a peer that another has replaced is no longer alive" {

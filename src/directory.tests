@@ -1,0 +1,32 @@
+import ./lookup { Lookup, Referral }
+import ./samples { address_of, id_of, numbers_of, peer }
+
+// What a lookup for key 0 settles if it asks these peers, who all answer.
+fn region_of(numbers: [Int], width: Size) -> Region {
+  var lookup = Lookup.new(id_of(0), id_of(255), width, 100, numbers.map(number => peer(number)))
+  for number in numbers.first_items(width) {
+    expect lookup.next() == :ask(address_of(number))
+    lookup.hear(address_of(number), Referral { id: id_of(number), contacts: [] })
+  }
+
+  Region.surveyed_by(lookup)
+}
+
+test "of two lookups around a key, the wider one is reused, whichever came first" {
+  narrow = region_of([1, 2, 4, 8], width: 3)
+  wide = region_of([1, 2, 4, 8], width: 4)
+  var directory = Directory.new()
+  for region in each([narrow, wide], [wide, narrow]) { directory.note_region(region) }
+
+  expect numbers_of(directory.surveyed_near(id_of(3))) == [2, 1, 4]
+  expect directory.surveyed_near(id_of(8)).is_empty()
+}
+
+test "a full peer is only sent files smaller than any that it had no room for" {
+  var directory = Directory.new()
+  for size in each([10, 20], [20, 10]) { directory.note_full(address_of(1), size) }
+
+  expect directory.may_have_room(address_of(1), 9)
+  expect not directory.may_have_room(address_of(1), 10)
+  expect directory.may_have_room(address_of(2), 20)
+}
