@@ -2,7 +2,7 @@ import random
 import sha256
 import sim
 import ./contact { Contact }
-import ./fake_network { FakeNetwork, FakePeer, Slow, plain_distance, seconds_for }
+import ./fake_network { FakeNetwork, FakePeer, Slow, Storing, plain_distance, seconds_for }
 import ./network { Network }
 import ./samples { address_of, id_of, numbers_of, parcel_for, usual_policy }
 
@@ -219,5 +219,55 @@ test "each file ends up on just the nearest peers that are alive and have room" 
     expect Set.of(tally.holders) == expected
     expect tally.is_safe() == (willing.size >= copies)
     expect Set.of(everyone.filter(peer => Network.peers[peer.address].files.has(key))) == expected
+  }
+}
+
+// ## Among unruly peers
+
+// With so few, peers often share an identifier, have the leaver's, or are named wrongly.
+type Few = Int where 0 <= it < 6
+type Unruly = List<UnrulyPeer> where it.size <= 6
+
+data UnrulyPeer {
+  id: Few,
+  mentions: List<(Few, Few)>,  // an identifier, and the address that it's said to be at
+  storing: Storing,
+  misses: Few,
+  room_in_files: Few,
+  is_replaced: Bool,
+}
+
+fn UnrulyPeer.fake(self) -> FakePeer {
+  FakePeer {
+    id: id_of(@id),
+    knows: @mentions.map(((id, at)) => Contact { id: id_of(id), address: address_of(at) }),
+    storing: @storing,
+    misses: @misses / 2,
+    room: 10 * @room_in_files,
+    successor: if @is_replaced { id_of((@id + 1) % 6) } else { none },
+  }
+}
+
+test "whatever peers say and do, the run ends, and each copy that's counted is really there" (
+  peers: Unruly,
+  leaver: Few,
+  copies: FewCopies,
+) {
+  for at, unruly in peers { Network.peers[address_of(at)] = unruly.fake() }
+  parcels = [0, 3, 5].map(key => parcel_for(id_of(key)))
+  seeds = [address_of(0), address_of(1), address_of(2)]
+  outcome = hand_over(parcels, seeds, Policy { ..usual_policy, leaver: id_of(leaver), copies })
+
+  expect outcome.placements.size == 3
+  for key, placement in outcome.placements {
+    // These are the peers that would still have the file once the leaver is switched off.
+    keepers = Network.peers.filter_map((address, there) => {
+      is_keeper = there.files.has(key) and not there.is_silent and there.id != id_of(leaver)
+      if is_keeper { Contact { id: there.id, address } } else { none }
+    })
+
+    holders = placement.tally.holders
+    expect holders.all(holder => keepers.has(holder))
+    expect Set.of(holders.map(holder => holder.id)).size == holders.size
   }
 }
