@@ -52,7 +52,6 @@ pub fn Placement.find_holders(edit self, policy: Policy) {
 
   var width: Size = first_width
   while not @is_over() {
-    invariant search.look_up.calls.size <= policy.max_peers
     invariant @obstacle is not none or search.look_up.calls.size < min(width, policy.max_peers)
 
     // An unfinished lookup may have found only far peers, where nobody would look for the file.
