@@ -8,6 +8,9 @@
   One machine that answers at several addresses, under several identifiers, counts as several peers.
 - **What if two volunteers leave at once?** Each may count the other as a holder. The protocol
   expects a peer that is leaving to stop confirming files, and this command can't make it do so.
+- **Should the last check ask for each file again?** It only asks who is at each holder's address,
+  so a peer that confirms a file and then loses it, but keeps its identifier, still counts. Asking
+  again would cost a question for each copy. A second run does ask.
 
 ## Rules that must always hold
 
@@ -28,12 +31,14 @@
 - A folder with no files is safe to leave, and no peer is called.
 - A copy on a farther peer doesn't save a nearer one from being sent the file.
 - An address that has never answered is tried twice, and one that has is tried five times in a row.
-  After that it's silent for the rest of the run. An error or a senseless answer counts as silence.
+  After that it's silent for the rest of the run. An error, a redirect or a senseless answer
+  counts as silence.
 - A peer is who it says it is, whatever a referral called it. A malformed referral is skipped.
 - An upload that breaks off is tried three times. It may stall for twelve times `--timeout`, and may
   take that long plus a second for each KiB.
 - A peer that had no room for a file is only sent smaller ones afterward.
-- A holder that has gone silent by the end is replaced. Files are placed three times at most.
+- A holder that has gone silent by the end is replaced, and so is one at whose address another
+  identifier answers. The newcomer is a peer like any other. Files are placed three times at most.
 - Never asking an address twice ends a circle of referrals, but not a chain of ever new addresses.
   `--max-peers` ends that, and also bounds how far a lookup widens past full or dead peers. A lookup
   that it cuts short places nothing, since the peers found so far may be the wrong ones.
