@@ -94,6 +94,14 @@ fn Placement.offer_in_turn(edit self, ranked: [Contact]) {
     questions.ask_holds(peer.address, _) returned some(receipt)
   }
 
+  // The file only goes to peers that were chosen from this ranking, and only those count as tried.
+  claim before Placement.next_peers(_, choices) { choices == ranked }
+  claim before offer.offer(peer, _) {
+    any Placement.next_peers(_, _) returned chosen { chosen.has(peer) }
+  }
+
+  claim before Placement.record(_, peer, response) { offer.offer(peer, _) returned response }
+
   while not @is_over() {
     peers = @next_peers(ranked)
     if peers.is_empty() { return }
