@@ -23,6 +23,7 @@ shared type Swarm {
   delay_ms: Int = 0,                        // before each referral
   questions: List<Question> = [],           // the calls for referrals so far
   redirects: Map<Text, Text> = Map(),       // to whom a peer sends its callers on
+  first_entries: List<Text> = [],           // what each referral has ahead of the five peers
 }
 
 Swarm is Peers {
@@ -39,10 +40,9 @@ Swarm is Peers {
 
         // A lookup asks for more peers than there are, so their order doesn't matter.
         peers = @urls.map((name, url) => "\{\"id\":\"{id_named(name)}\",\"url\":\"{url}\"}")
-        FakeResponse {
-          body: "\{\"id\":\"{own_id}\",\"peers\":[{peers.join(",")}]}",
-          delay_ms: @delay_ms,
-        }
+        count = request.query["count"].to_int() else panic("the count is a number")
+        entries = (@first_entries + peers).first_items(count).join(",")
+        FakeResponse { body: "\{\"id\":\"{own_id}\",\"peers\":[{entries}]}", delay_ms: @delay_ms }
       }
       ["GET", "holds", key] => {
         size = @stored.get((request.peer, key)).map(bytes => "{bytes}") else "null"
@@ -125,6 +125,17 @@ test "an address that only redirects to a peer hasn't answered" {
     Peers.redirects["186"] = "129"
     expect run_command(command()).stdout.contains("3 other peers answered, and 1 address didn't")
     expect holders_of("abc") == ["129", "200"]
+  })
+}
+
+test "referrals that we can't use don't hide the peers behind them" {
+  with_swarm(() => {
+    Peers.first_entries = List.filled_by(20, i => {
+      "\{\"id\":\"{key_of("abc").first_bytes(62)}{i.hex(2)}\",\"url\":\"udp://peer{i}.example\"}"
+    })
+
+    expect run_command(command("--copies 1")).exit_code == 0
+    expect holders_of("abc") == ["186"]
   })
 }
 
