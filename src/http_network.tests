@@ -11,8 +11,31 @@ fn mention(number: Int) -> Text {
   "\{\"id\":\"{id_of(number)}\",\"url\":\"http://peer{number}.example\"}"
 }
 
-fn reply_naming(mentions: [Text]) {
-  web.Http.replies.push(web.reply(200, "\{\"id\":\"{id_of(1)}\",\"peers\":[{mentions.join(",")}]}"))
+fn answer_naming(mentions: [Text]) -> web.SendResult {
+  web.reply(200, "\{\"id\":\"{id_of(1)}\",\"peers\":[{mentions.join(",")}]}")
+}
+
+fn reply_naming(mentions: [Text]) { web.Http.replies.push(answer_naming(mentions)) }
+
+// A peer that gives as many of its entries as it's asked for. They're listed nearest first, and it
+// sends them the other way round, since the protocol promises no order.
+data RoutingTable { entries: List<Text> }
+
+RoutingTable is web.Http {
+  fn send_public(
+    self,
+    url: Href,
+    _also: [Url],
+    _via: web.Route,
+    _request: web.Request,
+  ) -> web.Http.send_public {
+    count = (url.text().cut('=').1 else "").to_int() else panic("the URL ends with a count")
+    :ok(answer_naming(@entries.first_items(count).reversed()))
+  }
+
+  forward send, send_listed, count_try, new_call, read, write, finish, close
+  forward socket_headers, accept_socket, run_socket, receive, send_message, unsent_bytes
+  forward wait_until_sent, close_socket, wait_to_retry
 }
 
 test "a referral is read, without its bad entries or more than were asked for" {
@@ -41,6 +64,34 @@ test "an entry of the wrong shape is skipped, and doesn't make its peer silent" 
   reply_naming([mention(2), entry, mention(4)])
   expect Network.nearest(address_of(1), id_of(0), 20)
     == :ok(Referral { id: id_of(1), contacts: [peer(2), peer(4)] })
+}
+
+type Listing = once | twice | unusable
+type Listings = List<Listing> where it.size <= 60
+type Wanted = Int where 1 <= it <= 8
+
+test "whatever else a routing table has, a referral is its nearest usable contacts" (
+  listings: Listings,
+  count: Wanted,
+) {
+  var entries = List<Text>(), usable = List<Contact>()
+  for number, listing in listings {
+    entry = mention(number)
+    match listing {
+      :once => entries.push(entry)
+      :twice => entries.extend([entry, entry.replace(".example", ".EXAMPLE:80")])
+      :unusable => entries.push(entry.replace("http", "udp"))
+    }
+
+    if listing is not :unusable { usable.push(peer(number)) }
+  }
+
+  with web.Http = RoutingTable { entries } {
+    with Network = HttpNetwork { allowed: [], timeout: 5s } {
+      expect Network.nearest(address_of(1), id_of(0), count) is :ok(some(referral))
+        and Set.of(referral.contacts) == Set.of(usable.first_items(count))
+    }
+  }
 }
 
 test "a receipt has a size only if the peer has the file" {
