@@ -33,7 +33,8 @@
 - An address that has never answered is tried twice, and one that has is tried five times in a row.
   After that it's silent for the rest of the run. An error, a redirect or a senseless answer
   counts as silence.
-- A peer is who it says it is, whatever a referral called it. A malformed referral is skipped.
+- A peer is who it says it is, whatever a referral called it. A malformed or repeated referral is
+  skipped, and the peer is asked for more to make up the number, up to 5,120 entries.
 - An upload that breaks off is tried three times. It may stall for twelve times `--timeout`, and may
   take that long plus a second for each KiB.
 - A peer that had no room for a file is only sent smaller ones afterward.

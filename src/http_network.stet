@@ -14,6 +14,9 @@ const upload_patience = 12
 // An upload has to end some time, even if the peer takes a few bytes now and then.
 const min_bytes_per_second = 1024
 
+// A Kademlia routing table has at most 20 peers for each bit of an identifier.
+const max_table_size = 20 * 256
+
 // Referrals are strangers' words, so they only lead to public hosts and to those in `allowed`.
 pub data HttpNetwork { allowed: List<Url>, timeout: Duration }
 
@@ -23,11 +26,22 @@ data HoldsReply is Json { id: Id, key: Id, size: Size? }
 
 pub HttpNetwork is Network {
   fn nearest(self, address: Address, key: Id, count: Size) -> Network.nearest {
-    reply = @get<NearestReply>(address, "/nearest/{key}?count={count}") else return :ok(none)
+    var asked = count
+    loop {
+      reply = @get<NearestReply>(address, "/nearest/{key}?count={asked}") else return :ok(none)
 
-    // One bad entry in a routing table doesn't make the others useless.
-    contacts = reply.peers.first_items(count).filter_map(entry => read_contact(entry))
-    :ok(Referral { id: reply.id, contacts })
+      // One bad entry in a routing table doesn't make the others useless.
+      usable = reply.peers.first_items(asked).filter_map(entry => read_contact(entry))
+      contacts = lookup.nearest(usable, key, count)
+
+      // But it takes a good one's place, as a repeated entry does, so we ask for those behind it.
+      is_hiding_some = contacts.size < count and reply.peers.size >= asked
+      if not is_hiding_some or asked >= max_table_size {
+        return :ok(Referral { id: reply.id, contacts })
+      }
+
+      asked = min(asked * 4, max_table_size)
+    }
   }
 
   fn holds(self, address: Address, key: Id) -> Network.holds {

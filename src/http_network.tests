@@ -39,16 +39,24 @@ RoutingTable is web.Http {
 }
 
 test "a referral is read, without its bad entries or more than were asked for" {
-  reply_naming([
+  entries: List<Text> = [
     mention(2),
     `{"id":"12","url":"http://a.example"}`,
     mention(3).replace("example", "example/admin"),
     mention(4),
     mention(5),
-  ])
-  expect Network.nearest(address_of(1), id_of(0), 4)
+  ]
+  for _ in 0..2 { reply_naming(entries) }
+  expect Network.nearest(address_of(1), id_of(0), 2)
     == :ok(Referral { id: id_of(1), contacts: [peer(2), peer(4)] })
-  expect web.Http.sent[0].url == "http://peer1.example:80/nearest/{id_of(0)}?count=4"
+  expect web.Http.sent[0].url == "http://peer1.example:80/nearest/{id_of(0)}?count=2"
+}
+
+test "a peer with endless bad entries is only asked for so many, and has still answered" {
+  for _ in 0..5 { reply_naming(List.filled_by(6000, _ => "null")) }
+  expect Network.nearest(address_of(1), id_of(0), 20)
+    == :ok(Referral { id: id_of(1), contacts: [] })
+  expect web.Http.sent.size == 5
 }
 
 test "an entry of the wrong shape is skipped, and doesn't make its peer silent" {

@@ -54,7 +54,7 @@ spec fn keeps_nearest(window: [Contact], contacts: [Contact], key: Id, width: In
   }
 }
 
-fn nearest(contacts: [Contact], key: Id, count: Size) -> List<Contact> {
+pub fn nearest(contacts: [Contact], key: Id, count: Size) -> List<Contact> {
   claim is_ranked(result, key)
   claim keeps_nearest(result, contacts, key, count)
 

@@ -17,7 +17,8 @@ pub type Upload =
 
 // An error, or an answer that makes no sense, is none, just as silence is.
 pub port Network {
-  // Asks for the `count` peers that this one knows nearest to `key`.
+  // Asks for the `count` peers that this one knows nearest to `key`. Lookups rely on getting that
+  // many different contacts, and take fewer to mean that it knows no others.
   nearest(address: Address, key: Id, count: Size) within forever -> Referral?
 
   // Asks whether this peer has the file.
