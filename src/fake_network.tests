@@ -27,6 +27,8 @@ pub data FakePeer {
   misses: Int = 0,  // It leaves this many more questions unanswered.
   // This one takes over the address, with no files, once a file is confirmed.
   successor: Id? = none,
+  // It restarts under this identifier, with its files, once it has given a referral.
+  next_id: Id? = none,
 }
 
 pub shared type FakeNetwork { pub peers: Map<Address, FakePeer> = Map() }
@@ -57,10 +59,12 @@ pub fn plain_distance(a: Id, b: Id) -> List<u8> {
 pub FakeNetwork is Network {
   fn nearest(edit self, address: Address, key: Id, count: Size) -> Network.nearest {
     if not @answers(address) { return :ok(none) }
-    there = @peers[address]
+    edit there = @peers[address]
     var contacts = there.knows.sorted_by(known => plain_distance(known.id, key))
     contacts.truncate(count)
-    :ok(Referral { id: there.id, contacts })
+    referral = Referral { id: there.id, contacts }
+    if there.next_id.take() is some(id) { there.id = id }
+    :ok(referral)
   }
 
   fn holds(edit self, address: Address, key: Id) -> Network.holds {

@@ -160,6 +160,15 @@ test "the leaving peer will do as the only seed, though its nearest neighbor is 
   expect outcome.living_peers == 3
 }
 
+test "the leaving machine doesn't count after it has restarted under another identifier" {
+  Network.add_group([1, 2, 255])
+  Network.peers[address_of(255)].files[id_of(0)] = 10
+  Network.peers[address_of(255)].next_id = id_of(3)
+  outcome = hand_over([parcel_for(id_of(0))], [address_of(255)], usual_policy)
+  expect outcome.holders_of(0) == [1, 2]
+  expect outcome.living_peers == 2
+}
+
 // ## Against a model
 
 type PeerCount = Int where 2 <= it <= 150
