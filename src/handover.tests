@@ -280,3 +280,33 @@ test "whatever peers say and do, the run ends, and each copy that's counted is r
     expect Set.of(holders.map(holder => holder.id)).size == holders.size
   }
 }
+
+// Each peer's identifier, and the one that it restarts under.
+type Restarts = List<(Few, Few)> where it.size <= 6
+
+test "however peers restart, no address at which the leaver answered is given or counts a copy" (
+  restarts: Restarts,
+  leaver: Few,
+  copies: FewCopies,
+) {
+  for at, (first, next) in restarts {
+    Network.peers[address_of(at)] = FakePeer { id: id_of(first), next_id: id_of(next) }
+  }
+
+  // Every peer is a seed, so each answers under both of its identifiers.
+  policy = Policy { ..usual_policy, leaver: id_of(leaver), copies }
+  outcome = hand_over([parcel_for(id_of(0))], Network.peers.keys(), policy)
+
+  holders = outcome.placements[id_of(0)].tally.holders
+  var others = Set<Int>()
+  for at, (first, next) in restarts {
+    if first == leaver or next == leaver {
+      expect holders.all(holder => holder.address != address_of(at))
+      expect Network.peers[address_of(at)].files.is_empty()
+    } else {
+      others.add(next)
+    }
+  }
+
+  expect holders.size == min(copies, others.size)
+}
