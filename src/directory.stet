@@ -8,6 +8,7 @@ pub type Standing = untried | alive(Id) | silent
 pub shared port Known = Directory {
   contacts,
   standing,
+  is_leavers,
   living,
   silent_count,
   note_mentions,
@@ -20,16 +21,18 @@ pub shared port Known = Directory {
 }
 
 pub type Directory {
+  leaver: Id,
+  leavers_addresses: Set<Address> = Set(),
   heard_of: Set<Contact> = Set(),
   standings: Map<Address, Standing> = Map(),
   smallest_refused: Map<Address, Size> = Map(),
   regions: List<Region> = [],  // None of these overlap.
 }
 
-pub fn Directory.new() -> Directory {
-  claim result.standings.is_empty()
+pub fn Directory.new(leaver: Id) -> Directory {
+  claim result.standings.is_empty() and result.leaver == leaver
 
-  Directory {}
+  Directory { leaver }
 }
 
 // Everyone that we've heard of, alive or not.
@@ -37,11 +40,18 @@ fn Directory.contacts(self) -> List<Contact> { @heard_of.keys() }
 
 fn Directory.standing(self, address: Address) -> Standing { @standings.get(address) else :untried }
 
-// The peers that have answered for themselves, and haven't gone silent or been replaced since.
+// Whether the leaver has ever answered here. If it restarts under a new identifier, it's still the
+// machine that will be switched off.
+fn Directory.is_leavers(self, address: Address) -> Bool { @leavers_addresses.has(address) }
+
+// The other peers that have answered for themselves, and haven't gone silent or been replaced.
 fn Directory.living(self) -> Set<Contact> {
   claim every contact in result { @standing(contact.address) == :alive(contact.id) }
+  claim every contact in result { not @leavers_addresses.has(contact.address) }
 
-  @heard_of.filter(contact => @standing(contact.address) == :alive(contact.id))
+  @heard_of.filter(contact => {
+    @standing(contact.address) == :alive(contact.id) and not @is_leavers(contact.address)
+  })
 }
 
 fn Directory.silent_count(self) -> Int { @standings.count((_, standing) => standing is :silent) }
@@ -60,6 +70,13 @@ fn Directory.note_answer(edit self, speaker: Contact) {
       == if address == speaker.address { :alive(speaker.id) } else { (old self).standing(address) }
   }
 
+  // An address is the leaver's from its first answer there, whoever answers afterward.
+  claim every address: Address {
+    @leavers_addresses.has(address)
+      == ((old @leavers_addresses).has(address) or speaker == Contact { id: @leaver, address })
+  }
+
+  if speaker.id == @leaver { @leavers_addresses.add(speaker.address) }
   @heard_of.add(speaker)
   @standings[speaker.address] = :alive(speaker.id)
 }

@@ -15,7 +15,7 @@ fn region_of(numbers: [Int], width: Size) -> Region {
 test "of two lookups around a key, the wider one is reused, whichever came first" {
   narrow = region_of([1, 2, 4, 8], width: 3)
   wide = region_of([1, 2, 4, 8], width: 4)
-  var directory = Directory.new()
+  var directory = Directory.new(id_of(255))
   for region in each([narrow, wide], [wide, narrow]) { directory.note_region(region) }
 
   expect numbers_of(directory.surveyed_near(id_of(3))) == [2, 1, 4]
@@ -23,7 +23,7 @@ test "of two lookups around a key, the wider one is reused, whichever came first
 }
 
 test "a full peer is only sent files smaller than any that it had no room for" {
-  var directory = Directory.new()
+  var directory = Directory.new(id_of(255))
   for size in each([10, 20], [20, 10]) { directory.note_full(address_of(1), size) }
 
   expect directory.may_have_room(address_of(1), 9)

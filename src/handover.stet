@@ -32,11 +32,11 @@ pub fn hand_over(parcels: [Parcel], seeds: [Address], policy: Policy) -> Outcome
   // Files with the same bytes are one file to the network.
   distinct_parcels = Map.of(parcels, parcel => (parcel.content.key, parcel)).values()
 
-  with Known = Directory.new() {
+  with Known = Directory.new(policy.leaver) {
     if not distinct_parcels.is_empty() { call_roll(Set.of(seeds), policy) }
     Outcome {
       placements: place_in_rounds(distinct_parcels, policy),
-      living_peers: Known.living().count(peer => peer.id != policy.leaver),
+      living_peers: Known.living().size,
       silent_addresses: Known.silent_count(),
     }
   }

@@ -135,7 +135,7 @@ test "the roll call reaches every address, as many at a time as there are jobs" 
   for number in numbers { Network.add(number, []) }
   jobs = each(1, 8)
 
-  with Network = Slow {}, Known = Directory.new() {
+  with Network = Slow {}, Known = Directory.new(id_of(255)) {
     addresses = Set.of(numbers.map(number => address_of(number)))
     expect seconds_for(() => call_roll(addresses, Policy { ..usual_policy, jobs })) == 120 / jobs
     expect Known.living().size == 120

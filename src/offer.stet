@@ -7,7 +7,14 @@ import ./tally { Receipt }
 
 const max_uploads = 3
 
-pub type Response = had_it(Receipt) | took_it(Receipt) | full | refused | silent | unreadable
+pub type Response =
+  | had_it(Receipt)
+  | took_it(Receipt)
+  | full
+  | refused
+  | silent
+  | unreadable
+  | leaving  // It's our own machine, under another identifier.
 
 // Sends the file only if the peer lacks it. Whatever an upload seemed to do, the peer is asked
 // again afterward, and only that answer counts.
@@ -22,6 +29,7 @@ pub fn offer(peer: Contact, parcel: Parcel) -> Response {
   var last_upload: Upload? = none
   loop {
     receipt = questions.ask_holds(peer.address, content.key) else return :silent
+    if Known.is_leavers(peer.address) { return :leaving }
     if receipt.confirms(peer, content) {
       return if uploads == 0 { :had_it(receipt) } else { :took_it(receipt) }
     }

@@ -2,7 +2,7 @@ import ./directory { Directory }
 import ./fake_network { FakeNetwork, Storing }
 import ./samples { address_of, id_of, parcel_for, peer }
 
-with Network = one_peer(), Known = Directory.new()
+with Network = one_peer(), Known = Directory.new(id_of(255))
 
 fn one_peer() -> FakeNetwork {
   var network = FakeNetwork {}

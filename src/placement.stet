@@ -141,6 +141,6 @@ fn Placement.record(edit self, peer: Contact, response: Response) {
   match response {
     :had_it(receipt) | :took_it(receipt) => @tally.count(peer, receipt)
     :unreadable => @obstacle = :unreadable
-    :full | :refused | :silent => {}
+    :full | :refused | :silent | :leaving => {}
   }
 }

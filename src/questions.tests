@@ -3,7 +3,7 @@ import ./directory { Directory }
 import ./fake_network { FakeNetwork, seconds_for }
 import ./samples { address_of, id_of, peer }
 
-with Network = FakeNetwork {}, Known = Directory.new()
+with Network = FakeNetwork {}, Known = Directory.new(id_of(255))
 
 test "whoever answers is alive, and those that it mentions are only known" {
   Network.add(1, [2, 3])
