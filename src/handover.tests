@@ -169,6 +169,12 @@ test "the leaving machine doesn't count after it has restarted under another ide
   expect outcome.living_peers == 2
 }
 
+test "a peer with two addresses is one peer that answered" {
+  Network.add_group([1, 2, 3])
+  Network.peers[address_of(3)].id = id_of(1)
+  expect hand_over_keys([0]).living_peers == 2
+}
+
 // ## Against a model
 
 type PeerCount = Int where 2 <= it <= 150
