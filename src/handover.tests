@@ -315,4 +315,5 @@ test "however peers restart, no address at which the leaver answered is given or
   }
 
   expect holders.size == min(copies, others.size)
+  expect outcome.living_peers == others.size
 }
