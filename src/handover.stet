@@ -36,7 +36,7 @@ pub fn hand_over(parcels: [Parcel], seeds: [Address], policy: Policy) -> Outcome
     if not distinct_parcels.is_empty() { call_roll(Set.of(seeds), policy) }
     Outcome {
       placements: place_in_rounds(distinct_parcels, policy),
-      living_peers: Known.living().size,
+      living_peers: Set.of(Known.living().map(peer => peer.id)).size,
       silent_addresses: Known.silent_count(),
     }
   }
