@@ -1,5 +1,5 @@
 import ./directory { Directory }
-import ./fake_network { FakeNetwork, Storing }
+import ./fake_network { FakeNetwork, FakePeer, Storing }
 import ./samples { address_of, id_of, parcel_for, peer }
 
 with Network = one_peer(), Known = Directory.new(id_of(255))
@@ -64,4 +64,13 @@ test "nothing is sent to an address where another peer now answers" {
   Network.peers[address_of(1)].id = id_of(2)
   expect offer_file() == :refused
   expect Network.store never called
+}
+
+test "a peer that takes over a full one's address isn't taken for full" {
+  Network.peers[address_of(1)].room = 0
+  expect offer_file() == :full
+
+  newcomer = Contact { id: id_of(2), address: address_of(1) }
+  Network.peers[address_of(1)] = FakePeer { id: newcomer.id }
+  expect offer(newcomer, parcel_for(id_of(0))) is :took_it(_)
 }
