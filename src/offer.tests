@@ -74,3 +74,18 @@ test "a peer that takes over a full one's address isn't taken for full" {
   Network.peers[address_of(1)] = FakePeer { id: newcomer.id }
   expect offer(newcomer, parcel_for(id_of(0))) is :took_it(_)
 }
+
+test "whatever became of the files offered to a peer, its successor gets its own chance" (
+  storing: Storing,
+  room: u8,
+  earlier_sizes: List<u8>,
+  size: u8,
+) {
+  Network.peers[address_of(1)] = FakePeer { id: id_of(1), storing, room }
+  for number, earlier in earlier_sizes { _ = offer_file(number % 256, earlier) }
+
+  newcomer = Contact { id: id_of(2), address: address_of(1) }
+  Network.peers[address_of(1)] = FakePeer { id: newcomer.id }
+  Known.note_answer(newcomer)
+  expect offer(newcomer, parcel_for(id_of(0), size)) is :took_it(_)
+}
