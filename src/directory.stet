@@ -25,7 +25,7 @@ pub type Directory {
   leavers_addresses: Set<Address> = Set(),
   heard_of: Set<Contact> = Set(),
   standings: Map<Address, Standing> = Map(),
-  smallest_refused: Map<Address, Size> = Map(),
+  smallest_refused: Map<Contact, Size> = Map(),
   regions: List<Region> = [],  // None of these overlap.
 }
 
@@ -90,12 +90,12 @@ fn Directory.note_silence(edit self, silent: Address) {
 }
 
 // A peer that had no room for one file may still take a smaller one.
-fn Directory.may_have_room(self, address: Address, size: Size) -> Bool {
-  size < (@smallest_refused.get(address) else return true)
+fn Directory.may_have_room(self, peer: Contact, size: Size) -> Bool {
+  size < (@smallest_refused.get(peer) else return true)
 }
 
-fn Directory.note_full(edit self, address: Address, size: Size) {
-  if @may_have_room(address, size) { @smallest_refused[address] = size }
+fn Directory.note_full(edit self, peer: Contact, size: Size) {
+  if @may_have_room(peer, size) { @smallest_refused[peer] = size }
 }
 
 // The nearest living peers to `key`, in order, as far as earlier lookups have settled them.

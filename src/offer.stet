@@ -36,12 +36,12 @@ pub fn offer(peer: Contact, parcel: Parcel) -> Response {
 
     is_worth_sending = last_upload is none | some(:broke_off) and uploads < max_uploads
     if receipt.id != peer.id or not is_worth_sending { return :refused }
-    if not Known.may_have_room(peer.address, content.size) { return :full }
+    if not Known.may_have_room(peer, content.size) { return :full }
 
     upload = if Network.store(peer.address, parcel) is :ok(ended) { ended } else { :broke_off }
     match upload {
       :full => {
-        Known.note_full(peer.address, content.size)
+        Known.note_full(peer, content.size)
         return :full
       }
       :unreadable => return :unreadable
