@@ -10,6 +10,7 @@ import ./tally { Content, Receipt }
 pub type Storing =
   | properly
   | forgets
+  | evicts  // It drops its other files to keep this one.
   | refuses
   | loses_file
   | loses_reply
@@ -84,14 +85,15 @@ pub FakeNetwork is Network {
     edit there = @peers[address]
     Content { key, size } = parcel.content
     if size > there.room { return :ok(:full) }
-    if there.storing is :properly | :loses_reply | :confirms_and_dies {
+    if there.storing is :evicts { there.files.clear() }
+    if there.storing is :properly | :evicts | :loses_reply | :confirms_and_dies {
       there.files[key] = size
       there.room -= size
     }
 
     there.is_silent = there.storing is :dies
     :ok(match there.storing {
-      :properly | :forgets | :dies | :confirms_and_dies => :accepted
+      :properly | :forgets | :evicts | :dies | :confirms_and_dies => :accepted
       :refuses => :refused
       :loses_file | :loses_reply => :broke_off
       :unreadable => :unreadable

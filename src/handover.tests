@@ -73,6 +73,13 @@ test "a holder that leaves after it has confirmed is replaced" {
   expect hand_over_keys([0]).holders_of(0) == [1, 3, 4]
 }
 
+test "a holder that drops a file to make room for the next is replaced" {
+  Network.add_group([1, 2])
+  Network.peers[address_of(1)].storing = :evicts
+  outcome = hand_over_keys([0, 1], Policy { ..usual_policy, copies: 1, jobs: 1 })
+  expect outcome.holders_of(0) == [2] and outcome.holders_of(1) == [1]
+}
+
 test "a holder doesn't count once another peer answers at its address" {
   // The newcomer is a stranger, another of the file's holders, or the leaver.
   newcomer = each(99, 1, 255)
