@@ -256,7 +256,8 @@ data UnrulyPeer {
   storing: Storing,
   misses: Few,
   room_in_files: Few,
-  is_replaced: Bool,
+  successor: Few?,  // With its own identifier, this is a peer that loses its disk.
+  next_id: Few?,
 }
 
 fn UnrulyPeer.fake(self) -> FakePeer {
@@ -266,7 +267,8 @@ fn UnrulyPeer.fake(self) -> FakePeer {
     storing: @storing,
     misses: @misses / 2,
     room: 10 * @room_in_files,
-    successor: if @is_replaced { id_of((@id + 1) % 6) } else { none },
+    successor: @successor.map(id => id_of(id)),
+    next_id: @next_id.map(id => id_of(id)),
   }
 }
 
