@@ -8,9 +8,6 @@
   One machine that answers at several addresses, under several identifiers, counts as several peers.
 - **What if two volunteers leave at once?** Each may count the other as a holder. The protocol
   expects a peer that is leaving to stop confirming files, and this command can't make it do so.
-- **Should the last check ask for each file again?** It only asks who is at each holder's address,
-  so a peer that confirms a file and then loses it, but keeps its identifier, still counts. Asking
-  again would cost a question for each copy. A second run does ask.
 
 ## Rules that must always hold
 
@@ -41,7 +38,8 @@
   take that long plus a second for each KiB.
 - A peer that had no room for a file is only sent smaller ones afterward.
 - A holder that has gone silent by the end is replaced, and so is one at whose address another
-  identifier answers. The newcomer is a peer like any other. Files are placed three times at most.
+  identifier answers. The newcomer is a peer like any other. A holder that no longer has the file is
+  replaced too, and isn't sent it again in that run. Files are placed three times at most.
 - Never asking an address twice ends a circle of referrals, but not a chain of ever new addresses.
   `--max-peers` ends that, and also bounds how far a lookup widens past full or dead peers. A lookup
   that it cuts short places nothing, since the peers found so far may be the wrong ones.

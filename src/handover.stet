@@ -7,6 +7,7 @@ import ./network { Parcel }
 import ./placement { Placement }
 import ./policy { Policy }
 import ./questions
+import ./tally { Replica }
 
 // Peers that keep leaving mustn't keep the command running for good.
 const max_rounds = 3
@@ -46,7 +47,7 @@ pub fn hand_over(parcels: [Parcel], seeds: [Address], policy: Policy) -> Outcome
 fn place_in_rounds(parcels: [Parcel], policy: Policy) -> Map<Id, Placement> {
   // The roll is called after the last file is placed, and has the holders of earlier rounds too.
   claim after place_all(_, _) returned _ { call_roll called }
-  claim before Placement.drop_departed(placement, _) {
+  claim before Placement.drop_lost(placement, _, _) {
     last call_roll(addresses, _) returned _
       and every holder in placement.tally.holders { addresses.has(holder.address) }
   }
@@ -58,6 +59,15 @@ fn place_in_rounds(parcels: [Parcel], policy: Policy) -> Map<Id, Placement> {
     }
   }
 
+  // It had also confirmed the file once more, after the last upload to anyone.
+  claim after place_all(_, _) returned _ { confirm_again called }
+  claim every _, placement in result {
+    every holder in placement.tally.holders {
+      last confirm_again(_, _) returned confirmed
+        and confirmed.has(Replica { holder, content: placement.tally.content })
+    }
+  }
+
   var waiting = parcels.map(parcel => Placement.new(parcel, policy))
   var placements = Map<Id, Placement>()
   for _ in 0..max_rounds {
@@ -65,12 +75,14 @@ fn place_in_rounds(parcels: [Parcel], policy: Policy) -> Map<Id, Placement> {
     place_all(edit waiting, policy)
     for placement in waiting { placements[placement.tally.content.key] = placement }
 
-    // A long run outlasts some of the peers that confirmed a file early in it.
+    // A long run outlasts some of the copies that were confirmed early in it. Asking for them all
+    // takes a while too, so the quick roll call comes last.
+    confirmed = confirm_again(replicas_in(placements), policy)
     call_roll(holder_addresses(placements), policy)
     living = Known.living()
     waiting.clear()
     for _, edit placement in placements {
-      if placement.drop_departed(living) { waiting.push(placement) }
+      if placement.drop_lost(living, confirmed) { waiting.push(placement) }
     }
   }
 
@@ -90,6 +102,35 @@ fn place_all(edit placements: [Placement], policy: Policy) {
       },
     )
   }
+}
+
+fn replicas_in(placements: Map<Id, Placement>) -> List<Replica> {
+  placements.values().flat_map(placement => {
+    placement.tally.holders.map(holder => Replica { holder, content: placement.tally.content })
+  })
+}
+
+// Returns the replicas that are still there. Our own later uploads may have pushed some out.
+fn confirm_again(replicas: [Replica], policy: Policy) -> Set<Replica> {
+  claim every replica in result { is_still_held(replica) returned true }
+
+  answers = tasks.map(replicas, max_tasks: policy.jobs, replica => is_still_held(replica))
+  var confirmed = Set<Replica>()
+  for i, replica in replicas {
+    if answers[i] { confirmed.add(replica) }
+  }
+
+  confirmed
+}
+
+fn is_still_held(replica: Replica) -> Bool {
+  claim if result {
+    last questions.ask_holds(replica.holder.address, replica.content.key) returned some(receipt)
+      and receipt.confirms(replica.holder, replica.content)
+  }
+
+  receipt = questions.ask_holds(replica.holder.address, replica.content.key) else return false
+  receipt.confirms(replica.holder, replica.content)
 }
 
 fn holder_addresses(placements: Map<Id, Placement>) -> Set<Address> {

@@ -45,11 +45,11 @@ test "as many files are worked on at a time as there are jobs" {
   Network.add(1, [])
   jobs = each(1, 2, 4)
 
-  // Each file takes two questions. The greeting, the first lookups and the roll call take one each.
+  // A file takes three questions. The greeting, the first lookups and the roll call take one each.
   with Network = Slow {} {
     expect seconds_for(() => {
       _ = hand_over_keys([1, 2, 3, 4], Policy { ..usual_policy, copies: 1, jobs })
-    }) == 3 + 8 / jobs
+    }) == 3 + 12 / jobs
   }
 }
 
@@ -134,6 +134,23 @@ test "a file that was safe after one round is checked again after the next" {
     },
   )
   expect outcome.holders_of(1) == [3] and outcome.holders_of(2) == [3]
+}
+
+test "a holder that leaves while other copies are being confirmed again is replaced" {
+  Network.add_group([1, 2])
+  policy = Policy { ..usual_policy, copies: 1, jobs: 1 }
+
+  // Four questions place the two files, and the fifth confirms the first again.
+  (outcome, _) = tasks.all(
+    () => {
+      with Network = Slow {} { hand_over_keys([1, 2], policy) }
+    },
+    () => {
+      while Network.holds.calls.size < 5 { _ = tasks.sleep(100ms) }
+      Network.peers[address_of(1)].is_silent = true
+    },
+  )
+  expect outcome.holders_of(1) == [2]
 }
 
 test "the roll call reaches every address, as many at a time as there are jobs" {

@@ -15,6 +15,7 @@ pub type Response =
   | silent
   | unreadable
   | leaving  // It's our own machine, under another identifier.
+  | lost_it  // It confirmed the file, but no longer had it at the end.
 
 // Sends the file only if the peer lacks it. Whatever an upload seemed to do, the peer is asked
 // again afterward, and only that answer counts.

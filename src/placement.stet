@@ -9,7 +9,7 @@ import ./policy { Policy }
 import ./questions
 import ./region { Region }
 import ./search
-import ./tally { Tally }
+import ./tally { Replica, Tally }
 
 // Kademlia's k. A lookup looks this wide even for a few copies, since one that followed only the
 // nearest few peers would be misled by a single poor routing table.
@@ -72,16 +72,30 @@ pub fn Placement.find_holders(edit self, policy: Policy) {
   }
 }
 
-// Stops counting the holders that aren't among the living, and says whether there were any.
-pub fn Placement.drop_departed(edit self, living: Set<Contact>) -> Bool {
+// Stops counting the holders that aren't among the living or whose copies aren't among the
+// confirmed, and says whether there were any. One that lost the file isn't sent it again, which
+// might only push out another.
+pub fn Placement.drop_lost(edit self, living: Set<Contact>, confirmed: Set<Replica>) -> Bool {
   // It takes both the identifier and the address. Another peer that answers there won't do.
-  claim @tally.holders == (old @tally.holders).filter(holder => living.has(holder))
-  claim result == any holder in old @tally.holders { not living.has(holder) }
+  claim @tally.holders == (old @tally.holders).filter(holder => {
+    living.has(holder) and confirmed.has(Replica { holder, content: old @tally.content })
+  })
 
-  departed = @tally.holders.filter(holder => not living.has(holder))
-  for holder in departed { @responses[holder] = :silent }
-  @tally.keep_holders(living)
-  not departed.is_empty()
+  claim @tally.content == old @tally.content
+  claim result == any holder in old @tally.holders { not @tally.holders.has(holder) }
+
+  content = @tally.content
+  kept = Set.of(@tally.holders.filter(holder => {
+    living.has(holder) and confirmed.has(Replica { holder, content })
+  }))
+
+  lost = @tally.holders.filter(holder => not kept.has(holder))
+  for holder in lost {
+    @responses[holder] = if living.has(holder) { :lost_it } else { :silent }
+  }
+
+  @tally.keep_holders(kept)
+  not lost.is_empty()
 }
 
 fn Placement.is_over(self) -> Bool { @tally.is_safe() or @obstacle is not none }
@@ -141,6 +155,6 @@ fn Placement.record(edit self, peer: Contact, response: Response) {
   match response {
     :had_it(receipt) | :took_it(receipt) => @tally.count(peer, receipt)
     :unreadable => @obstacle = :unreadable
-    :full | :refused | :silent | :leaving => {}
+    :full | :refused | :silent | :leaving | :lost_it => {}
   }
 }

@@ -75,6 +75,7 @@ fn describe_placement(placement: Placement) -> Text {
     (responses.count(response => response is :full), "full"),
     (responses.count(response => response is :refused), "refused"),
     (responses.count(response => response is :silent), "went silent"),
+    (responses.count(response => response is :lost_it), "lost it"),
   ]
   for (count, word) in counts {
     if count > 0 { text += ", {count} {word}" }

@@ -37,6 +37,13 @@ test "a holder that left before the end isn't reported as a copy" {
     .starts_with("NOT SAFE  a: 2 of 3 copies on 01000000 03000000, 2 sent, 1 went silent\n")
 }
 
+test "nor is one that has lost the file, though it's still there" {
+  Network.add_group([1, 2, 3])
+  Network.peers[address_of(2)].successor = id_of(2)
+  expect report_on([("a", file(0))])
+    .starts_with("NOT SAFE  a: 2 of 3 copies on 01000000 03000000, 2 sent, 1 lost it\n")
+}
+
 test "anything that can't be handed over makes leaving unsafe" {
   Network.add_group([1, 2, 3])
   (holding, words) = each(

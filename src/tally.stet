@@ -9,6 +9,9 @@ pub data Content { key: Id, size: Size }
 // The peer `id` says how many bytes it keeps under `key`, or none if it doesn't have that file.
 pub data Receipt { id: Id, key: Id, size: Size? }
 
+// One peer's copy of one file.
+pub data Replica { holder: Contact, content: Content }
+
 pub type Tally {
   pub readonly content: Content,
   pub readonly leaver: Id,
@@ -63,10 +66,10 @@ pub fn Tally.count(edit self, peer: Contact, receipt: Receipt) {
 }
 
 // Stops counting the holders that are no longer there.
-pub fn Tally.keep_holders(edit self, living: Set<Contact>) {
-  claim @holders == (old @holders).filter(holder => living.has(holder))
+pub fn Tally.keep_holders(edit self, kept: Set<Contact>) {
+  claim @holders == (old @holders).filter(holder => kept.has(holder))
 
-  @holders.retain(holder => living.has(holder))
+  @holders.retain(holder => kept.has(holder))
 }
 
 pub fn Tally.is_safe(self) -> Bool {
