@@ -135,3 +135,13 @@ test "a peer that has taken over another's address is offered the file in its ow
   Network.peers[address_of(2)] = FakePeer { id: id_of(9) }
   expect place(parcel_for(id_of(1)), usual_policy).numbers() == [1, 3, 9]
 }
+
+test "a file isn't placed by an earlier lookup once a nearer peer has turned up" {
+  Network.add_group([4, 5, 6])
+  Known.note_mentions([peer(4)])
+  _ = place_file()
+
+  Network.add(1, [4])
+  _ = questions.ask_nearest(address_of(1), id_of(200), 20)
+  expect place(parcel_for(id_of(1)), usual_policy).numbers() == [1, 5, 4]
+}
