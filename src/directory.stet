@@ -104,6 +104,15 @@ fn Directory.surveyed_near(self, key: Id) -> List<Contact> {
   claim result.is_empty()
     or any known in @regions { known.covers(key) and is_permutation(result, known.living) }
 
+  // No nearer peer is passed over that's alive, or that we've heard of and haven't tried.
+  claim every other in @heard_of {
+    result.has(other)
+      or other.id == @leaver
+      or @leavers_addresses.has(other.address)
+      or @standings.get(other.address) is some(standing) and standing != :alive(other.id)
+      or every peer in result { key.distance_to(peer.id) < key.distance_to(other.id) }
+  }
+
   region = @regions.first_where(known => known.covers(key)) else return []
   region.ranked_for(key)
 }
