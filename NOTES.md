@@ -26,6 +26,7 @@
 - A link, a pipe, or a file or subfolder that can't be read makes leaving unsafe. So does a file that
   appears or changes during the run, going by its size, time and inode.
 - A folder with no files is safe to leave, and no peer is called.
+- A peer that turns up during the run is considered for the files that haven't been started.
 - A copy on a farther peer doesn't save a nearer one from being sent the file.
 - An address that has never answered is tried twice, and one that has is tried five times in a row.
   After that it's silent for the rest of the run. An error, a redirect or a senseless answer

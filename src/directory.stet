@@ -1,7 +1,7 @@
 // What this run has learned about the network. The work on every file shares it, through `Known`.
 import ./contact { Address, Contact, is_ranked }
 import ./id { Id }
-import ./region { Region }
+import ./region { Region, outsiders_are_farther }
 
 pub type Standing = untried | alive(Id) | silent
 
@@ -114,10 +114,35 @@ fn Directory.surveyed_near(self, key: Id) -> List<Contact> {
   }
 
   region = @regions.first_where(known => known.covers(key)) else return []
+  if @is_outdated(region) { return [] }
+
+  prove every other in @heard_of {
+    region.covers(other.id)
+      or every peer in region.living { key.distance_to(peer.id) < key.distance_to(other.id) }
+  } by {
+    if not region.covers(other.id) { outsiders_are_farther(region, key, other.id) }
+  }
+
   region.ranked_for(key)
 }
 
+// Whether someone who might take a file has turned up in the region, and its lookup missed them.
+fn Directory.is_outdated(self, region: Region) -> Bool {
+  @heard_of.any(other => {
+    region.covers(other.id) and not region.living.has(other) and @may_be_living(other)
+  })
+}
+
+fn Directory.may_be_living(self, contact: Contact) -> Bool {
+  standing = @standing(contact.address)
+  (standing is :untried or standing == :alive(contact.id))
+    and contact.id != @leaver
+    and not @is_leavers(contact.address)
+}
+
 fn Directory.note_region(edit self, take region: Region) {
+  // A wider region is the better one, unless it's no longer of use.
+  @regions = @regions.filter(known => not (known.is_around(region) and @is_outdated(known)))
   if region.living.is_empty()
       or @regions.any(known => known.is_around(region) and not region.is_around(known)) {
     return

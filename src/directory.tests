@@ -22,6 +22,26 @@ test "of two lookups around a key, the wider one is reused, whichever came first
   expect directory.surveyed_near(id_of(8)).is_empty()
 }
 
+test "a lookup that missed a peer gives way to one that didn't, even a narrower one" {
+  var directory = Directory.new(id_of(255))
+  directory.note_region(region_of([1, 2, 4, 8], width: 4))
+  directory.note_mentions([peer(3)])
+  expect directory.surveyed_near(id_of(3)).is_empty()
+
+  directory.note_region(region_of([1, 2, 3, 4], width: 4))
+  expect numbers_of(directory.surveyed_near(id_of(3))) == [3, 2, 1]
+}
+
+test "a lookup hasn't missed the leaver, the silent or the replaced" {
+  var directory = Directory.new(id_of(255))
+  directory.note_region(region_of([1, 2], width: 20))
+  directory.note_mentions([peer(3), Contact { id: id_of(4), address: address_of(1) }])
+  directory.note_silence(address_of(3))
+  for number in [1, 255] { directory.note_answer(peer(number)) }
+  directory.note_answer(Contact { id: id_of(5), address: address_of(255) })
+  expect numbers_of(directory.surveyed_near(id_of(3))) == [2, 1]
+}
+
 test "a full peer is only sent files smaller than any that it had no room for" {
   var directory = Directory.new(id_of(255))
   for size in each([10, 20], [20, 10]) { directory.note_full(peer(1), size) }
