@@ -6,6 +6,7 @@ import server/scenarios {
   CommandResult, FakeResponse, PeerRequest, Peers, main_host, peer_address, read_file, run_command,
   set_peer, start_command, wait, write_file,
 }
+import ./fake_network { seconds_for }
 import ./samples { id_of }
 
 with scenarios
@@ -146,6 +147,22 @@ test "a peer that is full or refuses is worked around" {
     expect run_command(command()).stdout
       .contains("a: 2 of 2 copies on 81000000 c8000000, 2 sent, {words}\n")
     expect holders_of("abc") == ["129", "200"]
+  })
+}
+
+// The whole minutes that it takes to offer the usual files and `count` more to every peer.
+fn minutes_for(count: Int) -> Int {
+  for number in 0..count { write_file("held/{number}", "file {number}") }
+  seconds_for(() => {
+    expect start_command(command("--copies 4 --jobs 1")).wait_for_exit(10h) == 1
+  }) / 60
+}
+
+test "a peer that hangs on uploads isn't waited for at every file" {
+  with_swarm(() => {
+    Peers.upload_statuses["186"] = 500
+    Peers.upload_delay_ms = 3_600_000
+    expect minutes_for(6) == 9  // Three files are tried three times each.
   })
 }
 
