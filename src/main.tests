@@ -25,6 +25,7 @@ shared type Swarm {
   questions: List<Question> = [],           // the calls for referrals so far
   redirects: Map<Text, Text> = Map(),       // to whom a peer sends its callers on
   first_entries: List<Text> = [],           // what each referral has ahead of the five peers
+  hangs: Map<Text, Text> = Map(),           // the kind of call that a peer never answers
 }
 
 Swarm is Peers {
@@ -32,6 +33,10 @@ Swarm is Peers {
     if @redirects.get(request.peer) is some(other) {
       location = "{@urls[other]}/{request.route[1..].join("/")}"
       return FakeResponse { status: 307, headers: [("location", location)] }
+    }
+
+    if @hangs.get(request.peer) is some(call) and request.route.has(call) {
+      return FakeResponse { status: 500, delay_ms: 3_600_000 }
     }
 
     own_id = id_named(request.peer)
@@ -160,9 +165,16 @@ fn minutes_for(count: Int) -> Int {
 
 test "a peer that hangs on uploads isn't waited for at every file" {
   with_swarm(() => {
-    Peers.upload_statuses["186"] = 500
-    Peers.upload_delay_ms = 3_600_000
+    Peers.hangs["186"] = "files"
     expect minutes_for(6) == 9  // Three files are tried three times each.
+  })
+}
+
+test "whichever call a peer hangs on, more files don't mean more waiting" {
+  call = each("nearest", "holds", "files")
+  with_swarm(() => {
+    Peers.hangs["186"] = call
+    expect minutes_for(2) == minutes_for(20)
   })
 }
 
