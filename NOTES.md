@@ -38,6 +38,8 @@
 - An upload that breaks off is tried three times. It may stall for twelve times `--timeout`, and may
   take that long plus a second for each KiB.
 - A peer that had no room for a file is only sent smaller ones afterward.
+- A peer isn't sent a file if it has stalled for good on three that were at most twice as large.
+  The report says that it refused.
 - A holder that has gone silent by the end is replaced, and so is one at whose address another
   identifier answers. The newcomer is a peer like any other. A holder that no longer has the file is
   replaced too, and isn't sent it again in that run. Files are placed three times at most.

@@ -3,6 +3,9 @@ import ./contact { Address, Contact, is_ranked }
 import ./id { Id }
 import ./region { Region, outsiders_are_farther }
 
+// A stalled upload costs minutes, so a peer only gets to hold up a few files.
+const max_stalled_files = 3
+
 pub type Standing = untried | alive(Id) | silent
 
 pub shared port Known = Directory {
@@ -16,6 +19,8 @@ pub shared port Known = Directory {
   note_silence,
   may_have_room,
   note_full,
+  would_stall,
+  note_stall,
   surveyed_near,
   note_region,
 }
@@ -26,6 +31,7 @@ pub type Directory {
   heard_of: Set<Contact> = Set(),
   standings: Map<Address, Standing> = Map(),
   smallest_refused: Map<Contact, Size> = Map(),
+  stalled_sizes: Map<Contact, List<Size>> = Map(),
   regions: List<Region> = [],  // None of these overlap.
 }
 
@@ -96,6 +102,17 @@ fn Directory.may_have_room(self, peer: Contact, size: Size) -> Bool {
 
 fn Directory.note_full(edit self, peer: Contact, size: Size) {
   if @may_have_room(peer, size) { @smallest_refused[peer] = size }
+}
+
+// A peer that hangs on large files may still take much smaller ones. If any smaller one would do,
+// files that came in falling sizes would each wait for it.
+fn Directory.would_stall(self, peer: Contact, size: Size) -> Bool {
+  sizes = @stalled_sizes.get(peer) else return false
+  sizes.count(stalled => stalled / 2 <= size) >= max_stalled_files
+}
+
+fn Directory.note_stall(edit self, peer: Contact, size: Size) {
+  @stalled_sizes.get_or_insert(peer, []).push(size)
 }
 
 // The nearest living peers to `key`, in order, as far as earlier lookups have settled them.

@@ -14,6 +14,7 @@ pub type Storing =
   | refuses
   | loses_file
   | loses_reply
+  | stalls
   | dies
   | confirms_and_dies
   | unreadable
@@ -96,6 +97,7 @@ pub FakeNetwork is Network {
       :properly | :forgets | :evicts | :dies | :confirms_and_dies => :accepted
       :refuses => :refused
       :loses_file | :loses_reply => :broke_off
+      :stalls => :stalled
       :unreadable => :unreadable
     })
   }

@@ -51,7 +51,7 @@ pub HttpNetwork is Network {
 
   fn store(self, address: Address, parcel: Parcel) -> Network.store {
     sent = @put(address, parcel) catch io.Error(_) { return :ok(:unreadable) }
-    :ok(upload_for(sent.status()))
+    :ok(if sent is :timed_out { :stalled } else { upload_for(sent.status()) })
   }
 }
 

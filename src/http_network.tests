@@ -205,7 +205,7 @@ test "a file of any size arrives whole at 1 KiB a second" {
 test "a slower upload is given up after twelve times the timeout, and a second for each KiB" {
   (kibibytes, timeout, seconds) = each((1, 5s, 61), (100, 5s, 160), (100, 1s, 112))
   parcel = saved_parcel("a".repeat(1024 * kibibytes))
-  expect upload_slowly(parcel, 10, timeout) == (:broke_off, seconds)
+  expect upload_slowly(parcel, 10, timeout) == (:stalled, seconds)
 }
 
 test "a file that changes while it's being sent isn't taken to have arrived" {

@@ -155,9 +155,15 @@ test "a peer that is full or refuses is worked around" {
   })
 }
 
-// The whole minutes that it takes to offer the usual files and `count` more to every peer.
+// The whole minutes that it takes to offer the usual two files and `count` more to every peer. Each
+// is a little smaller than the one before.
 fn minutes_for(count: Int) -> Int {
-  for number in 0..count { write_file("held/{number}", "file {number}") }
+  for number in 0..count {
+    write_file("held/{number.zero_pad(2)}", "x".repeat(99 - number))
+  }
+
+  write_file("held/a", "x".repeat(61))
+  write_file("held/sub/empty", "x".repeat(60))
   seconds_for(() => {
     expect start_command(command("--copies 4 --jobs 1")).wait_for_exit(10h) == 1
   }) / 60

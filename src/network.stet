@@ -13,6 +13,7 @@ pub type Upload =
   | full
   | refused
   | broke_off   // The file may or may not have arrived.
+  | stalled     // The same, but only after we had waited as long as we may.
   | unreadable  // Our own file can't be read, or has changed.
 
 // An error, or an answer that makes no sense, is none, just as silence is.

@@ -35,9 +35,10 @@ pub fn offer(peer: Contact, parcel: Parcel) -> Response {
       return if uploads == 0 { :had_it(receipt) } else { :took_it(receipt) }
     }
 
-    is_worth_sending = last_upload is none | some(:broke_off) and uploads < max_uploads
+    is_worth_sending = last_upload is none | some(:broke_off | :stalled) and uploads < max_uploads
     if receipt.id != peer.id or not is_worth_sending { return :refused }
     if not Known.may_have_room(peer, content.size) { return :full }
+    if Known.would_stall(peer, content.size) { return :refused }
 
     upload = if Network.store(peer.address, parcel) is :ok(ended) { ended } else { :broke_off }
     match upload {
@@ -46,9 +47,10 @@ pub fn offer(peer: Contact, parcel: Parcel) -> Response {
         return :full
       }
       :unreadable => return :unreadable
-      :accepted | :refused | :broke_off => last_upload = upload
+      :accepted | :refused | :broke_off | :stalled => last_upload = upload
     }
 
     uploads += 1
+    if upload is :stalled and uploads == max_uploads { Known.note_stall(peer, content.size) }
   }
 }

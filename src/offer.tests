@@ -60,6 +60,25 @@ test "a full peer is only sent smaller files, and still confirms what it has" {
   expect offer_file(5, size: 100) is :had_it(_)
 }
 
+test "a peer that has stalled on three files is only sent much smaller ones, and still confirms" {
+  Network.peers[address_of(1)].storing = :stalls
+  Network.peers[address_of(1)].files[id_of(5)] = 100
+  for number in 0..5 { expect offer_file(number) == :refused }
+  expect Network.store.calls.size == 9
+
+  Network.peers[address_of(1)].storing = :properly
+  expect offer_file(6, size: 4) is :took_it(_)
+  expect offer_file(5, size: 100) is :had_it(_)
+}
+
+test "uploads that fail quickly aren't held against a peer" {
+  storing: Storing = each(:loses_file, :refuses)
+  Network.peers[address_of(1)].storing = storing
+  for number in 0..5 { expect offer_file(number) == :refused }
+  Network.peers[address_of(1)].storing = :properly
+  expect offer_file(5) is :took_it(_)
+}
+
 test "nothing is sent to an address where another peer now answers" {
   Network.peers[address_of(1)].id = id_of(2)
   expect offer_file() == :refused
