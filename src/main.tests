@@ -194,15 +194,28 @@ test "the leaver's own copy doesn't make up the number" {
   })
 }
 
+// Runs the command, and changes these files once they have been hashed. Returns the report.
+fn report_after_changing(changed: [Text]) -> Text {
+  set_peer("1", :slow(2s))
+  process = start_command(command())
+  wait(1s)
+  for name in changed { write_file("held/{name}", "something else") }
+  expect process.wait_for_exit(1m) == 1
+  process.stdout()
+}
+
+test "a file is handed over though another with the same bytes has changed" {
+  with_swarm(() => {
+    write_file("held/b", "abc")
+    expect report_after_changing(["b"]).contains("safe      a: 2 of 2 copies")
+  })
+}
+
 test "a file that arrives or changes during the run makes leaving unsafe" {
   name = each("a", "late")
   with_swarm(() => {
-    set_peer("1", :slow(2s))
-    process = start_command(command())
-    wait(1s)
-    write_file("held/{name}", "something else")
-    expect process.wait_for_exit(1m) == 1
-    expect process.stdout().contains("NOT SAFE  {name}: appeared or changed during the run\n")
+    expect report_after_changing([name])
+      .contains("NOT SAFE  {name}: appeared or changed during the run\n")
   })
 }
 
