@@ -211,6 +211,22 @@ test "a file is handed over though another with the same bytes has changed" {
   })
 }
 
+test "bytes go to their nearest peers as long as any file still has them" {
+  twins: List<Text> = ["a", "b", "c"]
+  choice = each(1..8)
+  var changed = List<Text>()
+  for i, name in twins {
+    if ((choice >> i) & 1) == 1 { changed.push(name) }
+  }
+
+  with_swarm(() => {
+    for name in twins { write_file("held/{name}", "abc") }
+    _ = report_after_changing(changed)
+    expected: List<Text> = if changed == twins { [] } else { ["129", "186"] }
+    expect holders_of("abc") == expected
+  })
+}
+
 test "a file that arrives or changes during the run makes leaving unsafe" {
   name = each("a", "late")
   with_swarm(() => {
