@@ -30,13 +30,10 @@ pub data Outcome {
 
 // `seeds` are the addresses to start from.
 pub fn hand_over(parcels: [Parcel], seeds: [Address], policy: Policy) -> Outcome {
-  // Files with the same bytes are one file to the network.
-  distinct_parcels = Map.of(parcels, parcel => (parcel.content.key, parcel)).values()
-
   with Known = Directory.new(policy.leaver) {
-    if not distinct_parcels.is_empty() { call_roll(Set.of(seeds), policy) }
+    if not parcels.is_empty() { call_roll(Set.of(seeds), policy) }
     Outcome {
-      placements: place_in_rounds(distinct_parcels, policy),
+      placements: place_in_rounds(parcels, policy),
       living_peers: Set.of(Known.living().map(peer => peer.id)).size,
       silent_addresses: Known.silent_count(),
     }
@@ -68,7 +65,7 @@ fn place_in_rounds(parcels: [Parcel], policy: Policy) -> Map<Id, Placement> {
     }
   }
 
-  var waiting = parcels.map(parcel => Placement.new(parcel, policy))
+  var waiting = new_placements(parcels, policy)
   var placements = Map<Id, Placement>()
   for _ in 0..max_rounds {
     if waiting.is_empty() { break }
@@ -89,12 +86,27 @@ fn place_in_rounds(parcels: [Parcel], policy: Policy) -> Map<Id, Placement> {
   placements
 }
 
+// Files with the same bytes are one file to the network.
+fn new_placements(parcels: [Parcel], policy: Policy) -> List<Placement> {
+  var by_key = Map<Id, Placement>()
+  for parcel in parcels {
+    if edit by_key.get(parcel.content.key) is some(placement) {
+      placement.add_spare(parcel)
+    } else {
+      by_key[parcel.content.key] = Placement.new(parcel, policy)
+    }
+  }
+
+  by_key.values()
+}
+
 fn place_all(edit placements: [Placement], policy: Policy) {
   file_count = placements.size
   with Progress = Counter {} {
     tasks.cancel_when(
       () => tasks.each(edit placements, max_tasks: policy.jobs, (_, placement) => {
         placement.find_holders(policy)
+        while placement.switch_to_spare() { placement.find_holders(policy) }
         Progress.add()
       }),
       () => while tasks.sleep(progress_interval) is :woke {

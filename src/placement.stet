@@ -20,6 +20,7 @@ pub type Obstacle = too_many_peers | unreadable
 
 pub type Placement {
   parcel: Parcel,
+  spares: List<Parcel> = [],  // Other files with the same bytes.
   pub readonly tally: Tally,
   pub readonly responses: Map<Contact, Response> = Map(),
   pub readonly obstacle: Obstacle? = none,
@@ -27,6 +28,18 @@ pub type Placement {
 
 pub fn Placement.new(parcel: Parcel, policy: Policy) -> Placement {
   Placement { parcel, tally: Tally.new(parcel.content, policy.leaver, policy.copies) }
+}
+
+pub fn Placement.add_spare(edit self, spare: Parcel) { @spares.push(spare) }
+
+// If our file couldn't be sent and another has the same bytes, goes on with that and returns true.
+pub fn Placement.switch_to_spare(edit self) -> Bool {
+  if @obstacle is not some(:unreadable) { return false }
+  spare = @spares.pop() else return false
+  @parcel = spare
+  @obstacle = none
+  @responses.retain((_, response) => response is not :unreadable)
+  true
 }
 
 // Goes on until the file is safe, or there's nobody left to try.
