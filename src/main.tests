@@ -253,6 +253,16 @@ test "a long run tells of its progress on standard error" {
   })
 }
 
+test "whatever is slow, there's a line of progress for every ten seconds" {
+  slow_peer = each("1", "186", "187")
+  with_swarm(() => {
+    set_peer(slow_peer, :slow(20_300ms))
+    process = start_command(command("--timeout 1m"))
+    seconds = seconds_for(() => { expect process.wait_for_exit(1h) == 0 })
+    expect process.stderr().lines().size == seconds / 10
+  })
+}
+
 test "a referral leads to a private address only if it's allowed" {
   with_swarm(() => {
     private_url = peer_address("186").replace("127.0.0.1", "localhost")
