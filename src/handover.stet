@@ -6,21 +6,12 @@ import ./id { Id }
 import ./network { Parcel }
 import ./placement { Placement }
 import ./policy { Policy }
+import ./progress { Progress }
 import ./questions
 import ./tally { Replica }
 
 // Peers that keep leaving mustn't keep the command running for good.
 const max_rounds = 3
-
-const progress_interval = 10s
-
-shared port Progress = Counter { add, total }
-
-type Counter { count: Int = 0 }
-
-fn Counter.add(edit self) { @count += 1 }
-
-fn Counter.total(self) -> Int { @count }
 
 pub data Outcome {
   placements: Map<Id, Placement>,  // by the file's key
@@ -30,6 +21,7 @@ pub data Outcome {
 
 // `seeds` are the addresses to start from.
 pub fn hand_over(parcels: [Parcel], seeds: [Address], policy: Policy) -> Outcome {
+  Progress.begin(:greeting)
   with Known = Directory.new(policy.leaver) {
     if not parcels.is_empty() { call_roll(Set.of(seeds), policy) }
     Outcome {
@@ -74,6 +66,7 @@ fn place_in_rounds(parcels: [Parcel], policy: Policy) -> Map<Id, Placement> {
 
     // A long run outlasts some of the copies that were confirmed early in it. Asking for them all
     // takes a while too, so the quick roll call comes last.
+    Progress.begin(:checking)
     confirmed = confirm_again(replicas_in(placements), policy)
     call_roll(holder_addresses(placements), policy)
     living = Known.living()
@@ -101,19 +94,12 @@ fn new_placements(parcels: [Parcel], policy: Policy) -> List<Placement> {
 }
 
 fn place_all(edit placements: [Placement], policy: Policy) {
-  file_count = placements.size
-  with Progress = Counter {} {
-    tasks.cancel_when(
-      () => tasks.each(edit placements, max_tasks: policy.jobs, (_, placement) => {
-        placement.find_holders(policy)
-        while placement.switch_to_spare() { placement.find_holders(policy) }
-        Progress.add()
-      }),
-      () => while tasks.sleep(progress_interval) is :woke {
-        Log.line("hand-over: {Progress.total()} of {file_count} files done")
-      },
-    )
-  }
+  Progress.begin(:placing(0, placements.size))
+  tasks.each(edit placements, max_tasks: policy.jobs, (_, placement) => {
+    placement.find_holders(policy)
+    while placement.switch_to_spare() { placement.find_holders(policy) }
+    Progress.count_file()
+  })
 }
 
 fn replicas_in(placements: Map<Id, Placement>) -> List<Replica> {

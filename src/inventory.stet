@@ -3,6 +3,7 @@ import cores
 import io
 import sha256
 import system
+import tasks
 import ./id { Id }
 import ./network { Parcel }
 import ./tally { Content }
@@ -98,7 +99,11 @@ fn hash_file(path: Path) -> Parcel {
   file.fail_if_changed(() => {
     stat = file.stat()
     var hash = sha256.Sha256.new()
-    file.read_with(chunk => hash.add(chunk))
+    file.read_with(chunk => {
+      hash.add(chunk)
+      _ = tasks.yield_now()  // A large file mustn't hold up the progress lines.
+    })
+
     key = Id.from_bytes(hash.digest()) else panic("a SHA-256 has 32 bytes")
     Parcel { content: Content { key, size: hash.size() }, path, stat }
   })

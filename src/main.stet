@@ -6,6 +6,7 @@ import client
 import io
 import settings
 import system
+import tasks
 import web { Http }
 import ./contact { Address }
 import ./directory { Known }
@@ -16,6 +17,7 @@ import ./inventory
 import ./network { Network }
 import ./placement { Placement }
 import ./policy { Count, Policy }
+import ./progress
 import ./questions
 import ./report
 import ./search
@@ -93,7 +95,10 @@ fn run(options: Options) -> Bool {
   // The report tells of silent peers, so the client needn't log each one.
   with Http = client.new_pool(quiet: true) {
     with Network = HttpNetwork { allowed, timeout: options.timeout } {
-      retire(options.folder.path(), seeds, policy)
+      tasks.cancel_when(
+        () => retire(options.folder.path(), seeds, policy),
+        () => progress.keep_telling(),
+      )
     }
   }
 }

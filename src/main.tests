@@ -250,6 +250,7 @@ test "a long run tells of its progress on standard error" {
     set_peer("186", :slow(4s))
     expect run_command(command("--jobs 1")).stderr
       == "hand-over: 0 of 2 files done\nhand-over: 1 of 2 files done\n"
+        + "hand-over: making the last checks\n".repeat(2)
   })
 }
 
