@@ -3,9 +3,23 @@
 import os
 import select
 import subprocess
+import sys
+from pathlib import Path
+
+sys.dont_write_bytecode = True
+sys.path.insert(0, str(Path(__file__).resolve().parent.parent / "demo"))
+import network
 
 os.mkdir("held")
 command = [os.environ["PROGRAM"], "held", "--id", "0" * 64, "--copies", "1", "--peer"]
+
+# A file whose size needs more than 32 bits is hashed and sent whole. The peer checks the hash.
+with open("held/large", "wb") as file:
+    file.seek(1 << 32)
+    file.write(b"end")
+[peer] = network.start(1)
+subprocess.run(command + [peer.url], check=True, timeout=300)
+assert list(peer.sizes.values()) == [(1 << 32) + 3], peer.sizes
 
 # Progress is told while a file that would take many minutes is being hashed.
 with open("held/large", "wb") as file:
