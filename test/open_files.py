@@ -1,0 +1,43 @@
+#!/usr/bin/env python3
+"""Runs the built program under a low limit on open files."""
+import hashlib
+import os
+import subprocess
+import sys
+from pathlib import Path
+
+sys.dont_write_bytecode = True
+sys.path.insert(0, str(Path(__file__).resolve().parent.parent / "demo"))
+import network
+
+peers = network.start(60)
+for peer in peers:
+    peer.is_full = peer.is_silent = False
+leaver, *others = peers
+
+os.mkdir("held")
+keys = []
+for number in range(300):
+    data = b"file %d" % number
+    Path(f"held/{number}").write_bytes(data)
+    keys.append(hashlib.sha256(data).hexdigest())
+
+
+def check_hand_over(limit, jobs=8, parallel=3, copies=3):
+    """Every peer is willing, so each file has to reach just its nearest."""
+    for peer in peers:
+        peer.sizes.clear()
+    limited = ["sh", "-c", f'ulimit -n {limit} && exec "$@"', "sh", os.environ["PROGRAM"]]
+    arguments = ["held", "--id", leaver.hex_id, "--peer", leaver.url, "--allow", "127.0.0.1"]
+    options = f"--jobs {jobs} --parallel {parallel} --copies {copies}"
+    command = limited + arguments + options.split()
+    ended = subprocess.run(command, capture_output=True, text=True, timeout=300)
+
+    story = f"{limit} open files, {options}:\n{ended.stdout[-500:]}{ended.stderr}"
+    assert ended.returncode == 0, story
+    for key in keys:
+        nearest = sorted(others, key=lambda peer: peer.id ^ int(key, 16))[:copies]
+        assert {peer for peer in peers if key in peer.sizes} == set(nearest), story
+
+
+check_hand_over(256, jobs=100)
