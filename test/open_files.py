@@ -1,6 +1,7 @@
 #!/usr/bin/env python3
 """Runs the built program under a low limit on open files."""
 import hashlib
+import itertools
 import os
 import subprocess
 import sys
@@ -23,7 +24,7 @@ for number in range(300):
     keys.append(hashlib.sha256(data).hexdigest())
 
 
-def check_hand_over(limit, jobs=8, parallel=3, copies=3):
+def check_hand_over(limit, jobs, parallel, copies):
     """Every peer is willing, so each file has to reach just its nearest."""
     for peer in peers:
         peer.sizes.clear()
@@ -40,4 +41,6 @@ def check_hand_over(limit, jobs=8, parallel=3, copies=3):
         assert {peer for peer in peers if key in peer.sizes} == set(nearest), story
 
 
-check_hand_over(256, jobs=100)
+# Each of these options multiplies the calls that are open at once.
+for case in itertools.product([32, 256], [8, 100], [3, 20], [3, 10]):
+    check_hand_over(*case)
