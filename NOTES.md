@@ -35,6 +35,8 @@
   skipped, and the peer is asked for more to make up the number, up to 5,120 entries.
 - An address that has answered as `--id` is the leaving machine for the rest of the run, whatever
   identifier it gives later.
+- Calls wait their turn if the limit on open files leaves no room for more, whatever `--jobs`,
+  `--parallel` and `--copies` say. A limit that leaves room for none is refused, with exit code 2.
 - An upload that breaks off is tried three times. It may stall for twelve times `--timeout`, and may
   take that long plus a second for each KiB.
 - A peer that had no room for a file is only sent smaller ones afterward.

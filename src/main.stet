@@ -4,6 +4,7 @@
 import cli
 import client
 import io
+import semaphore { Semaphore }
 import settings
 import system
 import tasks
@@ -19,6 +20,7 @@ import ./placement { Placement }
 import ./policy { Count, Policy }
 import ./progress
 import ./questions
+import ./rationing { Calls, Rationed }
 import ./report
 import ./search
 import ./tally { Tally }
@@ -67,7 +69,11 @@ Options is cli.Cli {
 type Seeds = List<cli.Setting> where not it.is_empty(), "is required"
 type Timeout = Duration where it > 0s, "must be more than zero"
 
-type Failure = bad_option(LogLine) | unreadable_folder(io.Error) | lost_report(io.Error)
+type Failure =
+  | bad_option(LogLine)
+  | too_few_open_files
+  | unreadable_folder(io.Error)
+  | lost_report(io.Error)
 
 // Returns whether leaving is safe.
 fn run(options: Options) -> Bool {
@@ -92,13 +98,17 @@ fn run(options: Options) -> Bool {
     max_peers: options.max_peers,
   }
 
+  max_calls = rationing.calls_that_fit() else fail Failure.too_few_open_files
+
   // The report tells of silent peers, so the client needn't log each one.
-  with Http = client.new_pool(quiet: true) {
+  with Http = client.new_pool(quiet: true), Calls = Semaphore.new(max_calls) {
     with Network = HttpNetwork { allowed, timeout: options.timeout } {
-      tasks.cancel_when(
-        () => retire(options.folder.path(), seeds, policy),
-        () => progress.keep_telling(),
-      )
+      with Network = Rationed {} {
+        tasks.cancel_when(
+          () => retire(options.folder.path(), seeds, policy),
+          () => progress.keep_telling(),
+        )
+      }
     }
   }
 }
@@ -128,6 +138,7 @@ fn main() -> u8 {
   is_safe = run(options) catch failure {
     return match failure {
       :bad_option(message) => cli.report(cli.invalid("hand-over", message))
+      :too_few_open_files => io.report(2, "hand-over: too few files may be open. Raise ulimit -n.")
       :unreadable_folder(e) => io.report(2, "hand-over: {e}")
       :lost_report(e) => io.report(3, "hand-over: the report was lost: {e}")
     }
