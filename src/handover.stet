@@ -3,7 +3,7 @@ import tasks
 import ./contact { Address }
 import ./directory { Directory, Known }
 import ./id { Id }
-import ./network { Parcel }
+import ./network { Network, Parcel }
 import ./placement { Placement }
 import ./policy { Policy }
 import ./progress { Progress }
@@ -49,6 +49,7 @@ fn place_in_rounds(parcels: [Parcel], policy: Policy) -> Map<Id, Placement> {
   }
 
   // It had also confirmed the file once more, after the last upload to anyone.
+  claim never uses Network.store except [place_all]
   claim after place_all(_, _) returned _ { confirm_again called }
   claim every _, placement in result {
     every holder in placement.tally.holders {
