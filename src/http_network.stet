@@ -26,8 +26,15 @@ data HoldsReply is Json { id: Id, key: Id, size: Size? }
 
 pub HttpNetwork is Network {
   fn nearest(self, address: Address, key: Id, count: Size) -> Network.nearest {
+    // No answers can keep us asking for more.
+    claim HttpNetwork.get.calls.size <= 8
+
     var asked = count
     loop {
+      invariant HttpNetwork.get.calls.size <= 7
+      invariant HttpNetwork.get.calls.size == 0
+        or asked >= min(1 << (2 * HttpNetwork.get.calls.size), max_table_size)
+
       reply = @get<NearestReply>(address, "/nearest/{key}?count={asked}") else return :ok(none)
 
       // One bad entry in a routing table doesn't make the others useless.
