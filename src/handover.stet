@@ -63,7 +63,10 @@ fn place_in_rounds(parcels: [Parcel], policy: Policy) -> Map<Id, Placement> {
   for _ in 0..max_rounds {
     if waiting.is_empty() { break }
     place_all(edit waiting, policy)
-    for placement in waiting { placements[placement.tally.content.key] = placement }
+    for placement in replace(edit waiting, []) {
+      key = placement.tally.content.key
+      placements[key] = placement
+    }
 
     // A long run outlasts some of the copies that were confirmed early in it. Asking for them all
     // takes a while too, so the quick roll call comes last.
@@ -71,7 +74,6 @@ fn place_in_rounds(parcels: [Parcel], policy: Policy) -> Map<Id, Placement> {
     confirmed = confirm_again(replicas_in(placements), policy)
     call_roll(holder_addresses(placements), policy)
     living = Known.living()
-    waiting.clear()
     for _, edit placement in placements {
       if placement.drop_lost(living, confirmed) { waiting.push(placement) }
     }
@@ -104,9 +106,13 @@ fn place_all(edit placements: [Placement], policy: Policy) {
 }
 
 fn replicas_in(placements: Map<Id, Placement>) -> List<Replica> {
-  placements.values().flat_map(placement => {
-    placement.tally.holders.map(holder => Replica { holder, content: placement.tally.content })
-  })
+  var replicas = List<Replica>()
+  for _, placement in placements {
+    content = placement.tally.content
+    replicas += placement.tally.holders.map(holder => Replica { holder, content })
+  }
+
+  replicas
 }
 
 // Returns the replicas that are still there. Our own later uploads may have pushed some out.
