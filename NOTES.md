@@ -6,8 +6,15 @@
   which README.md gives. A real network would need another provider of the port `Network`.
 - **Can a peer be believed?** We take a peer's word for its own identifier and for what it holds.
   One machine that answers at several addresses, under several identifiers, counts as several peers.
+  One that keeps inventing peers next to a key stops that file at `--max-peers`, so it's never safe.
+  Ruling these out would take signed identifiers, and proofs of storage, in the protocol.
+- **What if `--id` is wrong?** Then this machine can count as a copy, and leaving is called safe a
+  copy short. We could take the leaver's URL and ask it, but it would then have to be running.
 - **What if two volunteers leave at once?** Each may count the other as a holder. The protocol
   expects a peer that is leaving to stop confirming files, and this command can't make it do so.
+- **Should a nearly full network be given up on sooner?** Each file that's short of copies repeats
+  its lookups and asks every full peer whether it has the file already. With 298 of 300 peers full,
+  that's 900 questions a file. Skipping them would be quicker, but could miss a copy or a newcomer.
 
 ## Rules that must always hold
 
