@@ -19,6 +19,7 @@ data Question { key: Text, at: Moment }
 shared type Swarm {
   urls: Map<Text, Text> = Map(),
   stored: Map<(Text, Text), Size> = Map(),  // sizes, by peer and key
+  uploads: List<Text> = [],                 // the peer that got each upload so far
   upload_statuses: Map<Text, Int> = Map(),  // for the peers that don't take files
   upload_delay_ms: Int = 0,                 // before those peers say so
   delay_ms: Int = 0,                        // before each referral
@@ -57,6 +58,7 @@ Swarm is Peers {
       ["PUT", "files", key] => {
         expect request.peer != "187"        // The leaver is never given a file.
         expect key == key_of(request.body)  // Nor is anyone given the wrong bytes.
+        @uploads.push(request.peer)
         if @upload_statuses.get(request.peer) is some(status) {
           return FakeResponse { status, delay_ms: @upload_delay_ms }
         }
@@ -372,6 +374,50 @@ test "by default a file needs 3 copies, and a lookup asks 1,000 peers at most" {
     help = run_command("--help").stdout.lines()
     expect help.any(line => line.contains("--copies") and line.contains("(3 by default)"))
     expect help.any(line => line.contains("--max-peers") and line.contains("(1000 by default)"))
+  })
+}
+
+// ## Naming my own machine
+
+// Of four peers, mine holds the folder's five files, two have room and one is dead.
+fn with_four_peers(story: fn()) {
+  with_swarm(() => {
+    Peers.urls.swap_remove("186")
+    set_peer("200", :down)
+    for name in ["b", "c", "d"] { write_file("held/{name}", name) }
+    for text in ["abc", "", "b", "c", "d"] { Peers.stored[("187", key_of(text))] = text.size }
+    story()
+  })
+}
+
+fn mistyped_id() -> Text { "{id_of(187)}".first_bytes(63) + "1" }
+
+test "--self needs no --id or --peer, and my machine isn't one of the copies" {
+  id_option = each("", "--id {id_of(187)}")
+  with_four_peers(() => {
+    arguments = "held --self {peer_address("187")} {id_option}"
+    ended = run_command(arguments)
+    expect ended.exit_code == 1 and ended.stdout.count("2 of 3 copies") == 5 and ended.stderr == ""
+
+    fewer = run_command("{arguments} --copies 2")
+    expect fewer.exit_code == 0 and fewer.stderr == ""
+  })
+}
+
+test "an --id that --self contradicts is refused" {
+  with_four_peers(() => {
+    ended = run_command("held --self {peer_address("187")} --id {mistyped_id()}")
+    expect ended.exit_code == 2 and ended.stdout == "" and Peers.uploads.is_empty()
+    expect ended.stderr.contains(mistyped_id()) and ended.stderr.contains("{id_of(187)}")
+  })
+}
+
+test "without --self, a mistyped --id gets the same report as ever, and then a warning" {
+  with_four_peers(() => {
+    ended = run_command("held --peer {peer_address("187")} --id {mistyped_id()}")
+    expect ended.exit_code == 0
+    expect ended.stdout.ends_with("Safe to leave: 5 files, each confirmed by 3 other peers.\n")
+    expect ended.stderr == "No peer answered as --id. If yours is still running, use --self.\n"
   })
 }
 
