@@ -6,7 +6,7 @@ import server/scenarios {
   CommandResult, FakeResponse, PeerRequest, Peers, main_host, peer_address, read_file, run_command,
   set_peer, start_command, wait, write_file,
 }
-import ./fake_network { seconds_for }
+import ./fake_network { plain_distance, seconds_for }
 import ./samples { id_of }
 
 with scenarios
@@ -18,6 +18,9 @@ data Question { key: Text, at: Moment }
 
 shared type Swarm {
   urls: Map<Text, Text> = Map(),
+  leaving: List<Text> = ["187"],            // the peers that must get no upload
+  next_ids: Map<Text, Id> = Map(),          // what a peer restarts as, after its next answer
+  restarted: Map<Text, Id> = Map(),         // and what it has answered as since
   stored: Map<(Text, Text), Size> = Map(),  // sizes, by peer and key
   uploads: List<Text> = [],                 // the peer that got each upload so far
   upload_statuses: Map<Text, Int> = Map(),  // for the peers that don't take files
@@ -40,7 +43,8 @@ Swarm is Peers {
       return FakeResponse { status: 500, delay_ms: 3_600_000 }
     }
 
-    own_id = id_named(request.peer)
+    own_id = @restarted.get(request.peer) else id_named(request.peer)
+    if @next_ids.swap_remove(request.peer) is some(id) { @restarted[request.peer] = id }
     match request.route {
       ["GET", "nearest", key] => {
         @questions.push(Question { key, at: request.at })
@@ -56,8 +60,8 @@ Swarm is Peers {
         FakeResponse { body: "\{\"id\":\"{own_id}\",\"key\":\"{key}\",\"size\":{size}}" }
       }
       ["PUT", "files", key] => {
-        expect request.peer != "187"        // The leaver is never given a file.
-        expect key == key_of(request.body)  // Nor is anyone given the wrong bytes.
+        expect not @leaving.has(request.peer)  // A leaver is never given a file.
+        expect key == key_of(request.body)     // Nor is anyone given the wrong bytes.
         @uploads.push(request.peer)
         if @upload_statuses.get(request.peer) is some(status) {
           return FakeResponse { status, delay_ms: @upload_delay_ms }
@@ -379,6 +383,8 @@ test "by default a file needs 3 copies, and a lookup asks 1,000 peers at most" {
 
 // ## Naming my own machine
 
+const warning = "No peer answered as --id. If yours is still running, use --self.\n"
+
 // Of four peers, mine holds the folder's five files, two have room and one is dead.
 fn with_four_peers(story: fn()) {
   with_swarm(() => {
@@ -417,7 +423,80 @@ test "without --self, a mistyped --id gets the same report as ever, and then a w
     ended = run_command("held --peer {peer_address("187")} --id {mistyped_id()}")
     expect ended.exit_code == 0
     expect ended.stdout.ends_with("Safe to leave: 5 files, each confirmed by 3 other peers.\n")
-    expect ended.stderr == "No peer answered as --id. If yours is still running, use --self.\n"
+    expect ended.stderr == warning
+  })
+}
+
+type Digit = Int where 0 <= it < 64
+type FewCopies = Int where 1 <= it <= 5
+type Typed = right | wrong_at(Digit)
+type Health = running | restarts | down | hangs | gives_errors
+
+fn Typed.text(self) -> Text {
+  id = "{id_of(187)}"
+  :wrong_at(at) = self else return id
+  "{id[..at]}f{id[at + 1..]}"
+}
+
+fn Health.answers(self) -> Bool { self is :running | :restarts }
+
+fn set_health(name: Str, health: Health) {
+  match health {
+    :running => {}
+    :restarts => Peers.next_ids[name] = Id { words: [id_named(name).words[0], 0, 0, 7] }
+    :down => set_peer(name, :down)
+    :hangs => set_peer(name, :stall)
+    :gives_errors => set_peer(name, :status(500))
+  }
+}
+
+// The peers nearest to a file among these, in the order of `names`.
+fn nearest_among(peers: [Text], text: Str, count: Size) -> List<Text> {
+  key = Id.read(key_of(text)) else panic("a key is an identifier")
+  nearest = peers.sorted_by(name => plain_distance(id_named(name), key))
+  peers.filter(name => nearest.first_items(count).has(name))
+}
+
+test "however I name my machine, I'm refused, or warned, or it's left out" (
+  has_self: Bool,
+  typed: Typed?,
+  has_peer: Bool,
+  health: Health,
+  copies: FewCopies,
+) {
+  with_swarm(() => {
+    Peers.stored[("187", key_of("abc"))] = 3
+    set_health("187", health)
+    var arguments = "held --copies {copies} --timeout 100ms"
+    if has_self { arguments += " --self {peer_address("187")}" }
+    if typed is some(id) { arguments += " --id {id.text()}" }
+    if has_peer { arguments += " --peer {peer_address("1")}" }
+
+    // A wrong --id by itself is the one case in which my machine can't be told from the others.
+    is_mistyped = typed is some(:wrong_at(_))
+    if is_mistyped and not has_self { Peers.leaving = [] }
+    ended = run_command(arguments)
+
+    is_refused = if has_self {
+      is_mistyped or not health.answers()
+    } else {
+      typed is none or not has_peer
+    }
+
+    if is_refused {
+      expect ended.exit_code == 2 and ended.stdout == "" and Peers.uploads.is_empty()
+      return
+    }
+
+    expect ended.stderr == if is_mistyped or not health.answers() { warning } else { "" }
+    if is_mistyped and health.answers() { return }
+
+    others = names.filter(name => name != "187")
+    expect ended.exit_code == if copies <= others.size { 0 } else { 1 }
+    expect ended.stdout.contains("\n4 other peers answered")
+    for text in ["abc", ""] {
+      expect holders_of(text).filter(name => name != "187") == nearest_among(others, text, copies)
+    }
   })
 }
 
