@@ -8,8 +8,6 @@
   One machine that answers at several addresses, under several identifiers, counts as several peers.
   One that keeps inventing peers next to a key stops that file at `--max-peers`, so it's never safe.
   Ruling these out would take signed identifiers, and proofs of storage, in the protocol.
-- **What if `--id` is wrong?** Then this machine can count as a copy, and leaving is called safe a
-  copy short. We could take the leaver's URL and ask it, but it would then have to be running.
 - **What if two volunteers leave at once?** Each may count the other as a holder. The protocol
   expects a peer that is leaving to stop confirming files, and this command can't make it do so.
 - **Should a nearly full network be given up on sooner?** Each file that's short of copies repeats
@@ -25,6 +23,10 @@
 4. Each file goes to the nearest living peers that will take it, by exact XOR distance.
 5. A lookup ends, however the peers refer to each other.
 6. My own files are never changed or removed.
+7. No machine that I name as leaving is sent a file or counts as a copy, by its identifier or by its
+   address.
+8. If a machine that I name doesn't answer, or contradicts `--id`, nothing is uploaded and I'm never
+   told that leaving is safe.
 
 ## Other rules
 
@@ -32,7 +34,11 @@
   the same bytes are handed over once.
 - A link, a pipe, or a file or subfolder that can't be read makes leaving unsafe. So does a file that
   appears or changes during the run, going by its size, time and inode.
-- A folder with no files is safe to leave, and no peer is called.
+- A folder with no files is safe to leave, and only the machines named as leaving are called.
+- If `--self` is repeated, each address is asked, and the run is refused unless they all give the
+  same identifier.
+- The warning that no peer answered as `--id` only follows a report, and only if the folder had a
+  file that could be sent.
 - A peer that turns up during the run is considered for the files that haven't been started.
 - A copy on a farther peer doesn't save a nearer one from being sent the file.
 - An address that has never answered is tried twice, and one that has is tried five times in a row.

@@ -1,6 +1,7 @@
 // What this run has learned about the network. The work on every file shares it, through `Known`.
 import ./contact { Address, Contact, is_ranked }
 import ./id { Id }
+import ./leavers { Leavers }
 import ./region { Region, outsiders_are_farther }
 
 // A stalled upload costs minutes, so a peer only gets to hold up a few files.
@@ -11,7 +12,8 @@ pub type Standing = untried | alive(Id) | silent
 pub shared port Known = Directory {
   contacts,
   standing,
-  is_leavers,
+  is_leaving,
+  has_met_own_id,
   living,
   silent_count,
   note_mentions,
@@ -26,19 +28,30 @@ pub shared port Known = Directory {
 }
 
 pub type Directory {
-  leaver: Id,
-  leavers_addresses: Set<Address> = Set(),
+  leavers: Leavers,
+  own_addresses: Set<Address>,  // Wherever our own identifier has answered.
   heard_of: Set<Contact> = Set(),
-  standings: Map<Address, Standing> = Map(),
+  standings: Map<Address, Standing>,
   smallest_refused: Map<Contact, Size> = Map(),
   stalled_sizes: Map<Contact, List<Size>> = Map(),
   regions: List<Region> = [],  // None of these overlap.
 }
 
-pub fn Directory.new(leaver: Id) -> Directory {
-  claim result.standings.is_empty() and result.leaver == leaver
+pub fn Directory.new(leavers: Leavers) -> Directory {
+  // Only the named leavers have answered so far.
+  claim every address, standing in result.standings {
+    standing is :alive(id) and leavers.named.has(Contact { id, address })
+  }
 
-  Directory { leaver }
+  claim result.leavers == leavers
+
+  var own_addresses = Set<Address>(), standings = Map<Address, Standing>()
+  for leaver in leavers.named {
+    if leaver.id == leavers.own_id { own_addresses.add(leaver.address) }
+    standings[leaver.address] = :alive(leaver.id)
+  }
+
+  Directory { leavers, own_addresses, standings }
 }
 
 // Everyone that we've heard of, alive or not.
@@ -46,17 +59,22 @@ fn Directory.contacts(self) -> List<Contact> { @heard_of.keys() }
 
 fn Directory.standing(self, address: Address) -> Standing { @standings.get(address) else :untried }
 
-// Whether the leaver has ever answered here. If it restarts under a new identifier, it's still the
-// machine that will be switched off.
-fn Directory.is_leavers(self, address: Address) -> Bool { @leavers_addresses.has(address) }
+// If our peer restarts under a new identifier, it's still the machine that will be switched off.
+fn Directory.is_leaving(self, peer: Contact) -> Bool {
+  @leavers.has(peer) or @own_addresses.has(peer.address)
+}
+
+fn Directory.has_met_own_id(self) -> Bool { not @own_addresses.is_empty() }
 
 // The other peers that have answered for themselves, and haven't gone silent or been replaced.
 fn Directory.living(self) -> Set<Contact> {
   claim every contact in result { @standing(contact.address) == :alive(contact.id) }
-  claim every contact in result { not @leavers_addresses.has(contact.address) }
+  claim every contact in result {
+    not @leavers.has(contact) and not @own_addresses.has(contact.address)
+  }
 
   @heard_of.filter(contact => {
-    @standing(contact.address) == :alive(contact.id) and not @is_leavers(contact.address)
+    @standing(contact.address) == :alive(contact.id) and not @is_leaving(contact)
   })
 }
 
@@ -76,13 +94,13 @@ fn Directory.note_answer(edit self, speaker: Contact) {
       == if address == speaker.address { :alive(speaker.id) } else { (old self).standing(address) }
   }
 
-  // An address is the leaver's from its first answer there, whoever answers afterward.
+  // An address is our own from our peer's first answer there, whoever answers afterward.
   claim every address: Address {
-    @leavers_addresses.has(address)
-      == ((old @leavers_addresses).has(address) or speaker == Contact { id: @leaver, address })
+    @own_addresses.has(address)
+      == ((old @own_addresses).has(address) or speaker == Contact { id: @leavers.own_id, address })
   }
 
-  if speaker.id == @leaver { @leavers_addresses.add(speaker.address) }
+  if speaker.id == @leavers.own_id { @own_addresses.add(speaker.address) }
   @heard_of.add(speaker)
   @standings[speaker.address] = :alive(speaker.id)
 }
@@ -124,8 +142,8 @@ fn Directory.surveyed_near(self, key: Id) -> List<Contact> {
   // No nearer peer is passed over that's alive, or that we've heard of and haven't tried.
   claim every other in @heard_of {
     result.has(other)
-      or other.id == @leaver
-      or @leavers_addresses.has(other.address)
+      or @leavers.has(other)
+      or @own_addresses.has(other.address)
       or @standings.get(other.address) is some(standing) and standing != :alive(other.id)
       or every peer in result { key.distance_to(peer.id) < key.distance_to(other.id) }
   }
@@ -152,9 +170,7 @@ fn Directory.is_outdated(self, region: Region) -> Bool {
 
 fn Directory.may_be_living(self, contact: Contact) -> Bool {
   standing = @standing(contact.address)
-  (standing is :untried or standing == :alive(contact.id))
-    and contact.id != @leaver
-    and not @is_leavers(contact.address)
+  (standing is :untried or standing == :alive(contact.id)) and not @is_leaving(contact)
 }
 
 fn Directory.note_region(edit self, take region: Region) {

@@ -1,9 +1,10 @@
 import ./lookup { Lookup, Referral }
-import ./samples { address_of, id_of, numbers_of, peer }
+import ./samples { address_of, id_of, numbers_of, only_leaver, peer }
 
 // What a lookup for key 0 settles if it asks these peers, who all answer.
 fn region_of(numbers: [Int], width: Size) -> Region {
-  var lookup = Lookup.new(id_of(0), id_of(255), width, 100, numbers.map(number => peer(number)))
+  var lookup =
+    Lookup.new(id_of(0), only_leaver(255), width, 100, numbers.map(number => peer(number)))
   for number in numbers.first_items(width) {
     expect lookup.next() == :ask(address_of(number))
     lookup.hear(address_of(number), Referral { id: id_of(number), contacts: [] })
@@ -15,7 +16,7 @@ fn region_of(numbers: [Int], width: Size) -> Region {
 test "of two lookups around a key, the wider one is reused, whichever came first" {
   narrow = region_of([1, 2, 4, 8], width: 3)
   wide = region_of([1, 2, 4, 8], width: 4)
-  var directory = Directory.new(id_of(255))
+  var directory = Directory.new(only_leaver(255))
   for region in each([narrow, wide], [wide, narrow]) { directory.note_region(region) }
 
   expect numbers_of(directory.surveyed_near(id_of(3))) == [2, 1, 4]
@@ -23,7 +24,7 @@ test "of two lookups around a key, the wider one is reused, whichever came first
 }
 
 test "a lookup that missed a peer gives way to one that didn't, even a narrower one" {
-  var directory = Directory.new(id_of(255))
+  var directory = Directory.new(only_leaver(255))
   directory.note_region(region_of([1, 2, 4, 8], width: 4))
   directory.note_mentions([peer(3)])
   expect directory.surveyed_near(id_of(3)).is_empty()
@@ -33,7 +34,7 @@ test "a lookup that missed a peer gives way to one that didn't, even a narrower 
 }
 
 test "a lookup hasn't missed the leaver, the silent or the replaced" {
-  var directory = Directory.new(id_of(255))
+  var directory = Directory.new(only_leaver(255))
   directory.note_region(region_of([1, 2], width: 20))
   directory.note_mentions([peer(3), Contact { id: id_of(4), address: address_of(1) }])
   directory.note_silence(address_of(3))
@@ -43,7 +44,7 @@ test "a lookup hasn't missed the leaver, the silent or the replaced" {
 }
 
 test "a full peer is only sent files smaller than any that it had no room for" {
-  var directory = Directory.new(id_of(255))
+  var directory = Directory.new(only_leaver(255))
   for size in each([10, 20], [20, 10]) { directory.note_full(peer(1), size) }
 
   expect directory.may_have_room(peer(1), 9)

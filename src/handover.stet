@@ -17,17 +17,20 @@ pub data Outcome {
   placements: Map<Id, Placement>,  // by the file's key
   living_peers: Int,
   silent_addresses: Int,
+  has_met_own_id: Bool,
 }
 
-// `seeds` are the addresses to start from.
+// It starts from `seeds`, and from the named leavers.
 pub fn hand_over(parcels: [Parcel], seeds: [Address], policy: Policy) -> Outcome {
   Progress.begin(:greeting)
-  with Known = Directory.new(policy.leaver) {
-    if not parcels.is_empty() { call_roll(Set.of(seeds), policy) }
+  with Known = Directory.new(policy.leavers) {
+    starts = seeds + policy.leavers.named.map(leaver => leaver.address)
+    if not parcels.is_empty() { call_roll(Set.of(starts), policy) }
     Outcome {
       placements: place_in_rounds(parcels, policy),
       living_peers: Set.of(Known.living().map(peer => peer.id)).size,
       silent_addresses: Known.silent_count(),
+      has_met_own_id: Known.has_met_own_id(),
     }
   }
 }
@@ -158,6 +161,6 @@ fn call_roll(addresses: Set<Address>, policy: Policy) {
   _ = tasks.map(
     addresses.keys(),
     max_tasks: policy.jobs,
-    address => questions.ask_nearest(address, policy.leaver, 1),
+    address => questions.ask_nearest(address, policy.leavers.own_id, 1),
   )
 }

@@ -3,8 +3,9 @@ import sha256
 import sim
 import ./contact { Contact }
 import ./fake_network { FakeNetwork, FakePeer, Slow, Storing, plain_distance, seconds_for }
+import ./leavers { Leavers }
 import ./network { Network }
-import ./samples { address_of, id_of, numbers_of, parcel_for, usual_policy }
+import ./samples { address_of, id_of, numbers_of, only_leaver, parcel_for, usual_policy }
 
 with Network = FakeNetwork {}
 
@@ -159,7 +160,7 @@ test "the roll call reaches every address, as many at a time as there are jobs" 
   for number in numbers { Network.add(number, []) }
   jobs = each(1, 8)
 
-  with Network = Slow {}, Known = Directory.new(id_of(255)) {
+  with Network = Slow {}, Known = Directory.new(only_leaver(255)) {
     addresses = Set.of(numbers.map(number => address_of(number)))
     expect seconds_for(() => call_roll(addresses, Policy { ..usual_policy, jobs })) == 120 / jobs
     expect Known.living().size == 120
@@ -249,7 +250,7 @@ test "each file ends up on just the nearest peers that are alive and have room" 
   }
 
   keys = List.filled_by(24, _ => random_id(edit rng))
-  policy = Policy { ..usual_policy, leaver, copies }
+  policy = Policy { ..usual_policy, leavers: Leavers { own_id: leaver }, copies }
   outcome = hand_over(keys.map(key => parcel_for(key)), [address_of(1)], policy)
 
   for key in keys {
@@ -297,7 +298,8 @@ test "whatever peers say and do, the run ends, and each copy that's counted is r
   for at, unruly in peers { Network.peers[address_of(at)] = unruly.fake() }
   parcels = [0, 3, 5].map(key => parcel_for(id_of(key)))
   seeds = [address_of(0), address_of(1), address_of(2)]
-  outcome = hand_over(parcels, seeds, Policy { ..usual_policy, leaver: id_of(leaver), copies })
+  outcome =
+    hand_over(parcels, seeds, Policy { ..usual_policy, leavers: only_leaver(leaver), copies })
 
   expect outcome.placements.size == 3
   for key, placement in outcome.placements {
@@ -326,7 +328,7 @@ test "however peers restart, no address at which the leaver answered is given or
   }
 
   // Every peer is a seed, so each answers under both of its identifiers.
-  policy = Policy { ..usual_policy, leaver: id_of(leaver), copies }
+  policy = Policy { ..usual_policy, leavers: only_leaver(leaver), copies }
   outcome = hand_over([parcel_for(id_of(0))], Network.peers.keys(), policy)
 
   holders = outcome.placements[id_of(0)].tally.holders

@@ -2,6 +2,7 @@
 // never waits.
 import ./contact { Address, Contact, is_ranked, rank }
 import ./id { Id, xor_number }
+import ./leavers { Leavers }
 import ./policy { Count }
 
 // A peer's answer: who it is, and the peers that it knows nearest to the key.
@@ -11,11 +12,11 @@ pub type Step = ask(Address) | wait | stop
 
 pub type Lookup {
   pub readonly key: Id,
-  pub readonly leaver: Id,
+  pub readonly leavers: Leavers,
   pub readonly width: Size,
   pub readonly max_questions: Count,
 
-  // The nearest `width` contacts that we've heard of. Dead ones and the leaver keep their places,
+  // The nearest `width` contacts that we've heard of. Dead ones and leavers keep their places,
   // since they take up places in referrals too. So once each living peer here has named its nearest
   // `width`, none of them knows of anyone else who belongs here.
   pub readonly window: List<Contact> = [],
@@ -33,16 +34,16 @@ pub type Lookup {
 
 pub fn Lookup.new(
   key: Id,
-  leaver: Id,
+  leavers: Leavers,
   width: Size,
   max_questions: Count,
   known: [Contact],
 ) -> Lookup {
   claim result.answered.is_empty() and result.asked.is_empty()
-  claim result.key == key and result.leaver == leaver and result.max_questions == max_questions
+  claim result.key == key and result.leavers == leavers and result.max_questions == max_questions
   claim keeps_nearest(result.window, known, key, width)
 
-  Lookup { key, leaver, width, max_questions, window: nearest(known, key, width) }
+  Lookup { key, leavers, width, max_questions, window: nearest(known, key, width) }
 }
 
 // A contact is only left out if there's no room, and nobody who was kept is farther.
@@ -64,7 +65,7 @@ pub fn nearest(contacts: [Contact], key: Id, count: Size) -> List<Contact> {
   distinct_contacts
 }
 
-// The leaver is asked like any other, since it may be the only peer that the user could name.
+// A leaver is asked like any other, since it may be the only peer that the user could name.
 fn Lookup.nearest_unasked(self) -> Address? {
   @window.first_where(contact => not @asked.has(contact.address))?.address
 }
@@ -120,14 +121,14 @@ pub fn Lookup.is_complete(self) -> Bool { @awaited.is_empty() and @nearest_unask
 
 // The other peers in the window that answered for themselves, nearest first.
 pub fn Lookup.living(self) -> List<Contact> {
-  claim every contact in result { @answered.has(contact) and contact.id != @leaver }
+  claim every contact in result { @answered.has(contact) and not @leavers.has(contact) }
   claim every contact in @window {
-    if @answered.has(contact) and contact.id != @leaver { result.has(contact) }
+    if @answered.has(contact) and not @leavers.has(contact) { result.has(contact) }
   }
 
   claim is_ranked(result, @key)
 
-  @window.filter(contact => @answered.has(contact) and contact.id != @leaver)
+  @window.filter(contact => @answered.has(contact) and not @leavers.has(contact))
 }
 
 // The farthest in the window, or none if there was room for everyone that we heard of.

@@ -1,8 +1,8 @@
-import ./samples { address_of, id_of, numbers_of, peer }
+import ./samples { address_of, id_of, numbers_of, only_leaver, peer }
 
 // Peer 255 is leaving, and looks for key 0, so that a peer's number is its distance.
 fn lookup_from(known: [Int], width: Size = 20, max_questions: Count = 100) -> Lookup {
-  Lookup.new(id_of(0), id_of(255), width, max_questions, known.map(number => peer(number)))
+  Lookup.new(id_of(0), only_leaver(255), width, max_questions, known.map(number => peer(number)))
 }
 
 fn referral(speaker: Int, mentioned: [Int]) -> Referral {
@@ -78,7 +78,7 @@ test "a peer is ranked by the identifier that it gives itself" {
 
 test "a stale address for a peer doesn't hide its real one" {
   stale = Contact { id: id_of(1), address: address_of(50) }
-  var lookup = Lookup.new(id_of(0), id_of(255), 20, 100, [stale, peer(9)])
+  var lookup = Lookup.new(id_of(0), only_leaver(255), 20, 100, [stale, peer(9)])
   lookup.run([(9, [1]), (1, [])])
   expect lookup.living() == [peer(1), peer(9)]
 }

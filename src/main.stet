@@ -1,3 +1,4 @@
+// hand-over FOLDER --self URL
 // hand-over FOLDER --id ID --peer URL
 //
 // Copies a leaving peer's files to the peers that they belong on, and says whether leaving is safe.
@@ -15,10 +16,12 @@ import ./handover
 import ./http_network { HttpNetwork }
 import ./id { Id }
 import ./inventory
+import ./leavers { Leavers }
+import ./naming { Machine, Refusal }
 import ./network { Network }
 import ./placement { Placement }
 import ./policy { Count, Policy }
-import ./progress
+import ./progress { Progress }
 import ./questions
 import ./rationing { Calls, Rationed }
 import ./report
@@ -34,6 +37,21 @@ claim never uses Known.note_answer except [questions.ask_nearest, questions.ask_
 // Files are only ever read.
 claim never uses files except [files.read]
 
+// Nothing is uploaded, and there's no verdict, until each machine that's named has said who it is.
+claim never uses Network.store except [handover.hand_over]
+claim before handover.hand_over(_, _, policy) { has_met_leavers(policy.leavers) }
+claim before report.is_safe_to_leave(_, _, policy) { has_met_leavers(policy.leavers) }
+
+spec fn has_met_leavers(leavers: Leavers) -> Bool {
+  naming.have_answered(leavers.named) and any cli.read<Options>(_, _, _, _, _) returned options {
+    every url in options.own {
+      any leaver in leavers.named {
+        Address.parse(url.text()) == leaver.address and leaver.id == leavers.own_id
+      }
+    }
+  }
+}
+
 // The work and the verdict go by what the user asked for.
 claim before handover.hand_over(_, _, policy) { is_as_asked(policy) }
 claim before report.is_safe_to_leave(_, _, policy) { is_as_asked(policy) }
@@ -41,7 +59,7 @@ claim before search.look_up(_, _, policy) { is_as_asked(policy) }
 
 spec fn is_as_asked(policy: Policy) -> Bool {
   any cli.read<Options>(_, _, _, _, _) returned options {
-    policy.leaver == options.id
+    (options.id is none or options.id == policy.leavers.own_id)
       and policy.copies == options.copies
       and policy.parallel == options.parallel
       and policy.jobs == options.jobs
@@ -52,8 +70,9 @@ spec fn is_as_asked(policy: Policy) -> Bool {
 // Copies the files in FOLDER to their nearest peers, and says whether leaving is safe.
 data Options {
   folder: cli.File,
-  id: Id,                   // the leaving peer's identifier, in 64 hexadecimal digits
-  peer: Seeds,              // a peer to start from, such as http://127.0.0.1:7000
+  own: List<cli.Setting>,   // the address of your running peer, such as http://127.0.0.1:7000
+  id: Id?,                  // your peer's identifier, in 64 hexadecimal digits, if it has stopped
+  peer: List<cli.Setting>,  // a peer to start from, which is needed without --self
   allow: cli.Setting?,      // private hosts that referrals may lead to, with commas between them
   copies: Count = 3,        // how many other peers must confirm each file
   parallel: Count = 3,      // how many peers a lookup asks at a time
@@ -61,41 +80,53 @@ data Options {
   timeout: Timeout = 5s,    // how long to wait for an answer
   max_peers: Count = 1000,  // the most peers that one lookup asks
 }
+  where not own.is_empty() or id is not none, "--id is needed without --self",
+    not own.is_empty() or not peer.is_empty(), "--peer is required without --self"
 
 Options is cli.Cli {
-  folder as "FOLDER", id as "--id ID", peer as "--peer URL", allow as "--allow HOSTS"
+  folder as "FOLDER",
+  own as "--self URL",
+  id as "--id ID",
+  peer as "--peer URL",
+  allow as "--allow HOSTS"
 }
 
-type Seeds = List<cli.Setting> where not it.is_empty(), "is required"
 type Timeout = Duration where it > 0s, "must be more than zero"
 
 type Failure =
   | bad_option(LogLine)
   | too_few_open_files
+  | refused(Refusal)
   | unreadable_folder(io.Error)
   | lost_report(io.Error)
 
-// Returns whether leaving is safe.
-fn run(options: Options) -> Bool {
-  var seeds = List<Address>(), allowed = List<Url>()
-  for peer in options.peer {
-    (some(url), some(seed)) = (settings.parse_url(peer.setting()), Address.parse(peer.text()))
-      else fail Failure.bad_option("--peer must be like http://HOST:PORT")
-    seeds.push(seed)
+// Reads an option's URLs, and allows calls to them.
+fn read_machines(option: Literal, urls: [cli.Setting], edit allowed: List<Url>) -> List<Machine> {
+  claim if succeeds {
+    every url in urls {
+      any machine in result { Address.parse(url.text()) == machine.address }
+    }
+  }
+
+  var machines = List<Machine>()
+  for typed in urls {
+    (some(url), some(address)) = (settings.parse_url(typed.setting()), Address.parse(typed.text()))
+      else fail Failure.bad_option("{option} must be like http://HOST:PORT")
+    machines.push(Machine { words: "{option} {typed.text()}", address })
     allowed.push(url)
   }
 
+  machines
+}
+
+// Returns whether leaving is safe.
+fn run(options: Options) -> Bool {
+  var allowed = List<Url>()
+  own = read_machines("--self", options.own, edit allowed)
+  seeds = read_machines("--peer", options.peer, edit allowed).map(peer => peer.address)
   if options.allow is some(hosts) {
     allowed += settings.parse_hosts(hosts.setting())
       else fail Failure.bad_option("--allow must be like HOST,HOST:PORT")
-  }
-
-  policy = Policy {
-    leaver: options.id,
-    copies: options.copies,
-    parallel: options.parallel,
-    jobs: options.jobs,
-    max_peers: options.max_peers,
   }
 
   max_calls = rationing.calls_that_fit() else fail Failure.too_few_open_files
@@ -105,11 +136,23 @@ fn run(options: Options) -> Bool {
     with Network = HttpNetwork { allowed, timeout: options.timeout } {
       with Network = Rationed {} {
         tasks.cancel_when(
-          () => retire(options.folder.path(), seeds, policy),
+          () => retire(options.folder.path(), seeds, settle_policy(options, own)),
           () => progress.keep_telling(),
         )
       }
     }
+  }
+}
+
+fn settle_policy(options: Options, own: [Machine]) -> Policy {
+  Progress.begin(:greeting)
+  leavers = naming.identify(options.id, own) catch refusal { fail Failure.refused(refusal) }
+  Policy {
+    leavers,
+    copies: options.copies,
+    parallel: options.parallel,
+    jobs: options.jobs,
+    max_peers: options.max_peers,
   }
 }
 
@@ -121,11 +164,18 @@ fn retire(folder: Path, seeds: [Address], policy: Policy) -> Bool {
 
   claim before report.is_safe_to_leave(_, _, _) { inventory.mark_changes returned _ }
 
+  Progress.begin(:reading)
   var stock = inventory.take_stock(folder) catch e { fail Failure.unreadable_folder(e) }
   outcome = handover.hand_over(inventory.parcels_in(stock), seeds, policy)
   inventory.mark_changes(folder, edit stock) catch e { fail Failure.unreadable_folder(e) }
 
   io.write_stdout(report.write_up(stock, outcome, policy)) catch e { fail Failure.lost_report(e) }
+
+  // A peer that has stopped looks just like a mistyped identifier, so this can only be a warning.
+  if not outcome.placements.is_empty() and not outcome.has_met_own_id {
+    Log.line("No peer answered as --id. If yours is still running, use --self.")
+  }
+
   report.is_safe_to_leave(stock, outcome, policy)
 }
 
@@ -139,6 +189,7 @@ fn main() -> u8 {
     return match failure {
       :bad_option(message) => cli.report(cli.invalid("hand-over", message))
       :too_few_open_files => io.report(2, "hand-over: too few files may be open. Raise ulimit -n.")
+      :refused(refusal) => io.report(2, "hand-over: {system.unquoted_line(refusal.explain())}")
       :unreadable_folder(e) => io.report(2, "hand-over: {e}")
       :lost_report(e) => io.report(3, "hand-over: the report was lost: {e}")
     }

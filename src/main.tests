@@ -3,8 +3,8 @@ import codec
 import sha256
 import tasks
 import server/scenarios {
-  CommandResult, FakeResponse, PeerRequest, Peers, main_host, peer_address, read_file, run_command,
-  set_peer, start_command, wait, write_file,
+  CommandResult, FakeResponse, PeerRequest, Peers, main_host, peer_address, read_file, remove_file,
+  run_command, set_peer, start_command, wait, write_file,
 }
 import ./fake_network { plain_distance, seconds_for }
 import ./samples { id_of }
@@ -389,7 +389,7 @@ const warning = "No peer answered as --id. If yours is still running, use --self
 fn with_four_peers(story: fn()) {
   with_swarm(() => {
     Peers.urls.swap_remove("186")
-    set_peer("200", :down)
+    set_peer("200", :down, optional: true)  // A run that's refused never gets to it.
     for name in ["b", "c", "d"] { write_file("held/{name}", name) }
     for text in ["abc", "", "b", "c", "d"] { Peers.stored[("187", key_of(text))] = text.size }
     story()
@@ -424,6 +424,70 @@ test "without --self, a mistyped --id gets the same report as ever, and then a w
     expect ended.exit_code == 0
     expect ended.stdout.ends_with("Safe to leave: 5 files, each confirmed by 3 other peers.\n")
     expect ended.stderr == warning
+  })
+}
+
+test "a --self that doesn't answer is refused before the folder is read, even with --id" {
+  folder = each("held", "empty", "gone")
+  has_id = each(false, true)
+  with_swarm(() => {
+    main_host().edit_disk(disk => disk.folders["empty"] = true)
+    set_peer("187", :down)
+    url = "{peer_address("187")}/"
+    more = if has_id { "--id {id_of(187)} --peer {peer_address("1")}" } else { "" }
+    expect run_command("{folder} --self {url} --timeout 500ms {more}")
+      == CommandResult { exit_code: 2, stderr: "hand-over: --self {url} didn't answer\n" }
+    expect Peers.questions.is_empty() and Peers.uploads.is_empty()
+  })
+}
+
+test "a second --self doesn't silently replace the first" {
+  with_swarm(() => {
+    arguments = "held --self {peer_address("187")} --self"
+    ended = run_command("{arguments} {peer_address("1")}")
+    expect ended.exit_code == 2 and ended.stdout == "" and Peers.uploads.is_empty()
+
+    set_health("187", :restarts)
+    expect run_command("{arguments} {peer_address("187")}/").exit_code == 0
+  })
+}
+
+test "with no files to hand over, there's no warning" {
+  with_swarm(() => {
+    main_host().edit_disk(disk => disk.folders["empty"] = true)
+    expect run_command(command().replace("held", "empty"))
+      == CommandResult { stdout: "Safe to leave: the folder holds no files.\n" }
+  })
+}
+
+test "with nobody running, the report is as ever, and the warning follows it" {
+  with_swarm(() => {
+    remove_file("held/sub/empty")
+    expect run_command("held --id {id_of(187)} --peer http://127.0.0.1:1") == CommandResult {
+      exit_code: 1,
+      stdout: """
+        NOT SAFE  a: 0 of 3 copies
+        0 other peers answered, and 1 address didn't. (Private addresses are only tried if --allow lists them.)
+        NOT SAFE to leave: 1 of 1 file could be lost.
+
+        """,
+      stderr: warning,
+    }
+  })
+}
+
+test "a private --self needs no --allow" {
+  with_swarm(() => {
+    Peers.urls["187"] = peer_address("187").replace("127.0.0.1", "localhost")
+    expect run_command("held --self {Peers.urls["187"]}").exit_code == 0
+  })
+}
+
+test "progress tells of the wait for --self" {
+  with_swarm(() => {
+    set_peer("187", :stall)
+    expect run_command("held --self {peer_address("187")} --timeout 6s").stderr
+      .starts_with("hand-over: calling the first peers\n")
   })
 }
 
@@ -531,8 +595,10 @@ test "a wrong command line or a missing folder exits with 2" {
       (command("--timeout 0s"), "--timeout"),
       (command("--id 12"), "64 hexadecimal digits"),
       (command("--peer ftp://a.example"), "--peer must be like"),
+      ("held --self http://127.0.0.1:1/files", "--self must be like"),
       (command("--allow a/b"), "--allow must be like"),
       ("held --id {id_of(187)}", "--peer"),
+      ("held --peer {peer_address("1")}", "--id"),
       (command().replace("held", "gone"), "no such file or folder"),
     )
     ended = run_command(arguments)

@@ -30,7 +30,7 @@ pub fn offer(peer: Contact, parcel: Parcel) -> Response {
   var last_upload: Upload? = none
   loop {
     receipt = questions.ask_holds(peer.address, content.key) else return :silent
-    if Known.is_leavers(peer.address) { return :leaving }
+    if Known.is_leaving(peer) { return :leaving }
     if receipt.confirms(peer, content) {
       return if uploads == 0 { :had_it(receipt) } else { :took_it(receipt) }
     }

@@ -1,8 +1,8 @@
 import ./directory { Directory }
 import ./fake_network { FakeNetwork, FakePeer, Storing }
-import ./samples { address_of, id_of, parcel_for, peer }
+import ./samples { address_of, id_of, only_leaver, parcel_for, peer }
 
-with Network = one_peer(), Known = Directory.new(id_of(255))
+with Network = one_peer(), Known = Directory.new(only_leaver(255))
 
 fn one_peer() -> FakeNetwork {
   var network = FakeNetwork {}

@@ -27,7 +27,7 @@ pub type Placement {
 }
 
 pub fn Placement.new(parcel: Parcel, policy: Policy) -> Placement {
-  Placement { parcel, tally: Tally.new(parcel.content, policy.leaver, policy.copies) }
+  Placement { parcel, tally: Tally.new(parcel.content, policy.leavers, policy.copies) }
 }
 
 pub fn Placement.add_spare(edit self, spare: Parcel) { @spares.push(spare) }
@@ -141,7 +141,7 @@ fn Placement.offer_in_turn(edit self, ranked: [Contact]) {
 fn Placement.next_peers(self, ranked: [Contact]) -> List<Contact> {
   claim result.is_empty() or @tally.holders.size + result.size <= @tally.required
   claim every peer in result {
-    ranked.has(peer) and not @responses.has(peer) and peer.id != @tally.leaver
+    ranked.has(peer) and not @responses.has(peer) and not @tally.leavers.has(peer)
   }
 
   // A peer that could add a copy and hasn't been tried is only left out for enough nearer ones.

@@ -2,9 +2,9 @@ import sim
 import ./directory { Directory, Known }
 import ./fake_network { FakeNetwork, FakePeer, Slow, seconds_for }
 import ./network { Network }
-import ./samples { address_of, id_of, numbers_of, parcel_for, peer, usual_policy }
+import ./samples { address_of, id_of, numbers_of, only_leaver, parcel_for, peer, usual_policy }
 
-with Network = FakeNetwork {}, Known = Directory.new(id_of(255))
+with Network = FakeNetwork {}, Known = Directory.new(only_leaver(255))
 
 // Peers 1 to `count` all know each other, and we know the last.
 fn start_network(count: Size) {

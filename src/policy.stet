@@ -1,10 +1,10 @@
 // The user's choices for a run.
-import ./id { Id }
+import ./leavers { Leavers }
 
 pub type Count = Int where it >= 1
 
 pub data Policy {
-  leaver: Id,
+  leavers: Leavers,
   copies: Count,
   parallel: Count,   // The questions that one lookup has open at a time. This is Kademlia's alpha.
   jobs: Count,       // The files that are worked on at a time.

@@ -17,10 +17,10 @@ table max_attempts(standing: Standing) -> Int {
   :silent   => 0
 }
 
-// Once an address has been given up on, no other file waits for it.
-fn with_patience<T: Owned>(address: Address, ask: fn() -> T?) -> T? {
+// Other tasks may change the standing between tries.
+fn keep_trying<T: Owned>(standing: fn() -> Standing, ask: fn() -> T?) -> T? {
   var attempts = 0, pause = first_pause
-  while attempts < max_attempts(Known.standing(address)) {
+  while attempts < max_attempts(standing()) {
     if attempts > 0 {
       _ = tasks.sleep(pause)
       pause = pause * 2
@@ -30,8 +30,32 @@ fn with_patience<T: Owned>(address: Address, ask: fn() -> T?) -> T? {
     attempts += 1
   }
 
-  Known.note_silence(address)
   none
+}
+
+// Once an address has been given up on, no other file waits for it.
+fn with_patience<T: Owned>(address: Address, ask: fn() -> T?) -> T? {
+  answer = keep_trying(() => Known.standing(address), ask)
+  if answer is none { Known.note_silence(address) }
+  answer
+}
+
+// Asks who is at an address, before there's a directory to note it in. Any key would do.
+pub fn ask_identity(address: Address) -> Id? {
+  claim if result is some(id) {
+    any Network.nearest(asked, _, _) returned answer {
+      asked == address and answer is :ok(some(referral)) and referral.id == id
+    }
+  }
+
+  referral = try keep_trying(
+    () => :untried,
+    () => {
+      if Network.nearest(address, Id { words: [0; 4] }, 1) is :ok(answer) { answer } else { none }
+    },
+  )
+
+  referral.id
 }
 
 pub fn ask_nearest(address: Address, key: Id, count: Size) -> Referral? {

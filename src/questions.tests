@@ -1,9 +1,10 @@
 import sim
 import ./directory { Directory }
 import ./fake_network { FakeNetwork, seconds_for }
-import ./samples { address_of, id_of, peer }
+import ./leavers { Leavers }
+import ./samples { address_of, id_of, only_leaver, peer }
 
-with Network = FakeNetwork {}, Known = Directory.new(id_of(255))
+with Network = FakeNetwork {}, Known = Directory.new(only_leaver(255))
 
 test "whoever answers is alive, and those that it mentions are only known" {
   Network.add(1, [2, 3])
@@ -39,6 +40,21 @@ test "the tries are spread over three seconds, so a short outage doesn't silence
 
   Network.peers[address_of(1)].misses = 4
   expect seconds_for(() => { _ = ask_holds(address_of(1), id_of(0)) }) == 3
+}
+
+test "a machine that's asked who it is gets two tries" {
+  Network.add(1, [])
+  (misses, answer) = each((1, some(id_of(1))), (2, none))
+  Network.peers[address_of(1)].misses = misses
+  expect ask_identity(address_of(1)) == answer
+}
+
+test "a named leaver has answered before, so it may miss four questions" {
+  Network.add(1, [])
+  Network.peers[address_of(1)].misses = 4
+  with Known = Directory.new(Leavers { own_id: id_of(1), named: [peer(1)] }) {
+    expect ask_nearest(address_of(1), id_of(0), 20) is not none
+  }
 }
 
 test "a mention doesn't bring a silent peer back" {

@@ -2,6 +2,7 @@
 import system
 import ./contact { Address, Contact }
 import ./id { Id }
+import ./leavers { Leavers }
 import ./network { Parcel }
 import ./policy { Policy }
 import ./tally { Content }
@@ -19,9 +20,11 @@ pub fn peer(number: Int) -> Contact { Contact { id: id_of(number), address: addr
 
 pub fn numbers_of(contacts: [Contact]) -> List<Int> { contacts.map(found => number_of(found.id)) }
 
+pub fn only_leaver(number: Int) -> Leavers { Leavers { own_id: id_of(number) } }
+
 // Peer 255 is the one that's leaving.
 pub const usual_policy = Policy {
-  leaver: id_of(255),
+  leavers: only_leaver(255),
   copies: 3,
   parallel: 3,
   jobs: 8,

@@ -1,6 +1,7 @@
 // Counts the peers that have confirmed holding a file, and decides whether the file is safe.
 import ./contact { Contact }
 import ./id { Id }
+import ./leavers { Leavers }
 import ./policy { Count }
 
 // A file as the network knows it. The key is the SHA-256 of its bytes.
@@ -14,12 +15,16 @@ pub data Replica { holder: Contact, content: Content }
 
 pub type Tally {
   pub readonly content: Content,
-  pub readonly leaver: Id,
+  pub readonly leavers: Leavers,
   pub readonly required: Count,
   pub readonly holders: List<Contact> = [],
 }
-  // The machine that's leaving never counts.
-  claim every holder in @holders { holder.id != @leaver }
+  // A machine that's leaving never counts, by its identifier or by the address that it was named
+  // at.
+  claim every holder in @holders { holder.id != @leavers.own_id }
+  claim every holder in @holders {
+    every leaver in @leavers.named { holder.id != leaver.id and holder.address != leaver.address }
+  }
   // No peer counts twice, whether it has two addresses or has changed its identifier.
   claim every i in 0..@holders.size {
     every j in 0..i {
@@ -27,11 +32,11 @@ pub type Tally {
     }
   }
 
-pub fn Tally.new(content: Content, leaver: Id, required: Count) -> Tally {
+pub fn Tally.new(content: Content, leavers: Leavers, required: Count) -> Tally {
   claim result.holders.is_empty()
-  claim result.content == content and result.leaver == leaver and result.required == required
+  claim result.content == content and result.leavers == leavers and result.required == required
 
-  Tally { content, leaver, required }
+  Tally { content, leavers, required }
 }
 
 // Whether a receipt shows that this very peer has the whole of this very file.
@@ -41,7 +46,7 @@ pub fn Receipt.confirms(self, peer: Contact, content: Content) -> Bool {
 
 // Whether a confirmation from this peer would add a copy.
 pub fn Tally.has_place_for(self, peer: Contact) -> Bool {
-  peer.id != @leaver
+  not @leavers.has(peer)
     and @holders.all(holder => holder.id != peer.id and holder.address != peer.address)
 }
 
@@ -51,7 +56,7 @@ pub fn Tally.count(edit self, peer: Contact, receipt: Receipt) {
     == if receipt.id == peer.id
         and receipt.key == @content.key
         and receipt.size == @content.size
-        and peer.id != @leaver
+        and not @leavers.has(peer)
         and every holder in old @holders {
           holder.id != peer.id and holder.address != peer.address
         } {
@@ -75,9 +80,9 @@ pub fn Tally.keep_holders(edit self, kept: Set<Contact>) {
 pub fn Tally.is_safe(self) -> Bool {
   claim result == (@holders.size >= @required)
 
-  // However it's set up, a safe file outlives the machine that's leaving.
+  // However it's set up, a safe file outlives the machines that are leaving.
   claim if result {
-    any holder in @holders { holder.id != @leaver }
+    any holder in @holders { not @leavers.has(holder) }
   }
 
   @holders.size >= @required

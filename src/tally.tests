@@ -1,4 +1,4 @@
-import ./samples { address_of, id_of, numbers_of, peer }
+import ./samples { address_of, id_of, numbers_of, only_leaver, peer }
 
 const file = Content { key: id_of(200), size: 5 }
 
@@ -6,7 +6,7 @@ fn receipt_from(number: Int) -> Receipt { Receipt { id: id_of(number), key: file
 
 // Peer 0 is leaving, and needs two copies.
 fn tally_with(numbers: [Int]) -> Tally {
-  var tally = Tally.new(file, id_of(0), 2)
+  var tally = Tally.new(file, only_leaver(0), 2)
   for number in numbers { tally.count(peer(number), receipt_from(number)) }
   tally
 }
