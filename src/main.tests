@@ -77,21 +77,25 @@ Swarm is Peers {
 
 with Peers = Swarm {}
 
-fn id_named(name: Str) -> Id { id_of(name.to_int() else panic("a peer's name is a number")) }
+// "200b" is a second address of peer 200.
+fn id_named(name: Str) -> Id {
+  id_of(name.trim_suffix("b").to_int() else panic("a peer's name is a number"))
+}
 
 fn key_of(text: Str) -> Text { codec.hex(sha256.sha256(text)) }
 
 fn holders_of(text: Str) -> List<Text> {
-  names.filter(name => Peers.stored.has((name, key_of(text))))
+  Peers.urls.keys().filter(name => Peers.stored.has((name, key_of(text))))
+}
+
+fn add_peer(name: Str) {
+  url = peer_address(name)
+  Peers.urls[name] = url
 }
 
 // The key of "abc" begins with 186, and that of the empty file with 227.
 fn with_swarm(story: fn()) {
-  for name in names {
-    url = peer_address(name)
-    Peers.urls[name] = url
-  }
-
+  for name in names { add_peer(name) }
   scenarios.run(main, autostart: false, files: [("held/a", "abc"), ("held/sub/empty", "")], story)
 }
 
@@ -514,7 +518,7 @@ fn set_health(name: Str, health: Health) {
   }
 }
 
-// The peers nearest to a file among these, in the order of `names`.
+// The peers nearest to a file among these, in the order that they were given.
 fn nearest_among(peers: [Text], text: Str, count: Size) -> List<Text> {
   key = Id.read(key_of(text)) else panic("a key is an identifier")
   nearest = peers.sorted_by(name => plain_distance(id_named(name), key))
@@ -561,6 +565,58 @@ test "however I name my machine, I'm refused, or warned, or it's left out" (
     for text in ["abc", ""] {
       expect holders_of(text).filter(name => name != "187") == nearest_among(others, text, copies)
     }
+  })
+}
+
+// ## Machines that leave together
+
+test "two machines that leave together don't count on each other" {
+  set_time_limit(120s)
+  with_swarm(() => {
+    for name in ["30", "60", "90", "150", "240"] { add_peer(name) }
+    mine: List<Text> = ["187", "60"]
+    Peers.leaving = mine
+    others = Peers.urls.keys().filter(name => not mine.has(name))
+    texts = List.filled_by(100, number => "file {number}")
+    for number, text in texts {
+      write_file("both/{number}", text)
+      for name in mine { Peers.stored[(name, key_of(text))] = text.size }
+    }
+
+    for (own, other) in [("187", "60"), ("60", "187")] {
+      ended = run_command("both --self {peer_address(own)} --also-leaving {peer_address(other)}")
+      expect ended.exit_code == 0 and ended.stdout.contains("\n8 other peers answered.\n")
+      expect Peers.uploads.size == 300  // They're all from the first run.
+      for text in texts {
+        expect holders_of(text).filter(name => others.has(name)) == nearest_among(others, text, 3)
+      }
+    }
+  })
+}
+
+test "another leaver is left out under a new identifier, and at another address" {
+  with_swarm(() => {
+    add_peer("186b")
+    set_health("186", :restarts)
+    Peers.leaving += ["186", "186b"]
+    ended = run_command(
+      "held --self {peer_address("187")} --also-leaving {peer_address("186")} --copies 4"
+    )
+    expect ended.exit_code == 1 and ended.stdout.count("3 of 4 copies") == 2
+    expect ended.stdout.contains("\n3 other peers answered.\n")
+  })
+}
+
+test "another leaver that doesn't answer is refused before the folder is read" {
+  folder = each("held", "gone")
+  with_swarm(() => {
+    arguments = command("--also-leaving http://127.0.0.1:1 --timeout 500ms").replace("held", folder)
+    expect run_command(arguments) == CommandResult {
+      exit_code: 2,
+      stderr: "hand-over: --also-leaving http://127.0.0.1:1 didn't answer\n",
+    }
+
+    expect Peers.uploads.is_empty()
   })
 }
 
