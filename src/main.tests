@@ -512,9 +512,9 @@ fn set_health(name: Str, health: Health) {
   match health {
     :running => {}
     :restarts => Peers.next_ids[name] = Id { words: [id_named(name).words[0], 0, 0, 7] }
-    :down => set_peer(name, :down)
-    :hangs => set_peer(name, :stall)
-    :gives_errors => set_peer(name, :status(500))
+    :down => set_peer(name, :down, optional: true)
+    :hangs => set_peer(name, :stall, optional: true)
+    :gives_errors => set_peer(name, :status(500), optional: true)
   }
 }
 
@@ -617,6 +617,63 @@ test "another leaver that doesn't answer is refused before the folder is read" {
     }
 
     expect Peers.uploads.is_empty()
+  })
+}
+
+// At a second address, a machine that restarts may keep its first identifier or give its new one.
+type SecondAddress = keeps_id | changes_id
+
+data Goer { health: Health, second_address: SecondAddress?, is_named_twice: Bool, has_copy: Bool }
+
+// Returns the options that name it.
+fn Goer.set_up(self, name: Str) -> Text {
+  set_health(name, @health)
+  if @second_address is not none { add_peer("{name}b") }
+  if @second_address is some(:changes_id) and Peers.next_ids.get(name) is some(id) {
+    Peers.restarted["{name}b"] = id
+  }
+
+  for at in ["{name}", "{name}b"] {
+    Peers.leaving.push(at)
+    if @has_copy { Peers.stored[(at, key_of("abc"))] = 3 }
+  }
+
+  " --also-leaving {peer_address(name)}".repeat(if @is_named_twice { 2 } else { 1 })
+}
+
+test "whichever machines I name, I'm refused, or the files go to the nearest of those that stay" (
+  goers: [Goer?; 3],
+  has_self: Bool,
+  names_own_too: Bool,
+  copies: FewCopies,
+) {
+  set_time_limit(120s)
+  with_swarm(() => {
+    own_url = peer_address("187")
+    var arguments = if has_self { "held --self {own_url}" } else { command() }
+    arguments += " --copies {copies} --timeout 100ms"
+    if names_own_too { arguments += " --also-leaving {own_url}" }
+
+    var staying: List<Text> = ["1"]
+    for i, name in ["129", "186", "200"] {
+      if goers[i] is some(goer) { arguments += goer.set_up(name) } else { staying.push(name) }
+    }
+
+    ended = run_command(arguments)
+    if goers.any(goer => goer is some(named) and not named.health.answers()) {
+      expect ended.exit_code == 2 and ended.stdout == "" and Peers.uploads.is_empty()
+      expect ended.stderr.contains("--also-leaving") and ended.stderr.contains("didn't answer")
+      return
+    }
+
+    expect ended.exit_code == if copies <= staying.size { 0 } else { 1 }
+    expect ended.stdout.count(": {min(copies, staying.size)} of {copies} cop") == 2
+    expect ended.stdout.contains("\n{staying.size.with_noun("other peer")} answered.\n")
+    expect ended.stderr == ""
+    for text in ["abc", ""] {
+      expect holders_of(text).filter(name => staying.has(name))
+        == nearest_among(staying, text, copies)
+    }
   })
 }
 
