@@ -8,8 +8,6 @@
   One machine that answers at several addresses, under several identifiers, counts as several peers.
   One that keeps inventing peers next to a key stops that file at `--max-peers`, so it's never safe.
   Ruling these out would take signed identifiers, and proofs of storage, in the protocol.
-- **What if two volunteers leave at once?** Each may count the other as a holder. The protocol
-  expects a peer that is leaving to stop confirming files, and this command can't make it do so.
 - **Should a nearly full network be given up on sooner?** Each file that's short of copies repeats
   its lookups and asks every full peer whether it has the file already. With 298 of 300 peers full,
   that's 900 questions a file. Skipping them would be quicker, but could miss a copy or a newcomer.
@@ -48,6 +46,8 @@
   skipped, and the peer is asked for more to make up the number, up to 5,120 entries.
 - An address that has answered as `--id` is the leaving machine for the rest of the run, whatever
   identifier it gives later.
+- Once a named machine has answered under a new identifier, or at another address, that's left out
+  too, wherever it turns up. Lookups start from every named machine.
 - Calls wait their turn if the limit on open files leaves no room for more, whatever `--jobs`,
   `--parallel` and `--copies` say. A limit that leaves room for none is refused, with exit code 2.
 - An upload that breaks off is tried three times. It may stall for twelve times `--timeout`, and may

@@ -100,6 +100,17 @@ fn Directory.note_answer(edit self, speaker: Contact) {
       == ((old @own_addresses).has(address) or speaker == Contact { id: @leavers.own_id, address })
   }
 
+  // No leaver is forgotten, and only an answer from a named one adds to them.
+  claim @leavers.own_id == old @leavers.own_id
+  claim every contact: Contact {
+    @leavers.named.has(contact)
+      == ((old @leavers.named).has(contact)
+        or contact == speaker and any leaver in old @leavers.named {
+          leaver.id == speaker.id or leaver.address == speaker.address
+        })
+  }
+
+  @leavers.recognize(speaker)
   if speaker.id == @leavers.own_id { @own_addresses.add(speaker.address) }
   @heard_of.add(speaker)
   @standings[speaker.address] = :alive(speaker.id)

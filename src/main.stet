@@ -49,6 +49,9 @@ spec fn has_met_leavers(leavers: Leavers) -> Bool {
         Address.parse(url.text()) == leaver.address and leaver.id == leavers.own_id
       }
     }
+      and every url in options.also_leaving {
+        any leaver in leavers.named { Address.parse(url.text()) == leaver.address }
+      }
   }
 }
 
@@ -70,14 +73,15 @@ spec fn is_as_asked(policy: Policy) -> Bool {
 // Copies the files in FOLDER to their nearest peers, and says whether leaving is safe.
 data Options {
   folder: cli.File,
-  own: List<cli.Setting>,   // the address of your running peer, such as http://127.0.0.1:7000
-  id: Id?,                  // your peer's identifier, in 64 hexadecimal digits, if it has stopped
+  own: List<cli.Setting>,  // the address of your running peer, such as http://127.0.0.1:7000
+  also_leaving: List<cli.Setting>,  // the address of another machine that is about to go
+  id: Id?,  // your peer's identifier, in 64 hexadecimal digits, if it has stopped
   peer: List<cli.Setting>,  // a peer to start from, which is needed without --self
-  allow: cli.Setting?,      // private hosts that referrals may lead to, with commas between them
-  copies: Count = 3,        // how many other peers must confirm each file
-  parallel: Count = 3,      // how many peers a lookup asks at a time
-  jobs: Count = 8,          // how many files are worked on at a time
-  timeout: Timeout = 5s,    // how long to wait for an answer
+  allow: cli.Setting?,  // private hosts that referrals may lead to, with commas between them
+  copies: Count = 3,  // how many other peers must confirm each file
+  parallel: Count = 3,  // how many peers a lookup asks at a time
+  jobs: Count = 8,  // how many files are worked on at a time
+  timeout: Timeout = 5s,  // how long to wait for an answer
   max_peers: Count = 1000,  // the most peers that one lookup asks
 }
   where not own.is_empty() or id is not none, "--id is needed without --self",
@@ -86,6 +90,7 @@ data Options {
 Options is cli.Cli {
   folder as "FOLDER",
   own as "--self URL",
+  also_leaving as "--also-leaving URL",
   id as "--id ID",
   peer as "--peer URL",
   allow as "--allow HOSTS"
@@ -123,6 +128,7 @@ fn read_machines(option: Literal, urls: [cli.Setting], edit allowed: List<Url>) 
 fn run(options: Options) -> Bool {
   var allowed = List<Url>()
   own = read_machines("--self", options.own, edit allowed)
+  others = read_machines("--also-leaving", options.also_leaving, edit allowed)
   seeds = read_machines("--peer", options.peer, edit allowed).map(peer => peer.address)
   if options.allow is some(hosts) {
     allowed += settings.parse_hosts(hosts.setting())
@@ -136,7 +142,7 @@ fn run(options: Options) -> Bool {
     with Network = HttpNetwork { allowed, timeout: options.timeout } {
       with Network = Rationed {} {
         tasks.cancel_when(
-          () => retire(options.folder.path(), seeds, settle_policy(options, own)),
+          () => retire(options.folder.path(), seeds, settle_policy(options, own, others)),
           () => progress.keep_telling(),
         )
       }
@@ -144,9 +150,9 @@ fn run(options: Options) -> Bool {
   }
 }
 
-fn settle_policy(options: Options, own: [Machine]) -> Policy {
+fn settle_policy(options: Options, own: [Machine], others: [Machine]) -> Policy {
   Progress.begin(:greeting)
-  leavers = naming.identify(options.id, own) catch refusal { fail Failure.refused(refusal) }
+  leavers = naming.identify(options.id, own, others) catch refusal { fail Failure.refused(refusal) }
   Policy {
     leavers,
     copies: options.copies,

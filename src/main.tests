@@ -607,6 +607,17 @@ test "another leaver is left out under a new identifier, and at another address"
   })
 }
 
+test "the identifier that a leaver restarts under is left out at its other address too" {
+  with_swarm(() => {
+    add_peer("186b")
+    set_health("186", :restarts)
+    Peers.restarted["186b"] = Peers.next_ids["186"]
+    Peers.leaving += ["186", "186b"]
+    expect run_command(command("--also-leaving {peer_address("186")}")).exit_code == 0
+    expect holders_of("abc") == ["129", "200"]
+  })
+}
+
 test "another leaver that doesn't answer is refused before the folder is read" {
   folder = each("held", "gone")
   with_swarm(() => {
@@ -617,6 +628,23 @@ test "another leaver that doesn't answer is refused before the folder is read" {
     }
 
     expect Peers.uploads.is_empty()
+  })
+}
+
+test "another leaver gives referrals, and needs no --allow" {
+  with_swarm(() => {
+    Peers.urls["186"] = peer_address("186").replace("127.0.0.1", "localhost")
+    set_peer("1", :down)
+    expect run_command(command("--also-leaving {Peers.urls["186"]}")).exit_code == 0
+    expect holders_of("abc") == ["129", "200"]
+  })
+}
+
+test "a leaver's answer only spares the warning if it's as --id" {
+  (name, stderr) = each(("187", ""), ("186", warning))
+  with_swarm(() => {
+    set_health("187", if name == "187" { :restarts } else { :down })
+    expect run_command(command("--also-leaving {peer_address(name)}")).stderr == stderr
   })
 }
 
@@ -709,6 +737,9 @@ test "a wrong command line or a missing folder exits with 2" {
       (command("--id 12"), "64 hexadecimal digits"),
       (command("--peer ftp://a.example"), "--peer must be like"),
       ("held --self http://127.0.0.1:1/files", "--self must be like"),
+      (command("--also-leaving http://127.0.0.1:1/files"), "--also-leaving must be like"),
+      ("held --also-leaving {peer_address("186")} --peer {peer_address("1")}", "--id"),
+      ("held --also-leaving {peer_address("186")} --id {id_of(187)}", "--peer"),
       (command("--allow a/b"), "--allow must be like"),
       ("held --id {id_of(187)}", "--peer"),
       ("held --peer {peer_address("1")}", "--id"),

@@ -17,8 +17,8 @@ pub fn Refusal.explain(self) -> Text {
   }
 }
 
-// `own` has the addresses of the user's own peer.
-pub fn identify(given_id: Id?, own: [Machine]) -> Leavers {
+// `own` has the addresses of the user's own peer, and `others` those of any other leavers.
+pub fn identify(given_id: Id?, own: [Machine], others: [Machine]) -> Leavers {
   require given_id is not none or not own.is_empty()
 
   // It only goes on if our peer has answered at each address, as the identifier that we'll use.
@@ -26,6 +26,13 @@ pub fn identify(given_id: Id?, own: [Machine]) -> Leavers {
   claim if succeeds {
     every machine in own {
       result.named.has(Contact { id: result.own_id, address: machine.address })
+    }
+  }
+
+  // Every other machine has answered too, and none is left out.
+  claim if succeeds {
+    every machine in others {
+      any leaver in result.named { leaver.address == machine.address }
     }
   }
 
@@ -41,6 +48,7 @@ pub fn identify(given_id: Id?, own: [Machine]) -> Leavers {
     own_id = answered
   }
 
+  for machine in others { _ = meet(machine, edit named) }
   Leavers { own_id: own_id else panic("it was given, or a machine has answered"), named }
 }
 
