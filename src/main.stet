@@ -19,6 +19,7 @@ import ./inventory
 import ./leavers { Leavers }
 import ./naming { Machine, Refusal }
 import ./network { Network }
+import ./offer
 import ./placement { Placement }
 import ./policy { Count, Policy }
 import ./progress { Progress }
@@ -33,6 +34,10 @@ claim never uses Tally.count except [Placement.offer_in_turn]
 
 // Nor does anyone become alive, except on an answer from its address that gave its identifier.
 claim never uses Known.note_answer except [questions.ask_nearest, questions.ask_holds]
+
+// Files are only sent where that's proved to leave out the leavers.
+claim never uses Network.store except [offer.offer]
+claim never uses offer.offer except [Placement.offer_in_turn]
 
 // Files are only ever read.
 claim never uses files except [files.read]

@@ -25,6 +25,14 @@ pub fn offer(peer: Contact, parcel: Parcel) -> Response {
     questions.ask_holds(peer.address, parcel.content.key) returned some(receipt)
   }
 
+  // A file only goes to this peer, once it has answered as itself and isn't known to be leaving.
+  claim before Network.store(address, _) {
+    address == peer.address
+      and last Known.is_leaving(peer) returned false
+      and last questions.ask_holds(peer.address, _) returned some(receipt)
+      and receipt.id == peer.id
+  }
+
   content = parcel.content
   var uploads = 0
   var last_upload: Upload? = none

@@ -27,6 +27,8 @@ pub type Placement {
 }
 
 pub fn Placement.new(parcel: Parcel, policy: Policy) -> Placement {
+  claim result.tally.leavers == policy.leavers
+
   Placement { parcel, tally: Tally.new(parcel.content, policy.leavers, policy.copies) }
 }
 
@@ -125,6 +127,13 @@ fn Placement.offer_in_turn(edit self, ranked: [Contact]) {
   claim before Placement.next_peers(_, choices) { choices == ranked }
   claim before offer.offer(peer, _) {
     any Placement.next_peers(_, _) returned chosen { chosen.has(peer) }
+  }
+
+  // No leaver is offered the file, by its identifier or by the address that it was named at.
+  claim before offer.offer(peer, _) {
+    peer.id != (old @tally).leavers.own_id and every leaver in (old @tally).leavers.named {
+      peer.id != leaver.id and peer.address != leaver.address
+    }
   }
 
   claim before Placement.record(_, peer, response) { offer.offer(peer, _) returned response }
