@@ -166,6 +166,20 @@ test "a file that has changed or gone isn't sent" {
   expect web.Http.sent.is_empty()
 }
 
+test "a peer that's referred to by https is kept, and every call to it is by https" {
+  reply_naming([mention(2).replace("http:", "https:")])
+  :ok(some(referral)) = Network.nearest(address_of(1), id_of(0), 20) else panic("it has answered")
+  expect referral.contacts.size == 1
+
+  address = referral.contacts[0].address
+  for _ in 0..3 { web.Http.replies.push(web.reply(500)) }
+  _ = Network.nearest(address, id_of(0), 20)
+  _ = Network.holds(address, id_of(0))
+  _ = Network.store(address, saved_parcel())
+  expect web.Http.sent.size == 4
+  expect web.Http.sent[1..].all(sent => sent.url.starts_with("https://peer2.example:443/"))
+}
+
 // ## On a slow link
 
 // Holds up the enclosing provider's uploads.
