@@ -718,6 +718,34 @@ test "whatever fails, leaving is only called safe if the copies exist" {
   })
 }
 
+test "whatever fails, named leavers get no file, and don't make up the copies" {
+  with_swarm(() => {
+    Peers.leaving.push("186")
+    Peers.stored[("186", key_of("abc"))] = 3
+    arguments = "held --self {peer_address("187")} --also-leaving {peer_address("186")}"
+    if simulate(() => run_command(arguments)).exit_code == 0 {
+      expect holders_of("abc") == ["1", "129", "186", "200"]
+      expect holders_of("") == ["1", "129", "200"]
+    }
+  })
+}
+
+test "two machines can be retired at the same time" {
+  with_swarm(() => {
+    Peers.leaving.push("186")
+    endings = simulate(
+      only: [],
+      () => tasks.map([("187", "186"), ("186", "187")], ((own, other)) => {
+        run_command(
+          "held --self {peer_address(own)} --also-leaving {peer_address(other)} --copies 2"
+        )
+      }),
+    )
+    expect endings.all(ended => ended.exit_code == 0)
+    expect holders_of("abc") == ["129", "200"] and holders_of("") == ["129", "200"]
+  })
+}
+
 test "two runs at once, on flaky peers, only call leaving safe if the copies exist" {
   with_swarm(() => {
     for name in names { set_peer(name, :flaky(30), optional: true) }
