@@ -87,12 +87,15 @@ fn place_in_rounds(parcels: [Parcel], policy: Policy) -> Map<Id, Placement> {
 
 // Files with the same bytes are one file to the network.
 fn new_placements(parcels: [Parcel], policy: Policy) -> List<Placement> {
+  claim every placement in result { placement.tally.leavers.value == policy.leavers }
+
+  leavers = Frozen.of(policy.leavers)
   var by_key = Map<Id, Placement>()
   for parcel in parcels {
     if edit by_key.get(parcel.content.key) is some(placement) {
       placement.add_spare(parcel)
     } else {
-      by_key[parcel.content.key] = Placement.new(parcel, policy)
+      by_key[parcel.content.key] = Placement.new(parcel, leavers, policy.copies)
     }
   }
 

@@ -2,10 +2,11 @@
 import tasks
 import ./contact { Contact }
 import ./directory { Known }
+import ./leavers { Leavers }
 import ./lookup { Lookup }
 import ./network { Parcel }
 import ./offer { Response }
-import ./policy { Policy }
+import ./policy { Count, Policy }
 import ./questions
 import ./region { Region }
 import ./search
@@ -26,10 +27,10 @@ pub type Placement {
   pub readonly obstacle: Obstacle? = none,
 }
 
-pub fn Placement.new(parcel: Parcel, policy: Policy) -> Placement {
-  claim result.tally.leavers == policy.leavers
+pub fn Placement.new(parcel: Parcel, leavers: Frozen<Leavers>, copies: Count) -> Placement {
+  claim result.tally.leavers == leavers
 
-  Placement { parcel, tally: Tally.new(parcel.content, policy.leavers, policy.copies) }
+  Placement { parcel, tally: Tally.new(parcel.content, leavers, copies) }
 }
 
 pub fn Placement.add_spare(edit self, spare: Parcel) { @spares.push(spare) }

@@ -13,7 +13,7 @@ fn start_network(count: Size) {
 }
 
 fn place(parcel: Parcel, policy: Policy) -> Placement {
-  var placement = Placement.new(parcel, policy)
+  var placement = Placement.new(parcel, Frozen.of(policy.leavers), policy.copies)
   placement.find_holders(policy)
   placement
 }

@@ -12,7 +12,7 @@ pub fn is_safe_to_leave(inventory: Inventory, outcome: Outcome, policy: Policy) 
     holding is :file(parcel)
       and outcome.placements.get(parcel.content.key) is some(placement)
       and placement.tally.content == parcel.content
-      and placement.tally.leavers == policy.leavers
+      and placement.tally.leavers.value == policy.leavers
       and placement.tally.holders.size >= policy.copies
   }
 
@@ -24,7 +24,7 @@ fn is_safe(holding: Holding, outcome: Outcome, policy: Policy) -> Bool {
   placement = outcome.placements.get(parcel.content.key) else return false
   tally = placement.tally
   tally.content == parcel.content
-    and tally.leavers == policy.leavers
+    and tally.leavers.value == policy.leavers
     and tally.holders.size >= policy.copies
 }
 

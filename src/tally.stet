@@ -15,7 +15,7 @@ pub data Replica { holder: Contact, content: Content }
 
 pub type Tally {
   pub readonly content: Content,
-  pub readonly leavers: Leavers,
+  pub readonly leavers: Frozen<Leavers>,  // All the files share this.
   pub readonly required: Count,
   pub readonly holders: List<Contact> = [],
 }
@@ -32,7 +32,7 @@ pub type Tally {
     }
   }
 
-pub fn Tally.new(content: Content, leavers: Leavers, required: Count) -> Tally {
+pub fn Tally.new(content: Content, leavers: Frozen<Leavers>, required: Count) -> Tally {
   claim result.holders.is_empty()
   claim result.content == content and result.leavers == leavers and result.required == required
 

@@ -6,7 +6,7 @@ fn receipt_from(number: Int) -> Receipt { Receipt { id: id_of(number), key: file
 
 // Peer 0 is leaving, and needs two copies.
 fn tally_with(numbers: [Int]) -> Tally {
-  var tally = Tally.new(file, only_leaver(0), 2)
+  var tally = Tally.new(file, Frozen.of(only_leaver(0)), 2)
   for number in numbers { tally.count(peer(number), receipt_from(number)) }
   tally
 }
