@@ -2,15 +2,10 @@
 
 ## Open questions
 
-- **Which network is it?** SPEC.md names no protocol, so the program defines a small one over HTTP,
-  which README.md gives. A real network would need another provider of the port `Network`.
-- **Can a peer be believed?** We take a peer's word for its own identifier and for what it holds.
-  One machine that answers at several addresses, under several identifiers, counts as several peers.
-  One that keeps inventing peers next to a key stops that file at `--max-peers`, so it's never safe.
-  Ruling these out would take signed identifiers, and proofs of storage, in the protocol.
-- **Should a nearly full network be given up on sooner?** Each file that's short of copies repeats
-  its lookups and asks every full peer whether it has the file already. With 298 of 300 peers full,
-  that's 900 questions a file. Skipping them would be quicker, but could miss a copy or a newcomer.
+- **Should a peer that's only given by `--id` be followed as far as a named one?** If it restarts
+  under a new identifier, it can count at a second address where it never answered as `--id`.
+  `--self` rules that out. Doing so for `--id` too would change the report of a run without the new
+  options.
 
 ## Rules that must always hold
 
@@ -58,6 +53,8 @@
 - A holder that has gone silent by the end is replaced, and so is one at whose address another
   identifier answers. The newcomer is a peer like any other. A holder that no longer has the file is
   replaced too, and isn't sent it again in that run. Files are placed three times at most.
+- A nearly full network gets the right answer, however slowly. Each file that's short of copies asks
+  every full peer whether it has the file already.
 - Never asking an address twice ends a circle of referrals, but not a chain of ever new addresses.
   `--max-peers` ends that, and also bounds how far a lookup widens past full or dead peers. A lookup
   that it cuts short places nothing, since the peers found so far may be the wrong ones.

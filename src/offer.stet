@@ -14,7 +14,7 @@ pub type Response =
   | refused
   | silent
   | unreadable
-  | leaving  // It's our own machine, under another identifier.
+  | leaving  // It's a leaver, under another identifier or at another address.
   | lost_it  // It confirmed the file, but no longer had it at the end.
 
 // Sends the file only if the peer lacks it. Whatever an upload seemed to do, the peer is asked
