@@ -4,8 +4,8 @@
 
 - **Should a peer that's only given by `--id` be followed as far as a named one?** If it restarts
   under a new identifier, it can count at a second address where it never answered as `--id`.
-  `--self` rules that out. Doing so for `--id` too would change the report of a run without the new
-  options.
+  With `--self`, the new identifier is left out too once it has been seen. Doing so for `--id` would
+  change the report of a run that names no machine.
 
 ## Rules that must always hold
 

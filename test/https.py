@@ -17,8 +17,9 @@ TLS_HANDSHAKE = b"\x16"
 
 
 def make_certificate(name, address, *signer):
-    command = f"openssl req -x509 -newkey ec -pkeyopt ec_paramgen_curve:P-256 -nodes -subj /CN={name}"
-    command += f" -days 2 -keyout {name}.key -out {name}.pem -addext subjectAltName=IP:{address}"
+    command = f"openssl req -x509 -newkey ec -pkeyopt ec_paramgen_curve:P-256 -nodes -days 2"
+    command += f" -subj /CN={name} -keyout {name}.key -out {name}.pem"
+    command += f" -addext subjectAltName=IP:{address}"
     subprocess.run(command.split() + list(signer), check=True, capture_output=True)
 
 
