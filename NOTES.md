@@ -2,10 +2,11 @@
 
 ## Open questions
 
-- **Should a peer that's only given by `--id` be followed as far as a named one?** If it restarts
-  under a new identifier, it can count at a second address where it never answered as `--id`.
-  With `--self`, the new identifier is left out too once it has been seen. Doing so for `--id` would
-  change the report of a run that names no machine.
+- **Should `--max-upload 0` send an empty file?** It does, since no bytes fit in what's left. But
+  then 0 does a little more than check where you stand.
+- **Should an upload start if it fits in the time left alone, but not beside those under way?** With
+  `--rate` and `--stop-after`, they'd share the rate, and might all be broken off with nothing
+  saved. So it waits for them, and is then judged by the time that's left.
 
 ## Rules that must always hold
 
@@ -20,6 +21,10 @@
    address.
 8. If a machine that I name doesn't answer, or contradicts `--id`, nothing is uploaded and I'm never
    told that leaving is safe.
+9. A run never sends more than `--max-upload`, or faster than `--rate`, and starts no upload after
+   `--stop-after`.
+10. However a limit cuts the work short, I'm only told that leaving is safe if every file has its
+    confirmed copies.
 
 ## Other rules
 
@@ -33,20 +38,21 @@
 - The warning that no peer answered as `--id` only follows a report, and only if the folder had a
   file that could be sent.
 - A peer that turns up during the run is considered for the files that haven't been started.
-- A copy on a farther peer doesn't save a nearer one from being sent the file.
+- A copy on a farther peer doesn't save a nearer one from being sent the file. With a limit, it
+  counts all the same, and the nearer one is sent the file last of all, if the limits allow.
 - An address that has never answered is tried twice, and one that has is tried five times in a row.
   After that it's silent for the rest of the run. An error, a redirect or a senseless answer
   counts as silence.
 - A peer is who it says it is, whatever a referral called it. A malformed or repeated referral is
   skipped, and the peer is asked for more to make up the number, up to 5,120 entries.
-- An address that has answered as `--id` is the leaving machine for the rest of the run, whatever
-  identifier it gives later.
+- An address that has answered as `--id` is a named machine for the rest of the run, just as if
+  `--self` had given it.
 - Once a named machine has answered under a new identifier, or at another address, that's left out
   too, wherever it turns up. Lookups start from every named machine.
 - Calls wait their turn if the limit on open files leaves no room for more, whatever `--jobs`,
   `--parallel` and `--copies` say. A limit that leaves room for none is refused, with exit code 2.
 - An upload that breaks off is tried three times. It may stall for twelve times `--timeout`, and may
-  take that long plus a second for each KiB.
+  take that long plus a second for each KiB. Waiting for `--rate` counts toward neither.
 - A peer that had no room for a file is only sent smaller ones afterward.
 - A peer isn't sent a file if it has stalled for good on three that were at most twice as large.
   The report says that it refused.
@@ -58,3 +64,11 @@
 - Never asking an address twice ends a circle of referrals, but not a chain of ever new addresses.
   `--max-peers` ends that, and also bounds how far a lookup widens past full or dead peers. A lookup
   that it cuts short places nothing, since the peers found so far may be the wrong ones.
+- A SIZE's unit is spelled exactly, with no space before it. One of 2^63 bytes or more is refused.
+- With a limit, copies are looked for `--parallel` peers at a time. If `--max-peers` keeps a lookup
+  from reaching 20 living peers, those that it did reach are asked.
+- Within a round, a file's first upload waits for those of the files before it to start, whatever
+  `--jobs` says. A retry, or an upload to the next peer, doesn't.
+- A file that has changed or gone before its upload starts isn't charged.
+- An upload that `--stop-after` breaks off still counts if its peer then confirms the file.
+- Uploads share `--rate` evenly. After a pause, half a second's worth may go out at once.
