@@ -29,7 +29,6 @@ pub shared port Known = Directory {
 
 pub type Directory {
   leavers: Leavers,
-  own_addresses: Set<Address>,  // Wherever our own identifier has answered.
   heard_of: Set<Contact> = Set(),
   standings: Map<Address, Standing>,
   smallest_refused: Map<Contact, Size> = Map(),
@@ -45,13 +44,9 @@ pub fn Directory.new(leavers: Leavers) -> Directory {
 
   claim result.leavers == leavers
 
-  var own_addresses = Set<Address>(), standings = Map<Address, Standing>()
-  for leaver in leavers.named {
-    if leaver.id == leavers.own_id { own_addresses.add(leaver.address) }
-    standings[leaver.address] = :alive(leaver.id)
-  }
-
-  Directory { leavers, own_addresses, standings }
+  var standings = Map<Address, Standing>()
+  for leaver in leavers.named { standings[leaver.address] = :alive(leaver.id) }
+  Directory { leavers, standings }
 }
 
 // Everyone that we've heard of, alive or not.
@@ -60,18 +55,14 @@ fn Directory.contacts(self) -> List<Contact> { @heard_of.keys() }
 fn Directory.standing(self, address: Address) -> Standing { @standings.get(address) else :untried }
 
 // If our peer restarts under a new identifier, it's still the machine that will be switched off.
-fn Directory.is_leaving(self, peer: Contact) -> Bool {
-  @leavers.has(peer) or @own_addresses.has(peer.address)
-}
+fn Directory.is_leaving(self, peer: Contact) -> Bool { @leavers.has(peer) }
 
-fn Directory.has_met_own_id(self) -> Bool { not @own_addresses.is_empty() }
+fn Directory.has_met_own_id(self) -> Bool { @leavers.named.any(met => met.id == @leavers.own_id) }
 
 // The other peers that have answered for themselves, and haven't gone silent or been replaced.
 fn Directory.living(self) -> Set<Contact> {
   claim every contact in result { @standing(contact.address) == :alive(contact.id) }
-  claim every contact in result {
-    not @leavers.has(contact) and not @own_addresses.has(contact.address)
-  }
+  claim every contact in result { not @leavers.has(contact) }
 
   @heard_of.filter(contact => {
     @standing(contact.address) == :alive(contact.id) and not @is_leaving(contact)
@@ -95,23 +86,22 @@ fn Directory.note_answer(edit self, speaker: Contact) {
   }
 
   // An address is our own from our peer's first answer there, whoever answers afterward.
-  claim every address: Address {
-    @own_addresses.has(address)
-      == ((old @own_addresses).has(address) or speaker == Contact { id: @leavers.own_id, address })
+  claim if speaker.id == @leavers.own_id {
+    every id: Id { @is_leaving(Contact { id, address: speaker.address }) }
   }
 
-  // No leaver is forgotten, and only an answer from a named one adds to them.
+  // No leaver is forgotten, and only an answer from one of them adds to them.
   claim @leavers.own_id == old @leavers.own_id
   claim every contact: Contact {
     @leavers.named.has(contact)
       == ((old @leavers.named).has(contact)
-        or contact == speaker and any leaver in old @leavers.named {
-          leaver.id == speaker.id or leaver.address == speaker.address
-        })
+        or contact == speaker
+          and (speaker.id == @leavers.own_id or any leaver in old @leavers.named {
+            leaver.id == speaker.id or leaver.address == speaker.address
+          }))
   }
 
   @leavers.recognize(speaker)
-  if speaker.id == @leavers.own_id { @own_addresses.add(speaker.address) }
   @heard_of.add(speaker)
   @standings[speaker.address] = :alive(speaker.id)
 }
@@ -154,7 +144,6 @@ fn Directory.surveyed_near(self, key: Id) -> List<Contact> {
   claim every other in @heard_of {
     result.has(other)
       or @leavers.has(other)
-      or @own_addresses.has(other.address)
       or @standings.get(other.address) is some(standing) and standing != :alive(other.id)
       or every peer in result { key.distance_to(peer.id) < key.distance_to(other.id) }
   }

@@ -332,9 +332,11 @@ test "however peers restart, no address at which the leaver answered is given or
   outcome = hand_over([parcel_for(id_of(0))], Network.peers.keys(), policy)
 
   holders = outcome.placements[id_of(0)].tally.holders
+  own_ids =
+    [leaver] + restarts.filter_map(((first, next)) => if first == leaver { next } else { none })
   var others = Set<Int>()
   for at, (first, next) in restarts {
-    if first == leaver or next == leaver {
+    if first == leaver or own_ids.has(next) {
       expect holders.all(holder => holder.address != address_of(at))
       expect Network.peers[address_of(at)].files.is_empty()
     } else {

@@ -480,6 +480,24 @@ test "with nobody running, the report is as ever, and the warning follows it" {
   })
 }
 
+test "a peer that has answered as --id is followed to its new identifier and second address" {
+  referred_as_new = each(false, true)
+  with_swarm(() => {
+    for name in ["186", "200"] { Peers.urls.swap_remove(name) }
+    set_health("187", :restarts)
+    new_id = Peers.next_ids["187"]
+    Peers.restarted["187b"] = new_id
+    Peers.leaving.push("187b")
+    Peers.urls.swap_remove("187")
+    referred_id = if referred_as_new { new_id } else { id_of(187) }
+    Peers.first_entries = ["\{\"id\":\"{referred_id}\",\"url\":\"{peer_address("187b")}\"}"]
+
+    ended = run_command("held --id {id_of(187)} --peer {peer_address("187")}")
+    expect ended.exit_code == 1 and ended.stdout.count("2 of 3 copies") == 2 and ended.stderr == ""
+    expect Set.of(Peers.uploads) == Set.of(["1", "129"])
+  })
+}
+
 test "a private --self needs no --allow" {
   with_swarm(() => {
     Peers.urls["187"] = peer_address("187").replace("127.0.0.1", "localhost")
