@@ -12,10 +12,6 @@ import ./region { Region }
 import ./search
 import ./tally { Replica, Tally }
 
-// Kademlia's k. A lookup looks this wide even for a few copies, since one that followed only the
-// nearest few peers would be misled by a single poor routing table.
-const first_width = 20
-
 // Why the work on a file was given up before the peers ran out.
 pub type Obstacle = too_many_peers | unreadable
 
@@ -54,38 +50,16 @@ pub fn Placement.find_holders(edit self, policy: Policy) {
       or Lookup.living(_) returned ranked
   }
 
-  // A lookup that was cut short is neither used nor kept for other files.
-  claim before Lookup.living(found) { found.is_complete() }
-  claim before Region.surveyed_by(found) { found.is_complete() }
-
   // The widening doesn't go on for good.
   claim search.look_up.calls.size <= policy.max_peers
 
   key = @parcel.content.key
+  ending = search.look_outward(key, policy, ranked => {
+    @offer_in_turn(ranked)
+    @is_over()
+  })
 
-  // Most files are near one that has been looked up already, and need no lookup of their own.
-  @offer_in_turn(Known.surveyed_near(key))
-
-  var width: Size = first_width
-  while not @is_over() {
-    invariant @obstacle is not none or search.look_up.calls.size < min(width, policy.max_peers)
-
-    // An unfinished lookup may have found only far peers, where nobody would look for the file.
-    found = search.look_up(key, width, policy)
-    if found.is_complete() {
-      Known.note_region(Region.surveyed_by(found))
-      @offer_in_turn(found.living())
-      is_whole_network = found.edge() is none
-      if @is_over() or is_whole_network { return }
-    }
-
-    // Too few of the nearest took the file, so look past them if we may.
-    if found.is_complete() and width < policy.max_peers {
-      width *= 2
-    } else {
-      @obstacle = :too_many_peers
-    }
-  }
+  if ending is :cut_short { @obstacle = :too_many_peers }
 }
 
 // Stops counting the holders that aren't among the living or whose copies aren't among the

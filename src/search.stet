@@ -1,12 +1,44 @@
 // Runs a lookup against the network, a few questions at a time.
 import tasks
+import ./contact { Contact }
 import ./directory { Known }
 import ./id { Id }
 import ./lookup { Lookup }
 import ./policy { Policy }
 import ./questions
+import ./region { Region }
+
+// Kademlia's k. A lookup looks this wide even for a few copies, since one that followed only the
+// nearest few peers would be misled by a single poor routing table.
+const first_width = 20
 
 shared port Current = Lookup { next, hear, snapshot }
+
+pub type Ending = satisfied | nobody_left | cut_short
+
+// Shows `is_enough` ever more of the living peers around `key`, nearest first, until it says so.
+pub fn look_outward(key: Id, policy: Policy, is_enough: fn([Contact]) -> Bool) -> Ending {
+  // A lookup that was cut short is neither used nor kept for other files.
+  claim before Lookup.living(found) { found.is_complete() }
+  claim before Region.surveyed_by(found) { found.is_complete() }
+
+  // Most files are near one that has been looked up already, and need no lookup of their own.
+  if is_enough(Known.surveyed_near(key)) { return :satisfied }
+
+  var width: Size = first_width
+  loop {
+    // An unfinished lookup may have found only far peers, where nobody would look for the file.
+    found = look_up(key, width, policy)
+    if not found.is_complete() { return :cut_short }
+    Known.note_region(Region.surveyed_by(found))
+    if is_enough(found.living()) { return :satisfied }
+    if found.edge() is none { return :nobody_left }
+
+    // The nearest won't do, so look past them if we may.
+    if width >= policy.max_peers { return :cut_short }
+    width *= 2
+  }
+}
 
 // Looks for the `width` peers nearest to `key`. It starts from everyone that the run has heard of,
 // so a file near an earlier one is already close to its peers.
