@@ -3,6 +3,7 @@ import tasks
 import ./contact { Address }
 import ./directory { Directory, Known }
 import ./id { Id }
+import ./meter { Meter }
 import ./network { Network, Parcel }
 import ./placement { Placement }
 import ./policy { Policy }
@@ -18,6 +19,7 @@ pub data Outcome {
   living_peers: Int,
   silent_addresses: Int,
   has_met_own_id: Bool,
+  bytes_charged: Int,
 }
 
 // It starts from `seeds`, and from the named leavers.
@@ -31,6 +33,7 @@ pub fn hand_over(parcels: [Parcel], seeds: [Address], policy: Policy) -> Outcome
       living_peers: Set.of(Known.living().map(peer => peer.id)).size,
       silent_addresses: Known.silent_count(),
       has_met_own_id: Known.has_met_own_id(),
+      bytes_charged: Meter.bytes_charged(),
     }
   }
 }

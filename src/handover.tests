@@ -4,10 +4,12 @@ import sim
 import ./contact { Contact }
 import ./fake_network { FakeNetwork, FakePeer, Slow, Storing, plain_distance, seconds_for }
 import ./leavers { Leavers }
+import ./limits { Limits }
+import ./meter { Ledger, Meter }
 import ./network { Network }
 import ./samples { address_of, id_of, numbers_of, only_leaver, parcel_for, usual_policy }
 
-with Network = FakeNetwork {}
+with Network = FakeNetwork {}, Meter = Ledger.new(Limits {})
 
 fn hand_over_keys(keys: [Int], policy: Policy = usual_policy) -> Outcome {
   hand_over(keys.map(key => parcel_for(id_of(key))), [address_of(1)], policy)

@@ -5,8 +5,9 @@ import web
 import ./contact { Address, Contact }
 import ./id { Id }
 import ./lookup { Referral }
+import ./meter
 import ./network { Network, Parcel, Upload }
-import ./tally { Receipt }
+import ./tally { Content, Receipt }
 
 // A peer may have to hash and sync a large file before it answers an upload.
 const upload_patience = 12
@@ -57,8 +58,7 @@ pub HttpNetwork is Network {
   }
 
   fn store(self, address: Address, parcel: Parcel) -> Network.store {
-    sent = @put(address, parcel) catch io.Error(_) { return :ok(:unreadable) }
-    :ok(if sent is :timed_out { :stalled } else { upload_for(sent.status()) })
+    :ok(@send_file(address, parcel) catch io.Error(_) { :unreadable })
   }
 }
 
@@ -85,12 +85,17 @@ fn HttpNetwork.get<T: Json + Owned>(self, address: Address, path: Url) -> T? {
   json.try_decode<T>(try response.body.utf8())
 }
 
-fn HttpNetwork.put(self, address: Address, parcel: Parcel) -> web.SendResult {
+fn HttpNetwork.send_file(self, address: Address, parcel: Parcel) -> Upload {
   // Other bytes must not go out under this key.
   file = io.open(parcel.path)
   if file.stat() != parcel.stat { fail file.error(:changed) }
 
-  content = parcel.content
+  file.fail_if_changed(
+    () => meter.upload(parcel.content, () => @put(address, parcel.content, file))
+  )
+}
+
+fn HttpNetwork.put(self, address: Address, content: Content, file: io.File) -> Upload {
   stall_limit = @timeout * upload_patience
   request = web.Request {
     method: "PUT",
@@ -98,13 +103,12 @@ fn HttpNetwork.put(self, address: Address, parcel: Parcel) -> web.SendResult {
     timeout: stall_limit,
   }
 
-  file.fail_if_changed(
-    () => web.upload(
-      request,
-      content.size,
-      stall_limit + 1s * (content.size / min_bytes_per_second),
-      opened => @send(address, "/files/{content.key}", opened),
-      (edit at) => file.next_at(edit at),
-    )
+  sent = web.upload(
+    request,
+    content.size,
+    stall_limit + 1s * (content.size / min_bytes_per_second),
+    opened => @send(address, "/files/{content.key}", opened),
+    (edit at) => file.next_at(edit at),
   )
+  if sent is :timed_out { :stalled } else { upload_for(sent.status()) }
 }

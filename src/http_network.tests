@@ -2,9 +2,12 @@ import sim
 import system { FakeDisk }
 import tasks
 import ./inventory
+import ./limits { Limits }
+import ./meter { Ledger, Meter }
 import ./samples { address_of, id_of, peer }
 
 with Fs, Disk, FileInfo, FileControl = FakeDisk.new()
+with Meter = Ledger.new(Limits {})
 with web.Http = web.FakeHttp {}, Network = HttpNetwork { allowed: [], timeout: 5s }
 
 fn mention(number: Int) -> Text {
@@ -163,7 +166,7 @@ test "a file that has changed or gone isn't sent" {
   parcel = saved_parcel()
   if each(true, false) { io.save("held/a", "abd") } else { io.remove("held/a") }
   expect Network.store(address_of(1), parcel) == :ok(:unreadable)
-  expect web.Http.sent.is_empty()
+  expect web.Http.sent.is_empty() and Meter.bytes_charged() == 0
 }
 
 test "a peer that's referred to by https is kept, and every call to it is by https" {

@@ -17,6 +17,8 @@ import ./http_network { HttpNetwork }
 import ./id { Id }
 import ./inventory
 import ./leavers { Leavers }
+import ./limits { ByteCount, Limits }
+import ./meter { Ledger, Meter }
 import ./naming { Machine, Refusal }
 import ./network { Network }
 import ./offer
@@ -72,6 +74,7 @@ spec fn is_as_asked(policy: Policy) -> Bool {
       and policy.parallel == options.parallel
       and policy.jobs == options.jobs
       and policy.max_peers == options.max_peers
+      and policy.limits == options.limits()
   }
 }
 
@@ -88,6 +91,7 @@ data Options {
   jobs: Count = 8,  // how many files are worked on at a time
   timeout: Timeout = 5s,  // how long to wait for an answer
   max_peers: Count = 1000,  // the most peers that one lookup asks
+  max_upload: ByteCount?,  // the most bytes to send, such as 500MB, or 0 to only check
 }
   where not own.is_empty() or id is not none, "--id is needed without --self",
     not own.is_empty() or not peer.is_empty(), "--peer is required without --self"
@@ -98,8 +102,11 @@ Options is cli.Cli {
   also_leaving as "--also-leaving URL",
   id as "--id ID",
   peer as "--peer URL",
-  allow as "--allow HOSTS"
+  allow as "--allow HOSTS",
+  max_upload as "--max-upload SIZE"
 }
+
+fn Options.limits(self) -> Limits { Limits { max_upload: @max_upload } }
 
 type Timeout = Duration where it > 0s, "must be more than zero"
 
@@ -143,7 +150,9 @@ fn run(options: Options) -> Bool {
   max_calls = rationing.calls_that_fit() else fail Failure.too_few_open_files
 
   // The report tells of silent peers, so the client needn't log each one.
-  with Http = client.new_pool(quiet: true), Calls = Semaphore.new(max_calls) {
+  with Http = client.new_pool(quiet: true),
+      Calls = Semaphore.new(max_calls),
+      Meter = Ledger.new(options.limits()) {
     with Network = HttpNetwork { allowed, timeout: options.timeout } {
       with Network = Rationed {} {
         tasks.cancel_when(
@@ -164,6 +173,7 @@ fn settle_policy(options: Options, own: [Machine], others: [Machine]) -> Policy 
     parallel: options.parallel,
     jobs: options.jobs,
     max_peers: options.max_peers,
+    limits: options.limits(),
   }
 }
 

@@ -23,6 +23,7 @@ shared type Swarm {
   restarted: Map<Text, Id> = Map(),         // and what it has answered as since
   stored: Map<(Text, Text), Size> = Map(),  // sizes, by peer and key
   uploads: List<Text> = [],                 // the peer that got each upload so far
+  bodies: List<Text> = [],                  // and what it got
   upload_statuses: Map<Text, Int> = Map(),  // for the peers that don't take files
   upload_delay_ms: Int = 0,                 // before those peers say so
   delay_ms: Int = 0,                        // before each referral
@@ -63,6 +64,7 @@ Swarm is Peers {
         expect not @leaving.has(request.peer)  // A leaver is never given a file.
         expect key == key_of(request.body)     // Nor is anyone given the wrong bytes.
         @uploads.push(request.peer)
+        @bodies.push(request.body)
         if @upload_statuses.get(request.peer) is some(status) {
           return FakeResponse { status, delay_ms: @upload_delay_ms }
         }
@@ -723,6 +725,96 @@ test "whichever machines I name, I'm refused, or the files go to the nearest of 
   })
 }
 
+// ## With limits
+
+// Mine and `count` other peers, and a folder that has each text under its first letter.
+fn with_files(texts: [Text], peer_count: Size, story: fn()) {
+  others: List<Text> = ["1", "129", "186", "200", "30", "60", "90", "150"]
+  for name in others.first_items(peer_count) + ["187"] { add_peer(name) }
+  scenarios.run(main, autostart: false, () => {
+    main_host().edit_disk(disk => disk.folders["held"] = true)
+    for text in texts { write_file("held/{text.first_bytes(1)}", text) }
+    story()
+  })
+}
+
+fn run_with(options: Str) -> CommandResult {
+  run_command("held --self {peer_address("187")} {options}")
+}
+
+// The other peers, with the nearest to this file first.
+fn ranked_for(text: Str) -> List<Text> {
+  key = Id.read(key_of(text)) else panic("a key is an identifier")
+  others = Peers.urls.keys().filter(name => name != "187")
+  others.sorted_by(name => plain_distance(id_named(name), key))
+}
+
+fn totals(sent: Str, to_send: Str, lone_files: Int) -> Text {
+  "\nBytes sent: {sent}. Bytes still to send: {to_send}. Files with no other copy: {lone_files}.\n"
+}
+
+test "with nobody running, a limit adds the totals, and holds nothing back" {
+  limits = "--max-upload 0"
+  with_files([], peer_count: 0, () => {
+    write_file("held/a.txt", "hello\n")
+    ended = run_command("held --id {id_of(170)} --peer http://127.0.0.1:1 --timeout 500ms {limits}")
+    expect ended.exit_code == 1 and ended.stdout == """
+      NOT SAFE  a.txt: 0 of 3 copies
+      0 other peers answered, and 1 address didn't. (Private addresses are only tried if --allow lists them.)
+      Bytes sent: 0. Bytes still to send: 18. Files with no other copy: 1.
+      NOT SAFE to leave: 1 of 1 file could be lost.
+
+      """
+  })
+}
+
+test "identical files are one to send, but each has a line with no other copy" {
+  (copies, to_send) = each((200, "1,200"), (Int.max_value(), "55,340,232,221,128,654,842"))
+  limits = "--max-upload 1MiB"
+  with_files([], peer_count: 0, () => {
+    for (name, text) in [("a.txt", "hello\n"), ("empty", ""), ("sub/twin.txt", "hello\n")] {
+      write_file("held/{name}", text)
+    }
+
+    ended = run_with("{limits} --copies {copies}")
+    expect ended.exit_code == 1
+      and ended.stdout.count(": 0 of {copies.with_commas()} copies\n") == 3
+    expect ended.stdout.contains(totals("0", to_send, 3))
+  })
+}
+
+test "an upload that's turned down is charged" {
+  text = "a".repeat(100)
+  with_files([text], peer_count: 4, () => {
+    Peers.upload_statuses[ranked_for(text)[0]] = 507
+    ended = run_with("--max-upload 300")
+    expect ended.exit_code == 1 and Peers.uploads.size == 3
+    expect ended.stdout.contains("a: 2 of 3 copies")
+    expect ended.stdout.contains("2 sent, 1 full; held back by --max-upload\n")
+    expect ended.stdout.contains(totals("300", "100", 0))
+  })
+}
+
+test "a file that has changed isn't in the totals" {
+  with_files(["abc", "de"], peer_count: 3, () => {
+    set_peer("1", :slow(2s))
+    process = start_command("held --self {peer_address("187")} --max-upload 0")
+    wait(1s)
+    write_file("held/a", "something else")
+    expect process.wait_for_exit(1m) == 1 and process.stdout().contains(totals("0", "6", 1))
+  })
+}
+
+test "an empty file fits in any --max-upload, and an empty folder has totals too" {
+  with_files([], peer_count: 3, () => {
+    expect "\n" + run_with("--max-upload 0").stdout
+      == totals("0", "0", 0) + "Safe to leave: the folder holds no files.\n"
+
+    write_file("held/empty", "")
+    expect run_with("--max-upload 0").exit_code == 0
+  })
+}
+
 // ## When things go wrong
 
 test "whatever fails, leaving is only called safe if the copies exist" {
@@ -780,6 +872,8 @@ test "a wrong command line or a missing folder exits with 2" {
     (arguments, complaint) = each(
       (command("--copies 0"), "--copies"),
       (command("--timeout 0s"), "--timeout"),
+      (command("--max-upload lots"), "--max-upload"),
+      (command("--max-upload -1"), "--max-upload"),
       (command("--id 12"), "64 hexadecimal digits"),
       (command("--peer ftp://a.example"), "--peer must be like"),
       ("held --self http://127.0.0.1:1/files", "--self must be like"),

@@ -2,6 +2,7 @@
 import system
 import ./contact { Address }
 import ./id { Id }
+import ./limits { Limit }
 import ./lookup { Referral }
 import ./tally { Content, Receipt }
 
@@ -12,9 +13,10 @@ pub type Upload =
   | accepted  // The peer says that it stored the file, which doesn't yet count as a copy.
   | full
   | refused
-  | broke_off   // The file may or may not have arrived.
-  | stalled     // The same, but only after we had waited as long as we may.
-  | unreadable  // Our own file can't be read, or has changed.
+  | broke_off         // The file may or may not have arrived.
+  | stalled           // The same, but only after we had waited as long as we may.
+  | unreadable        // Our own file can't be read, or has changed.
+  | held_back(Limit)  // It was never started.
 
 // An error, or an answer that makes no sense, is none, just as silence is.
 pub port Network {

@@ -1,6 +1,7 @@
 // Gets one peer to hold one file.
 import ./contact { Contact }
 import ./directory { Known }
+import ./limits { Limit }
 import ./network { Network, Parcel, Upload }
 import ./questions
 import ./tally { Receipt }
@@ -14,6 +15,7 @@ pub type Response =
   | refused
   | silent
   | unreadable
+  | held_back(Limit)
   | leaving  // It's a leaver, under another identifier or at another address.
   | lost_it  // It confirmed the file, but no longer had it at the end.
 
@@ -55,6 +57,7 @@ pub fn offer(peer: Contact, parcel: Parcel) -> Response {
         return :full
       }
       :unreadable => return :unreadable
+      :held_back(limit) => return :held_back(limit)
       :accepted | :refused | :broke_off | :stalled => last_upload = upload
     }
 

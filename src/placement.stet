@@ -3,6 +3,7 @@ import tasks
 import ./contact { Contact }
 import ./directory { Known }
 import ./leavers { Leavers }
+import ./limits { Limit }
 import ./lookup { Lookup }
 import ./network { Parcel }
 import ./offer { Response }
@@ -21,6 +22,8 @@ pub type Placement {
   pub readonly tally: Tally,
   pub readonly responses: Map<Contact, Response> = Map(),
   pub readonly obstacle: Obstacle? = none,
+  // The limit that stopped an upload. Limits only get tighter, so no other upload is tried.
+  pub readonly held_back_by: Limit? = none,
 }
 
 pub fn Placement.new(parcel: Parcel, leavers: Frozen<Leavers>, copies: Count) -> Placement {
@@ -88,7 +91,9 @@ pub fn Placement.drop_lost(edit self, living: Set<Contact>, confirmed: Set<Repli
   not lost.is_empty()
 }
 
-fn Placement.is_over(self) -> Bool { @tally.is_safe() or @obstacle is not none }
+fn Placement.is_over(self) -> Bool {
+  @tally.is_safe() or @obstacle is not none or @held_back_by is not none
+}
 
 // Offers the file to as many peers at once as it lacks copies, so it never gets more than it needs,
 // and a peer is only passed over for a farther one if it has failed.
@@ -152,6 +157,7 @@ fn Placement.record(edit self, peer: Contact, response: Response) {
   match response {
     :had_it(receipt) | :took_it(receipt) => @tally.count(peer, receipt)
     :unreadable => @obstacle = :unreadable
+    :held_back(limit) => @held_back_by = limit
     :full | :refused | :silent | :leaving | :lost_it => {}
   }
 }

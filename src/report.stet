@@ -2,7 +2,7 @@
 import printf
 import ./handover { Outcome }
 import ./id { Id }
-import ./inventory { Holding, Inventory }
+import ./inventory { Holding, Inventory, parcels_in }
 import ./placement { Obstacle, Placement }
 import ./policy { Policy }
 
@@ -50,7 +50,8 @@ pub fn write_up(inventory: Inventory, outcome: Outcome, policy: Policy) -> Text 
     "Safe to leave: {files}, each confirmed by {policy.copies.with_noun("other peer")}."
   }
 
-  "{(safe_lines + unsafe_lines).join("")}{describe_network(outcome)}{verdict}\n"
+  totals = if policy.limits.has_any() { describe_totals(inventory, outcome) } else { "" }
+  "{(safe_lines + unsafe_lines).join("")}{describe_network(outcome)}{totals}{verdict}\n"
 }
 
 fn describe(holding: Holding, outcome: Outcome) -> Text {
@@ -85,6 +86,10 @@ fn describe_placement(placement: Placement) -> Text {
     text += "; {explain(obstacle)}"
   }
 
+  if not tally.is_safe() and placement.held_back_by is some(limit) {
+    text += "; held back by {limit.option}"
+  }
+
   text
 }
 
@@ -103,4 +108,22 @@ fn describe_network(outcome: Outcome) -> Text {
   // An address that we may not call looks just like one that's silent.
   silent = outcome.silent_addresses.with_noun("address", "addresses")
   "{answered}, and {silent} didn't. (Private addresses are only tried if --allow lists them.)\n"
+}
+
+// A file that has changed has no count of copies, and adds nothing to what's still to send.
+fn describe_totals(inventory: Inventory, outcome: Outcome) -> Text {
+  keys = parcels_in(inventory).map(parcel => parcel.content.key)
+  lone_files = keys.count(key => outcome.placements[key].tally.holders.is_empty())
+
+  var to_send: i128 = 0
+  for key in Set.of(keys) {
+    tally = outcome.placements[key].tally
+    if not tally.is_safe() {
+      to_send += i128(tally.content.size) * (tally.required - tally.holders.size)
+    }
+  }
+
+  "Bytes sent: {outcome.bytes_charged.with_commas()}. "
+    + "Bytes still to send: {"{to_send}".with_commas()}. "
+    + "Files with no other copy: {lone_files.with_commas()}.\n"
 }

@@ -1,8 +1,10 @@
 import ./fake_network { FakeNetwork }
+import ./limits { Limits }
+import ./meter { Ledger, Meter }
 import ./network { Network }
 import ./samples { address_of, id_of, parcel_for, usual_policy }
 
-with Network = FakeNetwork {}
+with Network = FakeNetwork {}, Meter = Ledger.new(Limits {})
 
 fn report_on(holdings: [(Text, Holding)], policy: Policy = usual_policy) -> Text {
   stock = Map.of_pairs(holdings)
