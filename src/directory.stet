@@ -24,6 +24,7 @@ pub shared port Known = Directory {
   would_stall,
   note_stall,
   surveyed_near,
+  has_surveyed_everyone,
   note_region,
 }
 
@@ -159,6 +160,11 @@ fn Directory.surveyed_near(self, key: Id) -> List<Contact> {
   }
 
   region.ranked_for(key)
+}
+
+// Whether `surveyed_near` gives the whole network, whatever the key.
+fn Directory.has_surveyed_everyone(self) -> Bool {
+  @regions.any(known => known.is_whole_network() and not @is_outdated(known))
 }
 
 // Whether someone who might take a file has turned up in the region, and its lookup missed them.

@@ -106,10 +106,19 @@ fn new_placements(parcels: [Parcel], policy: Policy) -> List<Placement> {
 }
 
 fn place_all(edit placements: [Placement], policy: Policy) {
-  Progress.begin(:placing(0, placements.size))
+  if policy.limits.has_any() { find_all_copies(edit placements, policy) }
+  Progress.begin(:placing(0, placements.size, ""))
   tasks.each(edit placements, max_tasks: policy.jobs, (_, placement) => {
     placement.find_holders(policy)
     while placement.switch_to_spare() { placement.find_holders(policy) }
+    Progress.count_file()
+  })
+}
+
+fn find_all_copies(edit placements: [Placement], policy: Policy) {
+  Progress.begin(:placing(0, placements.size, ", looking for copies"))
+  tasks.each(edit placements, max_tasks: policy.jobs, (_, placement) => {
+    placement.find_copies(policy)
     Progress.count_file()
   })
 }

@@ -795,6 +795,41 @@ test "an upload that's turned down is charged" {
   })
 }
 
+// A part of a file's line, which names the peers at these places in its ranking.
+fn on_peers(text: Str, places: [Int]) -> Text {
+  ranked = ranked_for(text)
+  " on " + places.map(place => copy "{id_named(ranked[place - 1])}".first_bytes(8)).join(" ")
+}
+
+fn put_copies(text: Str, places: [Int]) {
+  ranked = ranked_for(text)
+  for place in places { Peers.stored[(ranked[place - 1], key_of(text))] = text.size }
+}
+
+test "copies on farther peers make a file safe, and its line names the nearest" {
+  places: List<Int> = each([4, 5, 6], [4, 5, 6, 7, 8])
+  text = "a".repeat(100)
+  with_files([text], peer_count: 8, () => {
+    put_copies(text, places)
+    ended = run_with("--max-upload 0")
+    expect ended.exit_code == 0 and Peers.uploads.is_empty()
+    expect ended.stdout.starts_with("safe      a: 3 of 3 copies{on_peers(text, [4, 5, 6])}\n")
+    expect ended.stdout.contains(totals("0", "0", 0))
+  })
+}
+
+test "a leaver's copy isn't among those that are found" {
+  text = "a".repeat(100)
+  with_files([text], peer_count: 8, () => {
+    put_copies(text, [4, 5, 6])
+    ended = run_with("--max-upload 0 --also-leaving {peer_address(ranked_for(text)[3])}")
+    expect ended.exit_code == 1
+    expect ended.stdout.contains(
+      "2 of 3 copies{on_peers(text, [5, 6])}; held back by --max-upload\n"
+    )
+  })
+}
+
 test "a file that has changed isn't in the totals" {
   with_files(["abc", "de"], peer_count: 3, () => {
     set_peer("1", :slow(2s))

@@ -5,12 +5,13 @@ import ./directory { Known }
 import ./leavers { Leavers }
 import ./limits { Limit }
 import ./lookup { Lookup }
-import ./network { Parcel }
+import ./network { Network, Parcel }
 import ./offer { Response }
 import ./policy { Count, Policy }
 import ./questions
 import ./region { Region }
 import ./search
+import ./survey
 import ./tally { Replica, Tally }
 
 // Why the work on a file was given up before the peers ran out.
@@ -42,6 +43,21 @@ pub fn Placement.switch_to_spare(edit self) -> Bool {
   @obstacle = none
   @responses.retain((_, response) => response is not :unreadable)
   true
+}
+
+// Finds the copies that are there already, by asking the nearest living peers. It sends nothing.
+pub fn Placement.find_copies(edit self, policy: Policy) {
+  claim never uses Network.store
+  claim before Tally.count(_, peer, receipt) {
+    questions.ask_holds(peer.address, _) returned some(receipt)
+  }
+
+  receipts = survey.ask_around(@parcel.content.key, policy) else {
+    @obstacle = :too_many_peers
+    return
+  }
+
+  for (peer, receipt) in receipts { @tally.count(peer, receipt) }
 }
 
 // Goes on until the file is safe, or there's nobody left to try.

@@ -1,9 +1,11 @@
 // Tells the user, on standard error, what a long run is doing.
+import system
 import tasks
 
 const interval = 10s
 
-pub type Stage = reading | greeting | placing(done: Int, total: Int) | checking
+// `step` follows the count of files. It's empty in a run that takes each file in a single step.
+pub type Stage = reading | greeting | placing(done: Int, total: Int, step: Text) | checking
 
 pub shared port Progress = Tracker { begin, count_file, stage }
 
@@ -16,7 +18,7 @@ pub fn Tracker.new() -> Tracker { Tracker {} }
 fn Tracker.begin(edit self, stage: Stage) { @current = stage }
 
 fn Tracker.count_file(edit self) {
-  if @current is :placing(done, total) { @current = :placing(done + 1, total) }
+  if @current is :placing(done, total, step) { @current = :placing(done + 1, total, step) }
 }
 
 fn Tracker.stage(self) -> Stage { @current }
@@ -27,7 +29,8 @@ pub fn keep_telling() {
     match Progress.stage() {
       :reading => Log.line("hand-over: reading the folder")
       :greeting => Log.line("hand-over: calling the first peers")
-      :placing(done, total) => Log.line("hand-over: {done} of {total} files done")
+      :placing(done, total, step) =>
+        Log.line("hand-over: {done} of {total} files done{system.unquoted_line(step)}")
       :checking => Log.line("hand-over: making the last checks")
     }
   }

@@ -21,6 +21,8 @@ pub fn Region.surveyed_by(found: Lookup) -> Region {
 
 pub fn Region.covers(self, id: Id) -> Bool { @center.shared_bits(id) >= @prefix_bits }
 
+pub fn Region.is_whole_network(self) -> Bool { @prefix_bits == 0 }
+
 pub fn Region.is_around(self, other: Region) -> Bool {
   @prefix_bits <= other.prefix_bits and @covers(other.center)
 }

@@ -33,7 +33,7 @@ pub fn write_up(inventory: Inventory, outcome: Outcome, policy: Policy) -> Text 
   var safe_lines = List<Text>(), unsafe_lines = List<Text>()
   for name in inventory.keys().sorted() {
     holding = inventory[name]
-    line = "{printf.replace_control_chars(name)}: {describe(holding, outcome)}\n"
+    line = "{printf.replace_control_chars(name)}: {describe(holding, outcome, policy)}\n"
     if is_safe(holding, outcome, policy) {
       safe_lines.push("safe      {line}")
     } else {
@@ -54,20 +54,21 @@ pub fn write_up(inventory: Inventory, outcome: Outcome, policy: Policy) -> Text 
   "{(safe_lines + unsafe_lines).join("")}{describe_network(outcome)}{totals}{verdict}\n"
 }
 
-fn describe(holding: Holding, outcome: Outcome) -> Text {
+fn describe(holding: Holding, outcome: Outcome, policy: Policy) -> Text {
   match holding {
-    :file(parcel) => describe_placement(outcome.placements[parcel.content.key])
+    :file(parcel) => describe_placement(outcome.placements[parcel.content.key], policy)
     :not_a_file => "isn't a regular file"
     :unreadable(reason) => "can't be read ({reason})"
     :changed => "appeared or changed during the run"
   }
 }
 
-fn describe_placement(placement: Placement) -> Text {
+fn describe_placement(placement: Placement, policy: Policy) -> Text {
   tally = placement.tally
-  var text = "{tally.holders.size} of {tally.required.with_noun("copy", "copies")}"
-  if not tally.holders.is_empty() {
-    text += " on {tally.holders.map(holder => abbreviated(holder.id)).join(" ")}"
+  holders = if policy.limits.has_any() { tally.nearest_holders() } else { tally.holders }
+  var text = "{holders.size} of {tally.required.with_noun("copy", "copies")}"
+  if not holders.is_empty() {
+    text += " on {holders.map(holder => abbreviated(holder.id)).join(" ")}"
   }
 
   responses = placement.responses.values()

@@ -1,5 +1,5 @@
 // Counts the peers that have confirmed holding a file, and decides whether the file is safe.
-import ./contact { Contact }
+import ./contact { Contact, rank }
 import ./id { Id }
 import ./leavers { Leavers }
 import ./policy { Count }
@@ -75,6 +75,14 @@ pub fn Tally.keep_holders(edit self, kept: Set<Contact>) {
   claim @holders == (old @holders).filter(holder => kept.has(holder))
 
   @holders.retain(holder => kept.has(holder))
+}
+
+// A run with limits may count more copies than are required. These are the nearest, in order.
+pub fn Tally.nearest_holders(self) -> List<Contact> {
+  var nearest = @holders
+  rank(edit nearest, @content.key)
+  nearest.truncate(@required)
+  nearest
 }
 
 pub fn Tally.is_safe(self) -> Bool {
