@@ -3,6 +3,7 @@ import tasks
 import ./contact { Address, Contact }
 import ./id { Id }
 import ./lookup { Referral }
+import ./meter
 import ./network { Network, Parcel }
 import ./samples { peer }
 import ./tally { Content, Receipt }
@@ -120,6 +121,19 @@ pub Slow is Network {
   }
 
   forward store
+}
+
+// Keeps the enclosing network's uploads within the limits, as the real one does.
+pub data Metered {}
+
+pub Metered is Network {
+  fn store(self, address: Address, parcel: Parcel) -> Network.store {
+    :ok(meter.upload(parcel.content, () => {
+      if Network.store(address, parcel) is :ok(ended) { ended } else { :broke_off }
+    }))
+  }
+
+  forward nearest, holds
 }
 
 // The whole seconds that `work` takes.

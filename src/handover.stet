@@ -5,7 +5,7 @@ import ./directory { Directory, Known }
 import ./id { Id }
 import ./meter { Meter }
 import ./network { Network, Parcel }
-import ./placement { Placement }
+import ./placement { Aim, Placement }
 import ./policy { Policy }
 import ./progress { Progress }
 import ./questions
@@ -106,13 +106,43 @@ fn new_placements(parcels: [Parcel], policy: Policy) -> List<Placement> {
 }
 
 fn place_all(edit placements: [Placement], policy: Policy) {
-  if policy.limits.has_any() { find_all_copies(edit placements, policy) }
-  Progress.begin(:placing(0, placements.size, ""))
+  if policy.limits.has_any() {
+    place_rarest_first(edit placements, policy)
+  } else {
+    work_toward(:safety, edit placements, policy)
+  }
+}
+
+// A limit may end the uploads at any point, so those that save the most files come first.
+fn place_rarest_first(edit placements: [Placement], policy: Policy) {
+  placements.sort_by(placement => (placement.tally.content.size, placement.tally.content.key.words))
+  find_all_copies(edit placements, policy)
+
+  // A file that gets no copy in its round has nowhere left to go, and drops out.
+  for copies in 1..=policy.copies {
+    if placements.all(placement => placement.tally.holders.size < copies - 1) { break }
+    work_toward(:copies(copies), edit placements, policy)
+  }
+
+  work_toward(:nearest_holders, edit placements, policy)
+}
+
+fn work_toward(aim: Aim, edit placements: [Placement], policy: Policy) {
+  Progress.begin(:placing(0, placements.count(placement => placement.is_due(aim)), describe(aim)))
   tasks.each(edit placements, max_tasks: policy.jobs, (_, placement) => {
-    placement.find_holders(policy)
-    while placement.switch_to_spare() { placement.find_holders(policy) }
+    if not placement.is_due(aim) { return }
+    placement.find_holders(policy, aim)
+    while placement.switch_to_spare() { placement.find_holders(policy, aim) }
     Progress.count_file()
   })
+}
+
+fn describe(aim: Aim) -> Text {
+  match aim {
+    :safety => ""
+    :copies(count) => ", sending copy {count}"
+    :nearest_holders => ", sending to nearer peers"
+  }
 }
 
 fn find_all_copies(edit placements: [Placement], policy: Policy) {

@@ -2,12 +2,12 @@ import random
 import sha256
 import sim
 import ./contact { Contact }
-import ./fake_network { FakeNetwork, FakePeer, Slow, Storing, plain_distance, seconds_for }
+import ./fake_network { FakeNetwork, FakePeer, Metered, Slow, Storing, plain_distance, seconds_for }
 import ./leavers { Leavers }
-import ./limits { Limits }
+import ./limits { ByteCount, Limits }
 import ./meter { Ledger, Meter }
 import ./network { Network }
-import ./samples { address_of, id_of, numbers_of, only_leaver, parcel_for, usual_policy }
+import ./samples { address_of, id_of, number_of, numbers_of, only_leaver, parcel_for, usual_policy }
 
 with Network = FakeNetwork {}, Meter = Ledger.new(Limits {})
 
@@ -202,6 +202,125 @@ test "a peer with two addresses is one peer that answered" {
   expect hand_over_keys([0]).living_peers == 2
 }
 
+// ## With a limit
+
+fn hand_over_within(max_upload: Size, parcels: [Parcel], policy: Policy = usual_policy) -> Outcome {
+  limits = Limits { max_upload: ByteCount { bytes: max_upload } }
+  with Meter = Ledger.new(limits), Network = Metered {} {
+    hand_over(parcels, [address_of(1)], Policy { ..policy, limits })
+  }
+}
+
+test "a copy is found on the twentieth nearest peer, but not on the next" {
+  (holder, found) = each((20, true), (21, false))
+  Network.add_group(List.filled_by(60, i => i + 1))
+  Network.peers[address_of(holder)].files[id_of(0)] = 10
+  expect hand_over_within(0, [parcel_for(id_of(0))]).holders_of(0).has(holder) == found
+}
+
+test "a lost holder is replaced only if the limit allows it" {
+  (limit, holders) = each((39, [1, 3][..]), (40, [1, 3, 4][..]))
+  Network.add_group([1, 2, 3, 4])
+  Network.peers[address_of(2)].storing = :confirms_and_dies
+  outcome = hand_over_within(limit, [parcel_for(id_of(0))])
+  expect outcome.holders_of(0) == holders and outcome.bytes_charged == limit / 10 * 10
+  expect (outcome.placements[id_of(0)].held_back_by == :max_upload) == (limit == 39)
+}
+
+test "a farther copy stands in for a holder that's lost" {
+  Network.add_group([1, 2, 3, 4])
+  for _, edit there in Network.peers { there.files[id_of(0)] = 10 }
+  Network.peers[address_of(2)].storing = :confirms_and_dies
+  expect hand_over_within(0, [parcel_for(id_of(0))]).holders_of(0) == [1, 3, 4]
+}
+
+test "a limit doesn't stop the search past full peers" {
+  Network.add_group(List.filled_by(120, i => i + 1))
+  for number in 1..=100 { Network.peers[address_of(number)].room = 0 }
+  expect hand_over_within(9000, [parcel_for(id_of(0))]).holders_of(0) == [101, 102, 103]
+}
+
+type Bytes = Int where 0 <= it <= 4
+type Budget = Int where 0 <= it <= 40
+type DrawnFiles = List<DrawnFile> where it.size <= 6
+
+// It's on each of peers 1 to 6 for which `is_on` is true.
+data DrawnFile { size: Bytes, is_on: [Bool; 6] }
+
+// The ticket's order of uploads, worked out plainly. Each is a file's key and a peer's number.
+fn plain_uploads(
+  files: [DrawnFile],
+  refuses: [Bool; 6],
+  copies: Int,
+  budget: Int,
+) -> List<(Int, Int)> {
+  keys = List.filled_by(files.size, key => key).sorted_by(key => (files[key].size, key))
+  var steps = List<(Int, Int?)>()
+  for round in 0..copies { steps += keys.map(key => (key, some(round))) }
+  steps += keys.map(key => (key, none))
+
+  var is_on = files.map(file => file.is_on), uploads = List<(Int, Int)>(), left = budget
+  for (key, round) in steps {
+    var nearer_copies = 0
+    for number in [1, 2, 3, 4, 5, 6].sorted_by(number => number ^ key) {
+      is_wanted = match round {
+        some(count) => is_on[key].count(has => has) == count
+        none => nearer_copies < copies
+      }
+
+      is_new = not is_on[key][number - 1] and not uploads.has((key, number))
+      if is_wanted and is_new and files[key].size <= left {
+        left -= files[key].size
+        uploads.push((key, number))
+        is_on[key][number - 1] = not refuses[number - 1]
+      }
+
+      if is_on[key][number - 1] { nearer_copies += 1 }
+    }
+  }
+
+  uploads
+}
+
+fn set_up(files: [DrawnFile]) -> List<Parcel> {
+  Network.add_group([1, 2, 3, 4, 5, 6])
+  for key, file in files {
+    for i, has in file.is_on {
+      if has {
+        Network.peers[address_of(i + 1)].files[id_of(key)] = file.size
+      }
+    }
+  }
+
+  List.filled_by(files.size, key => parcel_for(id_of(key), files[key].size)).reversed()
+}
+
+fn uploads_so_far() -> List<(Int, Int)> {
+  Network.store.calls.map(call => {
+    (number_of(call.args.parcel.content.key), number_of(Network.peers[call.args.address].id))
+  })
+}
+
+test "with one job, the uploads are just those of a plain model, in its order" (
+  files: DrawnFiles,
+  refuses: [Bool; 6],
+  copies: FewCopies,
+  budget: Budget,
+) {
+  parcels = set_up(files)
+  for i, does in refuses {
+    if does { Network.peers[address_of(i + 1)].storing = :refuses }
+  }
+
+  outcome = hand_over_within(budget, parcels, Policy { ..usual_policy, copies, jobs: 1 })
+  expected = plain_uploads(files, refuses, copies, budget)
+  expect uploads_so_far() == expected
+  expect outcome.bytes_charged == expected.sum(((key, _)) => files[key].size)
+  for key, placement in outcome.placements {
+    expect placement.tally.holders.size == Network.peers.count((_, there) => there.files.has(key))
+  }
+}
+
 // ## Against a model
 
 type PeerCount = Int where 2 <= it <= 150
@@ -230,6 +349,7 @@ test "each file ends up on just the nearest peers that are alive and have room" 
   dead: Percent,
   full: Percent,
   copies: FewCopies,
+  has_limit: Bool,  // If so, it's never reached.
 ) {
   set_time_limit(120s)
   var rng = random.new(seed)
@@ -253,7 +373,12 @@ test "each file ends up on just the nearest peers that are alive and have room" 
 
   keys = List.filled_by(24, _ => random_id(edit rng))
   policy = Policy { ..usual_policy, leavers: Leavers { own_id: leaver }, copies }
-  outcome = hand_over(keys.map(key => parcel_for(key)), [address_of(1)], policy)
+  parcels = keys.map(key => parcel_for(key))
+  outcome = if has_limit {
+    hand_over_within(1 << 40, parcels, policy)
+  } else {
+    hand_over(parcels, [address_of(1)], policy)
+  }
 
   for key in keys {
     expected = Set.of(willing.sorted_by(peer => plain_distance(peer.id, key)).first_items(copies))
@@ -296,13 +421,18 @@ test "whatever peers say and do, the run ends, and each copy that's counted is r
   peers: Unruly,
   leaver: Few,
   copies: FewCopies,
+  max_upload: u8?,
 ) {
   for at, unruly in peers { Network.peers[address_of(at)] = unruly.fake() }
   parcels = [0, 3, 5].map(key => parcel_for(id_of(key)))
   seeds = [address_of(0), address_of(1), address_of(2)]
-  outcome =
-    hand_over(parcels, seeds, Policy { ..usual_policy, leavers: only_leaver(leaver), copies })
+  limits = Limits { max_upload: max_upload.map(bytes => ByteCount { bytes }) }
+  policy = Policy { ..usual_policy, leavers: only_leaver(leaver), copies, limits }
+  outcome = with Meter = Ledger.new(limits), Network = Metered {} {
+    hand_over(parcels, seeds, policy)
+  }
 
+  if max_upload is some(most) { expect 10 * Network.store.calls.size <= most }
   expect outcome.placements.size == 3
   for key, placement in outcome.placements {
     // These are the peers that would still have the file once the leaver is switched off.

@@ -818,6 +818,70 @@ test "copies on farther peers make a file safe, and its line names the nearest" 
   })
 }
 
+test "a file that's safe on farther peers is sent to nearer ones as far as the limit allows" {
+  (limit, uploaded, named) =
+    each((100, 1, [1, 4, 5]), (299, 2, [1, 2, 4]), (300, 3, [1, 2, 3]), (9000, 3, [1, 2, 3]))
+  text = "a".repeat(100)
+  with_files([text], peer_count: 8, () => {
+    put_copies(text, [4, 5, 6])
+    ended = run_with("--max-upload {limit}")
+    expect ended.exit_code == 0 and Peers.uploads == ranked_for(text)[..uploaded]
+    expect ended.stdout.starts_with(
+      "safe      a: 3 of 3 copies{on_peers(text, named)}, {uploaded} sent\n"
+    )
+  })
+}
+
+test "the rarest files go first, and a second run sends what's still to send" {
+  is_enough = each(true, false)
+  (a, b, c, d) = ("a".repeat(100), "b".repeat(200), "c".repeat(50), "d".repeat(1000))
+  with_files([a, b, c, d], peer_count: 5, () => {
+    put_copies(c, [1, 2])
+    first = run_with("--jobs 1 --max-upload 450")
+    expect first.exit_code == 1 and Peers.bodies == [a, b, a, c]
+    expect first.stdout == """
+      safe      c: 3 of 3 copies{on_peers(c, [1, 2, 3])}, 1 sent
+      NOT SAFE  a: 2 of 3 copies{on_peers(a, [1, 2])}, 2 sent; held back by --max-upload
+      NOT SAFE  b: 1 of 3 copies{on_peers(b, [1])}, 1 sent; held back by --max-upload
+      NOT SAFE  d: 0 of 3 copies; held back by --max-upload
+      5 other peers answered.
+      Bytes sent: 450. Bytes still to send: 3,500. Files with no other copy: 1.
+      NOT SAFE to leave: 3 of 4 files could be lost.
+
+      """
+
+    if is_enough {
+      second = run_with("--max-upload 3500")
+      expect second.exit_code == 0 and second.stdout.contains(totals("3,500", "0", 0))
+    } else {
+      second = run_with("--jobs 1 --max-upload 3499")
+      expect second.exit_code == 1 and second.stdout.count("NOT SAFE  ") == 1
+      expect second.stdout.contains("NOT SAFE  d: 2 of 3 copies")
+      expect second.stdout.contains(totals("2,500", "1,000", 0))
+    }
+  })
+}
+
+test "each retry is charged" {
+  text = "a".repeat(100)
+  with_files([text], peer_count: 4, () => {
+    Peers.upload_statuses[ranked_for(text)[0]] = 503
+    ended = run_with("--max-upload 299")
+    expect Peers.uploads.size == 2 and ended.stdout.contains(totals("200", "300", 1))
+    expect ended.stdout.starts_with("NOT SAFE  a: 0 of 3 copies; held back by --max-upload\n")
+  })
+}
+
+test "with a limit, progress says which step the run is at" {
+  with_files(["abc"], peer_count: 2, () => {
+    for name in ["1", "129"] { set_peer(name, :slow(11s)) }
+    told = run_with("--max-upload 1kB --copies 2 --timeout 1m").stderr
+    for step in ["looking for copies", "sending copy 1", "sending copy 2"] {
+      expect told.contains("hand-over: 0 of 1 files done, {step}\n")
+    }
+  })
+}
+
 test "a leaver's copy isn't among those that are found" {
   text = "a".repeat(100)
   with_files([text], peer_count: 8, () => {

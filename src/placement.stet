@@ -17,6 +17,12 @@ import ./tally { Replica, Tally }
 // Why the work on a file was given up before the peers ran out.
 pub type Obstacle = too_many_peers | unreadable
 
+// How far to take a file. A run with limits goes by the last two, which make one upload at a time.
+pub type Aim =
+  | safety           // All of the required copies.
+  | copies(Count)    // This many copies, on any peers.
+  | nearest_holders  // The nearer peers too, for a file that's safe on farther ones.
+
 pub type Placement {
   parcel: Parcel,
   spares: List<Parcel> = [],  // Other files with the same bytes.
@@ -60,11 +66,11 @@ pub fn Placement.find_copies(edit self, policy: Policy) {
   for (peer, receipt) in receipts { @tally.count(peer, receipt) }
 }
 
-// Goes on until the file is safe, or there's nobody left to try.
-pub fn Placement.find_holders(edit self, policy: Policy) {
+// Goes on until the aim is met, or there's nobody left to try.
+pub fn Placement.find_holders(edit self, policy: Policy, aim: Aim = :safety) {
   // The peers come from a lookup or a region for this file's key, and both give them nearest first.
   claim before search.look_up(sought, _, _) { sought == (old @parcel).content.key }
-  claim before Placement.offer_in_turn(_, ranked) {
+  claim before Placement.offer_in_turn(_, ranked, _) {
     Known.surveyed_near((old @parcel).content.key) returned ranked
       or Lookup.living(_) returned ranked
   }
@@ -74,8 +80,8 @@ pub fn Placement.find_holders(edit self, policy: Policy) {
 
   key = @parcel.content.key
   ending = search.look_outward(key, policy, ranked => {
-    @offer_in_turn(ranked)
-    @is_over()
+    @offer_in_turn(ranked, aim)
+    @is_stopped() or @has_met(aim, ranked.last())
   })
 
   if ending is :cut_short { @obstacle = :too_many_peers }
@@ -107,22 +113,45 @@ pub fn Placement.drop_lost(edit self, living: Set<Contact>, confirmed: Set<Repli
   not lost.is_empty()
 }
 
-fn Placement.is_over(self) -> Bool {
-  @tally.is_safe() or @obstacle is not none or @held_back_by is not none
+// Whether it's this file's turn, when the files are being taken toward this aim.
+pub fn Placement.is_due(self, aim: Aim) -> Bool {
+  match aim {
+    :safety => true
+    :copies(count) => @tally.holders.size == count - 1 and not @is_stopped()
+    :nearest_holders => @tally.is_safe() and not @is_stopped()
+  }
+}
+
+fn Placement.is_stopped(self) -> Bool { @obstacle is not none or @held_back_by is not none }
+
+// Whether the aim is met, given that the peers nearer than `reached` have been tried.
+fn Placement.has_met(self, aim: Aim, reached: Contact?) -> Bool {
+  match aim {
+    :safety | :copies(_) => @tally.holders.size >= @copies_wanted(aim)
+    :nearest_holders => reached is some(peer) and @tally.is_safe_within(peer)
+  }
+}
+
+fn Placement.copies_wanted(self, aim: Aim) -> Count {
+  match aim {
+    :safety => @tally.required
+    :copies(count) => count
+    :nearest_holders => @tally.holders.size + 1
+  }
 }
 
 // Offers the file to as many peers at once as it lacks copies, so it never gets more than it needs,
 // and a peer is only passed over for a farther one if it has failed.
-fn Placement.offer_in_turn(edit self, ranked: [Contact]) {
+fn Placement.offer_in_turn(edit self, ranked: [Contact], aim: Aim) {
   // Only what a peer said at its own address is ever counted for it.
   claim before Tally.count(_, peer, receipt) {
     questions.ask_holds(peer.address, _) returned some(receipt)
   }
 
   // The file only goes to peers that were chosen from this ranking, and only those count as tried.
-  claim before Placement.next_peers(_, choices) { choices == ranked }
+  claim before Placement.next_peers(_, choices, _) { choices == ranked }
   claim before offer.offer(peer, _) {
-    any Placement.next_peers(_, _) returned chosen { chosen.has(peer) }
+    any Placement.next_peers(_, _, _) returned chosen { chosen.has(peer) }
   }
 
   // No leaver is offered the file, by its identifier or by the address that it was named at.
@@ -134,17 +163,17 @@ fn Placement.offer_in_turn(edit self, ranked: [Contact]) {
 
   claim before Placement.record(_, peer, response) { offer.offer(peer, _) returned response }
 
-  while not @is_over() {
-    peers = @next_peers(ranked)
-    if peers.is_empty() { return }
+  while not @is_stopped() {
+    peers = @next_peers(ranked, @copies_wanted(aim))
+    if peers.is_empty() or @has_met(aim, peers[0]) { return }
 
     responses = tasks.map(peers, peer => offer.offer(peer, @parcel))
     for i, peer in peers { @record(peer, responses[i]) }
   }
 }
 
-fn Placement.next_peers(self, ranked: [Contact]) -> List<Contact> {
-  claim result.is_empty() or @tally.holders.size + result.size <= @tally.required
+fn Placement.next_peers(self, ranked: [Contact], wanted: Count) -> List<Contact> {
+  claim result.is_empty() or @tally.holders.size + result.size <= wanted
   claim every peer in result {
     ranked.has(peer) and not @responses.has(peer) and not @tally.leavers.has(peer)
   }
@@ -154,13 +183,13 @@ fn Placement.next_peers(self, ranked: [Contact]) -> List<Contact> {
     @responses.has(peer)
       or not @tally.has_place_for(peer)
       or result.any(chosen => chosen.id == peer.id)
-      or @tally.holders.size + result.size >= @tally.required
+      or @tally.holders.size + result.size >= wanted
         and every chosen in result { ranked[..i].has(chosen) }
   }
 
   var chosen = List<Contact>()
   for peer in ranked {
-    if @tally.holders.size + chosen.size >= @tally.required { break }
+    if @tally.holders.size + chosen.size >= wanted { break }
     is_new = not @responses.has(peer) and chosen.all(other => other.id != peer.id)
     if is_new and @tally.has_place_for(peer) { chosen.push(peer) }
   }

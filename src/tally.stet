@@ -85,6 +85,12 @@ pub fn Tally.nearest_holders(self) -> List<Contact> {
   nearest
 }
 
+// Whether the file would be safe without the holders that are farther from it than `peer`.
+pub fn Tally.is_safe_within(self, peer: Contact) -> Bool {
+  key = @content.key
+  @holders.count(holder => key.distance_to(holder.id) <= key.distance_to(peer.id)) >= @required
+}
+
 pub fn Tally.is_safe(self) -> Bool {
   claim result == (@holders.size >= @required)
 
