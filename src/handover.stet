@@ -131,10 +131,20 @@ fn work_toward(aim: Aim, edit placements: [Placement], policy: Policy) {
   Progress.begin(:placing(0, placements.count(placement => placement.is_due(aim)), describe(aim)))
   tasks.each(edit placements, max_tasks: policy.jobs, (_, placement) => {
     if not placement.is_due(aim) { return }
-    placement.find_holders(policy, aim)
-    while placement.switch_to_spare() { placement.find_holders(policy, aim) }
+    if aim is :safety {
+      place(edit placement, policy, aim)
+    } else {
+      key = placement.tally.content.key
+      meter.in_line(key, () => place(edit placement, policy, aim))
+    }
+
     Progress.count_file()
   })
+}
+
+fn place(edit placement: Placement, policy: Policy, aim: Aim) {
+  placement.find_holders(policy, aim)
+  while placement.switch_to_spare() { placement.find_holders(policy, aim) }
 }
 
 fn describe(aim: Aim) -> Text {

@@ -321,6 +321,64 @@ test "with one job, the uploads are just those of a plain model, in its order" (
   }
 }
 
+// Peer 1 takes a while to say what it holds.
+data Hesitant {}
+
+Hesitant is Network {
+  fn holds(self, address: Address, key: Id) -> Network.holds {
+    if address == address_of(1) { _ = tasks.sleep(1s) }
+    Network.holds(address, key)
+  }
+
+  forward nearest, store
+}
+
+test "larger files don't use up the limit while a smaller one's peer is slow to answer" {
+  Network.add_group([1, 2, 3])
+  parcels = [1, 2, 3].map(key => parcel_for(id_of(key), size: 10 * key))
+  with Network = Hesitant {} {
+    _ = hand_over_within(50, parcels, Policy { ..usual_policy, copies: 1 })
+  }
+
+  expect uploads_so_far() == [(1, 1), (2, 2)]
+}
+
+test "with any number of jobs, the rounds' uploads start in the plain model's order" (
+  drawn: DrawnFiles,
+  copies: FewCopies,
+  jobs: FewCopies,
+  budget: Budget,
+) {
+  // With no copies to start with, no nearer peers are left for the end.
+  files = drawn.map(file => DrawnFile { ..file, is_on: [false; 6] })
+  parcels = set_up(files)
+  with Network = Hesitant {} {
+    _ = hand_over_within(budget, parcels, Policy { ..usual_policy, copies, jobs })
+  }
+
+  expect uploads_so_far() == plain_uploads(files, [false; 6], copies, budget)
+}
+
+data SecondPerByte {}
+
+SecondPerByte is Network {
+  fn store(self, address: Address, parcel: Parcel) -> Network.store {
+    _ = tasks.sleep(1s * parcel.content.size)
+    Network.store(address, parcel)
+  }
+
+  forward nearest, holds
+}
+
+test "uploads run side by side within a round, but a round ends before the next begins" {
+  sim.set_max_delay(0ms)
+  Network.add_group([1, 2, 3])
+  parcels = [1, 2, 3].map(key => parcel_for(id_of(key), size: 10 * key))
+  with Network = SecondPerByte {} {
+    expect seconds_for(() => { _ = hand_over_within(9000, parcels) }) == 3 * 30
+  }
+}
+
 // ## Against a model
 
 type PeerCount = Int where 2 <= it <= 150

@@ -1,20 +1,54 @@
 // Keeps all of a run's uploads within the user's limits. They share one `Meter`.
+import tasks
+import ./id { Id }
 import ./limits { Limit, Limits }
 import ./network { Upload }
 import ./tally { Content }
 
-pub shared port Meter = Ledger { charge, bytes_charged }
+pub shared port Meter = Ledger { charge, bytes_charged, join_line, leave_line, is_turn_of, changes }
 
-pub type Ledger { limits: Limits, charged: Int = 0 }
+pub type Ledger {
+  limits: Limits,
+  charged: Int = 0,
+  // The files that are being worked on and haven't started an upload, in order.
+  line: Set<Id> = Set(),
+  changed: tasks.Notify,
+}
   claim if @limits.max_upload is some(most) { @charged <= most.bytes }
 
 pub fn Ledger.new(limits: Limits) -> Ledger {
   claim result.limits == limits and result.charged == 0
 
-  Ledger { limits }
+  Ledger { limits, changed: tasks.Notify.new() }
 }
 
 fn Ledger.bytes_charged(self) -> Int { @charged }
+
+fn Ledger.changes(self) -> tasks.Notify { @changed }
+
+fn Ledger.join_line(edit self, key: Id) { @line.add(key) }
+
+fn Ledger.leave_line(edit self, key: Id) {
+  if not @line.has(key) { return }
+  @line.retain(other => other != key)
+  @changed.wake_all()
+}
+
+fn Ledger.is_turn_of(self, content: Content) -> Bool {
+  @line.position(content.key) is none | some(0)
+}
+
+// Files are worked on side by side, and a large one's peer may answer sooner than a small one's.
+// So the first upload in `work` waits for those of the files that came here before it.
+pub fn in_line(key: Id, work: fn()) {
+  Meter.join_line(key)
+  work()
+  Meter.leave_line(key)
+}
+
+pub fn wait_for_turn(content: Content) {
+  _ = Meter.changes().wait_until(() => Meter.is_turn_of(content))
+}
 
 // Charges for an upload that starts now, or else returns the limit that forbids it.
 fn Ledger.charge(edit self, content: Content) -> Limit? {
@@ -32,6 +66,7 @@ fn Ledger.charge(edit self, content: Content) -> Limit? {
 
 // Makes one upload by calling `send`, if the limits allow it.
 pub fn upload<E>(content: Content, send: fn() -> Upload fails E) -> Upload {
+  Meter.leave_line(content.key)
   if Meter.charge(content) is some(limit) { return :held_back(limit) }
   send()
 }

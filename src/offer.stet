@@ -2,6 +2,7 @@
 import ./contact { Contact }
 import ./directory { Known }
 import ./limits { Limit }
+import ./meter
 import ./network { Network, Parcel, Upload }
 import ./questions
 import ./tally { Receipt }
@@ -40,8 +41,12 @@ pub fn offer(peer: Contact, parcel: Parcel) -> Response {
   var last_upload: Upload? = none
   loop {
     receipt = questions.ask_holds(peer.address, content.key) else return :silent
+    has_it = receipt.confirms(peer, content)
+
+    // Others may find out meanwhile that the peer is leaving or full, so the wait comes first.
+    if not has_it { meter.wait_for_turn(content) }
     if Known.is_leaving(peer) { return :leaving }
-    if receipt.confirms(peer, content) {
+    if has_it {
       return if uploads == 0 { :had_it(receipt) } else { :took_it(receipt) }
     }
 

@@ -1,8 +1,10 @@
 import ./directory { Directory }
 import ./fake_network { FakeNetwork, FakePeer, Storing }
+import ./limits { Limits }
+import ./meter { Ledger, Meter }
 import ./samples { address_of, id_of, only_leaver, parcel_for, peer }
 
-with Network = one_peer(), Known = Directory.new(only_leaver(255))
+with Network = one_peer(), Known = Directory.new(only_leaver(255)), Meter = Ledger.new(Limits {})
 
 fn one_peer() -> FakeNetwork {
   var network = FakeNetwork {}

@@ -1,10 +1,14 @@
 import sim
 import ./directory { Directory, Known }
 import ./fake_network { FakeNetwork, FakePeer, Slow, seconds_for }
+import ./limits { Limits }
+import ./meter { Ledger, Meter }
 import ./network { Network }
 import ./samples { address_of, id_of, numbers_of, only_leaver, parcel_for, peer, usual_policy }
 
-with Network = FakeNetwork {}, Known = Directory.new(only_leaver(255))
+with Network = FakeNetwork {},
+  Known = Directory.new(only_leaver(255)),
+  Meter = Ledger.new(Limits {})
 
 // Peers 1 to `count` all know each other, and we know the last.
 fn start_network(count: Size) {
