@@ -1,12 +1,13 @@
 // The limits that the user may put on a run's uploads.
 
-pub data Limits { max_upload: ByteCount? = none }
+pub data Limits { max_upload: ByteCount? = none, stop_after: Duration? = none }
 
 pub fn Limits.has_any(self) -> Bool { self != Limits {} }
 
 // A limit that can stop an upload.
 pub table Limit | option: Str {
   max_upload    | "--max-upload"
+  stop_after    | "--stop-after"
 }
 
 // A number of bytes, as it's typed on the command line.

@@ -92,6 +92,7 @@ data Options {
   timeout: Timeout = 5s,  // how long to wait for an answer
   max_peers: Count = 1000,  // the most peers that one lookup asks
   max_upload: ByteCount?,  // the most bytes to send, such as 500MB, or 0 to only check
+  stop_after: Timeout?,  // how long after the start the uploads stop, though the checks go on
 }
   where not own.is_empty() or id is not none, "--id is needed without --self",
     not own.is_empty() or not peer.is_empty(), "--peer is required without --self"
@@ -103,10 +104,11 @@ Options is cli.Cli {
   id as "--id ID",
   peer as "--peer URL",
   allow as "--allow HOSTS",
-  max_upload as "--max-upload SIZE"
+  max_upload as "--max-upload SIZE",
+  stop_after as "--stop-after TIME"
 }
 
-fn Options.limits(self) -> Limits { Limits { max_upload: @max_upload } }
+fn Options.limits(self) -> Limits { Limits { max_upload: @max_upload, stop_after: @stop_after } }
 
 type Timeout = Duration where it > 0s, "must be more than zero"
 

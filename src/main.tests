@@ -754,7 +754,7 @@ fn totals(sent: Str, to_send: Str, lone_files: Int) -> Text {
 }
 
 test "with nobody running, a limit adds the totals, and holds nothing back" {
-  limits = "--max-upload 0"
+  limits = each("--max-upload 0", "--stop-after 1ms --max-upload 20GB", "--stop-after 1h")
   with_files([], peer_count: 0, () => {
     write_file("held/a.txt", "hello\n")
     ended = run_command("held --id {id_of(170)} --peer http://127.0.0.1:1 --timeout 500ms {limits}")
@@ -914,6 +914,38 @@ test "an empty file fits in any --max-upload, and an empty folder has totals too
   })
 }
 
+test "an upload under way is broken off at --stop-after, which isn't held against its peer" {
+  // The second time, the budget is gone too, but the time was what stopped the upload.
+  more = each("", "--max-upload 100")
+  with_files(["a".repeat(100)], peer_count: 3, () => {
+    for name in names { Peers.upload_statuses[name] = 500 }
+    Peers.upload_delay_ms = 3_600_000
+    seconds = seconds_for(() => {
+      ended = run_with("--stop-after 2s {more}")
+      expect ended.exit_code == 1 and ended.stdout.contains(totals("100", "300", 1))
+      expect ended.stdout.starts_with(
+        "NOT SAFE  a: 0 of 3 copies; held back by --stop-after\n3 other peers answered.\n"
+      )
+    })
+
+    expect seconds == 2 and Peers.uploads.size == 1
+  })
+}
+
+test "--stop-after counts from the start of the run, and copies are still found after it" {
+  (more, limit) = each(("", "--stop-after"), ("--max-upload 2", "--max-upload"))
+  with_files(["abc", "de"], peer_count: 4, () => {
+    set_peer("187", :slow(3s))
+    put_copies("de", [2, 3, 4])
+    ended = run_with("--stop-after 2s {more}")
+    expect ended.exit_code == 1 and Peers.uploads.is_empty()
+    expect ended.stdout.starts_with(
+      "safe      d: 3 of 3 copies{on_peers("de", [2, 3, 4])}\n"
+        + "NOT SAFE  a: 0 of 3 copies; held back by {limit}\n"
+    )
+  })
+}
+
 // ## When things go wrong
 
 test "whatever fails, leaving is only called safe if the copies exist" {
@@ -973,6 +1005,9 @@ test "a wrong command line or a missing folder exits with 2" {
       (command("--timeout 0s"), "--timeout"),
       (command("--max-upload lots"), "--max-upload"),
       (command("--max-upload -1"), "--max-upload"),
+      (command("--stop-after 0s"), "--stop-after"),
+      (command("--stop-after -1s"), "--stop-after"),
+      (command("--stop-after soon"), "--stop-after"),
       (command("--id 12"), "64 hexadecimal digits"),
       (command("--peer ftp://a.example"), "--peer must be like"),
       ("held --self http://127.0.0.1:1/files", "--self must be like"),

@@ -5,10 +5,19 @@ import ./limits { Limit, Limits }
 import ./network { Upload }
 import ./tally { Content }
 
-pub shared port Meter = Ledger { charge, bytes_charged, join_line, leave_line, is_turn_of, changes }
+pub shared port Meter = Ledger {
+  charge,
+  bytes_charged,
+  time_left,
+  join_line,
+  leave_line,
+  is_turn_of,
+  changes,
+}
 
 pub type Ledger {
   limits: Limits,
+  started: MonotonicTime,
   charged: Int = 0,
   // The files that are being worked on and haven't started an upload, in order.
   line: Set<Id> = Set(),
@@ -16,10 +25,11 @@ pub type Ledger {
 }
   claim if @limits.max_upload is some(most) { @charged <= most.bytes }
 
+// The time for --stop-after counts from now.
 pub fn Ledger.new(limits: Limits) -> Ledger {
   claim result.limits == limits and result.charged == 0
 
-  Ledger { limits, changed: tasks.Notify.new() }
+  Ledger { limits, started: Clock.monotonic(), changed: tasks.Notify.new() }
 }
 
 fn Ledger.bytes_charged(self) -> Int { @charged }
@@ -51,22 +61,41 @@ pub fn wait_for_turn(content: Content) {
 }
 
 // Charges for an upload that starts now, or else returns the limit that forbids it.
-fn Ledger.charge(edit self, content: Content) -> Limit? {
+fn Ledger.charge(edit self, content: Content, now: MonotonicTime) -> Limit? {
   claim @charged == old @charged + if result is none { content.size } else { 0 }
-  claim (result == :max_upload)
-    == (@limits.max_upload is some(most) and old @charged + content.size > most.bytes)
+  claim result == (old self).refusal(content.size, now)
 
-  if @limits.max_upload is some(most) and content.size > most.bytes - @charged {
-    return :max_upload
-  }
+  refusal = @refusal(content.size, now)
+  if refusal is none { @charged += content.size }
+  refusal
+}
 
-  @charged += content.size
+fn Ledger.refusal(self, size: Size, now: MonotonicTime) -> Limit? {
+  if @limits.max_upload is some(most) and size > most.bytes - @charged { return :max_upload }
+  if @time_left(now) is some(left) and left <= 0s { return :stop_after }
   none
 }
 
-// Makes one upload by calling `send`, if the limits allow it.
+fn Ledger.time_left(self, now: MonotonicTime) -> Duration? {
+  (try @limits.stop_after) - (now - @started)
+}
+
+// Makes one upload by calling `send`, if the limits allow it, and cancels it when time is up.
 pub fn upload<E>(content: Content, send: fn() -> Upload fails E) -> Upload {
   Meter.leave_line(content.key)
-  if Meter.charge(content) is some(limit) { return :held_back(limit) }
-  send()
+  if Meter.charge(content, Clock.monotonic()) is some(limit) { return :held_back(limit) }
+  if time_left() is none { return send() }
+
+  // This isn't a deadline, since the client gives up on a write a little ahead of one.
+  ended = tasks.cancel_when(
+    () => send(),
+    () => {
+      while time_left() is some(left) and left > 0s and tasks.sleep(left) is :woke {}
+    },
+  )
+
+  is_late = time_left() is some(left) and left <= 0s
+  if is_late and ended is :broke_off | :stalled { :out_of_time } else { ended }
 }
+
+fn time_left() -> Duration? { Meter.time_left(Clock.monotonic()) }

@@ -17,6 +17,7 @@ pub type Upload =
   | stalled           // The same, but only after we had waited as long as we may.
   | unreadable        // Our own file can't be read, or has changed.
   | held_back(Limit)  // It was never started.
+  | out_of_time       // We broke it off at --stop-after. The file may or may not have arrived.
 
 // An error, or an answer that makes no sense, is none, just as silence is.
 pub port Network {

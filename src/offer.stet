@@ -40,8 +40,10 @@ pub fn offer(peer: Contact, parcel: Parcel) -> Response {
   var uploads = 0
   var last_upload: Upload? = none
   loop {
-    receipt = questions.ask_holds(peer.address, content.key) else return :silent
-    has_it = receipt.confirms(peer, content)
+    answer = questions.ask_holds(peer.address, content.key)
+    has_it = answer is some(given) and given.confirms(peer, content)
+    if not has_it and last_upload is some(:out_of_time) { return :held_back(:stop_after) }
+    receipt = answer else return :silent
 
     // Others may find out meanwhile that the peer is leaving or full, so the wait comes first.
     if not has_it { meter.wait_for_turn(content) }
@@ -63,7 +65,7 @@ pub fn offer(peer: Contact, parcel: Parcel) -> Response {
       }
       :unreadable => return :unreadable
       :held_back(limit) => return :held_back(limit)
-      :accepted | :refused | :broke_off | :stalled => last_upload = upload
+      :accepted | :refused | :broke_off | :stalled | :out_of_time => last_upload = upload
     }
 
     uploads += 1

@@ -1,5 +1,7 @@
+import tasks
+import ./contact { Address }
 import ./directory { Directory }
-import ./fake_network { FakeNetwork, FakePeer, Storing }
+import ./fake_network { FakeNetwork, FakePeer, Metered, Storing }
 import ./limits { Limits }
 import ./meter { Ledger, Meter }
 import ./samples { address_of, id_of, only_leaver, parcel_for, peer }
@@ -109,4 +111,37 @@ test "whatever became of the files offered to a peer, its successor gets its own
   Network.peers[address_of(1)] = FakePeer { id: newcomer.id }
   Known.note_answer(newcomer)
   expect offer(newcomer, parcel_for(id_of(0), size)) is :took_it(_)
+}
+
+// Passes each upload on, and then waits for as long as a stall takes.
+data Hanging {}
+
+Hanging is Network {
+  fn store(self, address: Address, parcel: Parcel) -> Network.store {
+    _ = Network.store(address, parcel)
+    _ = tasks.sleep(1m)
+    :ok(:stalled)
+  }
+
+  forward nearest, holds
+}
+
+fn offer_until(stop_after: Duration) -> Response {
+  with Meter = Ledger.new(Limits { stop_after }), Network = Hanging {} {
+    with Network = Metered {} { offer_file() }
+  }
+}
+
+test "an upload that ran out of time isn't repeated, and only counts if it's confirmed" {
+  (storing, is_kept) = each<(Storing, Bool)>((:properly, true), (:forgets, false), (:dies, false))
+  Network.peers[address_of(1)].storing = storing
+  response = offer_until(1s)
+  expect if is_kept { response is :took_it(_) } else { response == :held_back(:stop_after) }
+  expect Network.store.calls.size == 1
+}
+
+test "a last try that ran out of time is no stall" {
+  Network.peers[address_of(1)].storing = :forgets
+  for _ in 0..3 { expect offer_until(150s) == :held_back(:stop_after) }
+  expect Network.store.calls.size == 9 and not Known.would_stall(peer(1), 10)
 }
