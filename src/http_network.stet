@@ -1,8 +1,10 @@
 // The peers' protocol over HTTP, which README.md describes.
 import io
 import json { Json }
+import tasks
 import web
 import ./contact { Address, Contact }
+import ./countdown { Countdown, Timer }
 import ./id { Id }
 import ./lookup { Referral }
 import ./meter
@@ -14,6 +16,9 @@ const upload_patience = 12
 
 // An upload has to end some time, even if the peer takes a few bytes now and then.
 const min_bytes_per_second = 1024
+
+// The client wants a time limit of its own for an upload, and takes a century for none.
+const a_year = 24h * 365
 
 // A Kademlia routing table has at most 20 peers for each bit of an identifier.
 const max_table_size = 20 * 256
@@ -103,12 +108,33 @@ fn HttpNetwork.put(self, address: Address, content: Content, file: io.File) -> U
     timeout: stall_limit,
   }
 
-  sent = web.upload(
-    request,
-    content.size,
-    stall_limit + 1s * (content.size / min_bytes_per_second),
-    opened => @send(address, "/files/{content.key}", opened),
-    (edit at) => file.next_at(edit at),
-  )
-  if sent is :timed_out { :stalled } else { upload_for(sent.status()) }
+  // The client's own time limit would count the waits for --rate, so we keep the time ourselves.
+  with Countdown = Timer.new(stall_limit + 1s * (content.size / min_bytes_per_second)) {
+    sent = tasks.cancel_when(
+      () => web.upload(
+        request,
+        content.size,
+        a_year,
+        opened => @send(address, "/files/{content.key}", opened),
+        (edit at) => next_piece(file, edit at),
+      ),
+      () => countdown.wait_for_end(),
+    )
+    is_stalled = sent is :timed_out or sent is :canceled(none) and countdown.has_run_out()
+    if is_stalled { :stalled } else { upload_for(sent.status()) }
+  }
+}
+
+// Returns the file's next bytes once they may go out, or none at its end.
+fn next_piece(file: io.File, edit at: Size) -> List<u8>? {
+  var ahead = at
+  var piece = try file.next_at(edit ahead)
+
+  Countdown.pause()
+  allowed = meter.wait_for_rate(piece.size)
+  Countdown.resume()
+
+  piece.truncate(allowed else fail web.SendResult.canceled(none))
+  at += piece.size
+  piece
 }

@@ -2,7 +2,7 @@ import sim
 import system { FakeDisk }
 import tasks
 import ./inventory
-import ./limits { Limits }
+import ./limits { ByteCount, Limits }
 import ./meter { Ledger, Meter }
 import ./samples { address_of, id_of, peer }
 
@@ -235,4 +235,13 @@ test "a file that changes while it's being sent isn't taken to have arrived" {
     },
   )
   expect upload == :unreadable
+}
+
+test "under --rate, an upload has just as long for the link, and its waits are extra" {
+  parcel = saved_parcel("a".repeat(1024))
+  with Meter = Ledger.new(Limits { rate: ByteCount { bytes: 1 } }) {
+    // The link takes a tenth of a second for each byte, so its 61 s are gone after 610 of them.
+    (upload, seconds) = upload_slowly(parcel, 10, timeout: 5s)
+    expect upload == :stalled and 609 <= seconds <= 611
+  }
 }

@@ -1,6 +1,8 @@
 // The limits that the user may put on a run's uploads.
 
-pub data Limits { max_upload: ByteCount? = none, stop_after: Duration? = none }
+pub type Rate = ByteCount where it.bytes > 0, "must be more than zero"
+
+pub data Limits { max_upload: ByteCount? = none, rate: Rate? = none, stop_after: Duration? = none }
 
 pub fn Limits.has_any(self) -> Bool { self != Limits {} }
 

@@ -17,7 +17,7 @@ import ./http_network { HttpNetwork }
 import ./id { Id }
 import ./inventory
 import ./leavers { Leavers }
-import ./limits { ByteCount, Limits }
+import ./limits { ByteCount, Limits, Rate }
 import ./meter { Ledger, Meter }
 import ./naming { Machine, Refusal }
 import ./network { Network }
@@ -92,6 +92,7 @@ data Options {
   timeout: Timeout = 5s,  // how long to wait for an answer
   max_peers: Count = 1000,  // the most peers that one lookup asks
   max_upload: ByteCount?,  // the most bytes to send, such as 500MB, or 0 to only check
+  rate: Rate?,  // the most bytes to send each second, such as 100kB
   stop_after: Timeout?,  // how long after the start the uploads stop, though the checks go on
 }
   where not own.is_empty() or id is not none, "--id is needed without --self",
@@ -105,10 +106,13 @@ Options is cli.Cli {
   peer as "--peer URL",
   allow as "--allow HOSTS",
   max_upload as "--max-upload SIZE",
+  rate as "--rate SIZE",
   stop_after as "--stop-after TIME"
 }
 
-fn Options.limits(self) -> Limits { Limits { max_upload: @max_upload, stop_after: @stop_after } }
+fn Options.limits(self) -> Limits {
+  Limits { max_upload: @max_upload, rate: @rate, stop_after: @stop_after }
+}
 
 type Timeout = Duration where it > 0s, "must be more than zero"
 

@@ -447,6 +447,13 @@ test "a --self that doesn't answer is refused before the folder is read, even wi
   })
 }
 
+test "a --self that doesn't answer is refused with a limit too" {
+  with_swarm(() => {
+    ended = run_command("held --self http://127.0.0.1:1 --timeout 500ms --max-upload 1GiB")
+    expect ended.exit_code == 2 and ended.stdout == "" and ended.stderr.contains("answer")
+  })
+}
+
 test "a second --self doesn't silently replace the first" {
   with_swarm(() => {
     arguments = "held --self {peer_address("187")} --self"
@@ -754,7 +761,8 @@ fn totals(sent: Str, to_send: Str, lone_files: Int) -> Text {
 }
 
 test "with nobody running, a limit adds the totals, and holds nothing back" {
-  limits = each("--max-upload 0", "--stop-after 1ms --max-upload 20GB", "--stop-after 1h")
+  limits =
+    each("--max-upload 0", "--stop-after 1ms --rate 500kB --max-upload 20GB", "--stop-after 1h")
   with_files([], peer_count: 0, () => {
     write_file("held/a.txt", "hello\n")
     ended = run_command("held --id {id_of(170)} --peer http://127.0.0.1:1 --timeout 500ms {limits}")
@@ -770,7 +778,7 @@ test "with nobody running, a limit adds the totals, and holds nothing back" {
 
 test "identical files are one to send, but each has a line with no other copy" {
   (copies, to_send) = each((200, "1,200"), (Int.max_value(), "55,340,232,221,128,654,842"))
-  limits = "--max-upload 1MiB"
+  limits = each("--max-upload 1MiB", "--rate 1MiB")
   with_files([], peer_count: 0, () => {
     for (name, text) in [("a.txt", "hello\n"), ("empty", ""), ("sub/twin.txt", "hello\n")] {
       write_file("held/{name}", text)
@@ -946,6 +954,23 @@ test "--stop-after counts from the start of the run, and copies are still found 
   })
 }
 
+test "--rate is for all of the uploads together" {
+  texts = "abcdefgh".char_list().map(letter => "{letter}".repeat(65_536))
+  with_files(texts, peer_count: 3, () => {
+    expect seconds_for(() => { expect run_with("--rate 256KiB").exit_code == 0 }) == 5
+  })
+}
+
+test "waiting for --rate is no stall, and doesn't use up an upload's time" {
+  with_files(["a".repeat(1000)], peer_count: 3, () => {
+    seconds = seconds_for(() => {
+      expect run_with("--copies 1 --rate 200 --timeout 100ms").exit_code == 0
+    })
+
+    expect seconds == 4 and Peers.uploads.size == 1
+  })
+}
+
 // ## When things go wrong
 
 test "whatever fails, leaving is only called safe if the copies exist" {
@@ -1008,6 +1033,9 @@ test "a wrong command line or a missing folder exits with 2" {
       (command("--stop-after 0s"), "--stop-after"),
       (command("--stop-after -1s"), "--stop-after"),
       (command("--stop-after soon"), "--stop-after"),
+      (command("--rate 0"), "--rate"),
+      (command("--rate 0kB"), "--rate"),
+      (command("--rate 1.5MB"), "--rate"),
       (command("--id 12"), "64 hexadecimal digits"),
       (command("--peer ftp://a.example"), "--peer must be like"),
       ("held --self http://127.0.0.1:1/files", "--self must be like"),

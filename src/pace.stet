@@ -1,0 +1,30 @@
+// Keeps the bytes that go out under a rate. It's told the time, in microseconds, and never waits.
+import ./policy { Count }
+
+const second = 1_000_000
+
+// How far the bytes may run ahead of the rate. The promise allows a second, but this leaves room
+// for a piece that's written a little after it was allowed.
+const max_lead = second / 2
+
+pub type Pace {
+  pub readonly bytes_per_second: Count,
+  paid_until: Int = 0,  // When a line of just this rate would have carried all the bytes so far.
+}
+
+pub fn Pace.new(bytes_per_second: Count) -> Pace { Pace { bytes_per_second } }
+
+// Small pieces let uploads take turns often, so that no peer thinks that we've gone.
+pub fn Pace.piece_size(self) -> Count { max(@bytes_per_second / 10, 1) }
+
+// Lets `size` bytes go out now and returns 0, or else returns how long they have to wait.
+pub fn Pace.admit(edit self, size: Size, now: Size) -> Int {
+  require size <= @bytes_per_second
+
+  cost = (size * second).ceil_div(@bytes_per_second)
+  paid_until = max(@paid_until, now) + cost
+  wait = paid_until - now - max(cost, max_lead)
+  if wait > 0 { return wait }
+  @paid_until = paid_until
+  0
+}
