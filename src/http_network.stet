@@ -95,9 +95,9 @@ fn HttpNetwork.send_file(self, address: Address, parcel: Parcel) -> Upload {
   file = io.open(parcel.path)
   if file.stat() != parcel.stat { fail file.error(:changed) }
 
-  file.fail_if_changed(
-    () => meter.upload(parcel.content, () => @put(address, parcel.content, file))
-  )
+  file.fail_if_changed(() => meter.upload(parcel.content, () => {
+    @put(address, parcel.content, file) catch io.Error(_) { :unreadable }
+  }))
 }
 
 fn HttpNetwork.put(self, address: Address, content: Content, file: io.File) -> Upload {

@@ -971,6 +971,34 @@ test "waiting for --rate is no stall, and doesn't use up an upload's time" {
   })
 }
 
+test "a file that the rate can't carry in the time that's left isn't started" {
+  small = "a".repeat(1000)
+  with_files([small, "b".repeat(1 << 20)], peer_count: 3, () => {
+    ended = run_with("--rate 10KiB --stop-after 5s")
+    expect ended.exit_code == 1 and Peers.bodies == [small, small, small]
+    expect ended.stdout.starts_with("safe      a: 3 of 3 copies")
+    expect ended.stdout.contains("b: 0 of 3 copies; held back by --stop-after\n")
+    expect ended.stdout.contains(totals("3,000", "3,145,728", 1))
+  })
+}
+
+test "files that each have time enough don't share the rate until none arrives" {
+  texts = "abcdefgh".char_list().map(letter => "{letter}".repeat(10_000))
+  with_files(texts, peer_count: 3, () => {
+    ended = run_with("--rate 1kB --stop-after 55s --copies 1")
+    expect ended.stdout.contains(totals("50,000", "30,000", 3))
+    expect ended.stdout.count("0 of 1 copy; held back by --stop-after\n") == 3
+  })
+}
+
+test "a file that waited for the rate gets the time that another didn't need" {
+  (a, b) = ("a".repeat(400), "b".repeat(401))
+  with_files([a, b], peer_count: 3, () => {
+    // The first goes out at once, since that much of the rate has been saved up.
+    expect run_with("--rate 1kB --stop-after 700ms --copies 1").exit_code == 0
+  })
+}
+
 // ## When things go wrong
 
 test "whatever fails, leaving is only called safe if the copies exist" {

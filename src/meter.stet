@@ -9,6 +9,7 @@ import ./tally { Content }
 
 pub shared port Meter = Ledger {
   charge,
+  finish,
   bytes_charged,
   time_left,
   join_line,
@@ -24,6 +25,7 @@ pub type Ledger {
   limits: Limits,
   started: MonotonicTime,
   charged: Int = 0,
+  under_way: Int = 0,  // The part of that which is for uploads that haven't ended.
   // The files that are being worked on and haven't started an upload, in order.
   line: Set<Id> = Set(),
   changed: tasks.Notify,
@@ -57,8 +59,13 @@ fn Ledger.leave_line(edit self, key: Id) {
   @changed.wake_all()
 }
 
-fn Ledger.is_turn_of(self, content: Content) -> Bool {
-  @line.position(content.key) is none | some(0)
+fn Ledger.is_turn_of(self, content: Content, now: MonotonicTime) -> Bool {
+  @line.position(content.key) is none | some(0) and not @would_crowd_others(content.size, now)
+}
+
+// Uploads share the rate, so several that each have time enough could all be broken off.
+fn Ledger.would_crowd_others(self, size: Size, now: MonotonicTime) -> Bool {
+  @refusal(size, now) is none and not @has_time_for(@under_way + size, now)
 }
 
 // Files are worked on side by side, and a large one's peer may answer sooner than a small one's.
@@ -70,7 +77,7 @@ pub fn in_line(key: Id, work: fn()) {
 }
 
 pub fn wait_for_turn(content: Content) {
-  _ = Meter.changes().wait_until(() => Meter.is_turn_of(content))
+  _ = Meter.changes().wait_until(() => Meter.is_turn_of(content, Clock.monotonic()))
 }
 
 // Charges for an upload that starts now, or else returns the limit that forbids it.
@@ -79,24 +86,47 @@ fn Ledger.charge(edit self, content: Content, now: MonotonicTime) -> Limit? {
   claim result == (old self).refusal(content.size, now)
 
   refusal = @refusal(content.size, now)
-  if refusal is none { @charged += content.size }
+  if refusal is none {
+    @charged += content.size
+    @under_way += content.size
+  }
+
   refusal
+}
+
+fn Ledger.finish(edit self, content: Content) {
+  @under_way -= content.size
+  @changed.wake_all()
 }
 
 fn Ledger.refusal(self, size: Size, now: MonotonicTime) -> Limit? {
   if @limits.max_upload is some(most) and size > most.bytes - @charged { return :max_upload }
-  if @time_left(now) is some(left) and left <= 0s { return :stop_after }
+  if not @has_time_for(size, now) { return :stop_after }
   none
+}
+
+fn Ledger.has_time_for(self, bytes: Int, now: MonotonicTime) -> Bool {
+  left = @time_left(now) else return true
+  if left <= 0s { return false }
+  rate = @limits.rate else return true
+  i128(bytes) * 1s.micros() <= i128(rate.bytes) * left.micros()
 }
 
 fn Ledger.time_left(self, now: MonotonicTime) -> Duration? {
   (try @limits.stop_after) - (now - @started)
 }
 
-// Makes one upload by calling `send`, if the limits allow it, and cancels it when time is up.
-pub fn upload<E>(content: Content, send: fn() -> Upload fails E) -> Upload {
+// Makes one upload by calling `send`, if the limits allow it.
+pub fn upload(content: Content, send: fn() -> Upload) -> Upload {
   Meter.leave_line(content.key)
   if Meter.charge(content, Clock.monotonic()) is some(limit) { return :held_back(limit) }
+  ended = send_in_time(send)
+  Meter.finish(content)
+  ended
+}
+
+// Cancels the upload at --stop-after.
+fn send_in_time(send: fn() -> Upload) -> Upload {
   if time_left() is none { return send() }
 
   // This isn't a deadline, since the client gives up on a write a little ahead of one.
