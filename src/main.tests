@@ -1024,6 +1024,17 @@ test "whatever fails, named leavers get no file, and don't make up the copies" {
   })
 }
 
+test "whatever fails, the limits are kept, and leaving is only called safe if the copies exist" {
+  (limits, most) = each(("--max-upload 5", 5), ("--max-upload 9 --rate 2 --stop-after 4s", 9))
+  with_swarm(() => {
+    if simulate(() => run_command(command(limits))).exit_code == 0 {
+      expect holders_of("abc").size >= 2 and holders_of("").size >= 2
+    }
+
+    expect Peers.bodies.sum(body => body.size) <= most
+  })
+}
+
 test "two machines can be retired at the same time" {
   with_swarm(() => {
     Peers.leaving.push("186")

@@ -36,9 +36,9 @@ def hand_over(limit, options=""):
     return subprocess.run(command, capture_output=True, text=True, timeout=300)
 
 
-def check_hand_over(limit, jobs, parallel, copies):
+def check_hand_over(limit, jobs, parallel, copies, more=""):
     """Every peer is willing, so each file has to reach just its nearest."""
-    options = f"--jobs {jobs} --parallel {parallel} --copies {copies}"
+    options = f"--jobs {jobs} --parallel {parallel} --copies {copies} {more}"
     ended = hand_over(limit, options)
     story = f"{limit} open files, {options}:\n{ended.stdout[-500:]}{ended.stderr}"
     assert ended.returncode == 0, story
@@ -55,3 +55,6 @@ assert not any(peer.calls for peer in peers)
 # Each of these options multiplies the calls that are open at once.
 for case in itertools.product([32, 256], [8, 100], [3, 20], [3, 10]):
     check_hand_over(*case)
+
+# Uploads that wait for each other, or for the rate, don't use up the room that the others need.
+check_hand_over(32, 100, 20, 3, "--rate 1MB --stop-after 1h")

@@ -30,13 +30,13 @@ for number in range(file_count):
     keys[path] = hashlib.sha256(data).hexdigest()
 
 
-def hand_over():
+def hand_over(*limits):
     """Returns the number of calls of each kind."""
     for peer in peers:
         peer.calls.clear()
     started = time.monotonic()
     command = [os.environ["PROGRAM"], "held", "--id", leaver.hex_id, "--peer", leaver.url]
-    options = ["--allow", "127.0.0.1", "--timeout", "2s"]
+    options = ["--allow", "127.0.0.1", "--timeout", "2s", *limits]
     ended = subprocess.run(command + options, capture_output=True, text=True, timeout=900)
     assert ended.returncode == 0, ended.stdout[-2000:] + ended.stderr
     verdict = f"Safe to leave: {file_count:,} files, each confirmed by 3 other peers.\n"
@@ -46,14 +46,18 @@ def hand_over():
     return calls
 
 
-calls = hand_over()
-for key in keys.values():
-    number = int(key, 16)
-    nearest = sorted(willing, key=lambda peer: peer.id ^ number)[:3]
-    assert {peer for peer in peers if key in peer.sizes} == set(nearest), key
+# Limits that aren't reached leave the files just where they'd be with none.
+for limits in [["--max-upload", "100GB", "--rate", "1GB", "--stop-after", "1h"], []]:
+    for peer in peers:
+        peer.sizes.clear()
+    calls = hand_over(*limits)
+    for key in keys.values():
+        number = int(key, 16)
+        nearest = sorted(willing, key=lambda peer: peer.id ^ number)[:3]
+        assert {peer for peer in peers if key in peer.sizes} == set(nearest), key
 
-# A lookup of its own would take about 20 questions for each file.
-assert calls["nearest"] < 5 * file_count, calls
+    # A lookup of its own would take about 20 questions for each file.
+    assert calls["nearest"] < 5 * file_count, calls
 
 # The second run finds every copy in place.
 hand_over()

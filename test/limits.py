@@ -1,0 +1,99 @@
+#!/usr/bin/env python3
+"""Runs the built program with limits, and times the bytes that arrive over real sockets."""
+import asyncio
+import os
+import shutil
+import subprocess
+import sys
+import time
+from pathlib import Path
+
+sys.dont_write_bytecode = True
+sys.path.insert(0, str(Path(__file__).resolve().parent.parent / "demo"))
+import network
+
+uploads = []   # the size that each upload announced
+arrivals = []  # when each piece of a file arrived, and its size
+answers_uploads = True
+respond = network.Peer.respond
+
+
+class TimedReader:
+    def __init__(self, reader):
+        self.reader = reader
+
+    async def readexactly(self, size):
+        data = b""
+        while len(data) < size:
+            piece = await self.reader.read(size - len(data))
+            if not piece:
+                raise ConnectionError
+            arrivals.append((time.monotonic(), len(piece)))
+            data += piece
+        return data
+
+
+async def respond_timed(peer, target, headers, reader):
+    if target.path.startswith("/files/"):
+        uploads.append(int(headers["content-length"]))
+        if not answers_uploads:
+            await asyncio.sleep(600)
+    return await respond(peer, target, headers, TimedReader(reader))
+
+
+network.Peer.respond = respond_timed
+peers = network.start(4)
+for peer in peers:
+    peer.is_full = False
+
+
+def hand_over(sizes, options):
+    """Returns how the run ended, and the seconds that it took."""
+    shutil.rmtree("held", ignore_errors=True)
+    os.mkdir("held")
+    for number, size in enumerate(sizes):
+        Path(f"held/{number}").write_bytes(os.urandom(size))
+    for record in [uploads, arrivals] + [peer.sizes for peer in peers]:
+        record.clear()
+
+    command = [os.environ["PROGRAM"], "held", "--self", peers[0].url, "--allow", "127.0.0.1"]
+    started = time.monotonic()
+    ended = subprocess.run(command + options.split(), capture_output=True, text=True, timeout=120)
+    seconds = time.monotonic() - started
+    assert f"Bytes sent: {sum(uploads):,}. " in ended.stdout, (uploads, ended)
+    return ended, seconds
+
+
+def check_rate(rate):
+    for first, (since, _) in enumerate(arrivals):
+        total = 0
+        for until, size in arrivals[first:]:
+            total += size
+            assert total <= rate * (until - since + 1), (total, until - since)
+
+
+# The rate is for all of the uploads together.
+ended, seconds = hand_over([64 << 10] * 8, "--rate 256KiB")
+assert ended.returncode == 0 and 5 <= seconds <= 8, (seconds, ended)
+check_rate(256 << 10)
+
+# The upload outlasts its time limit of 1.2 s, which the waits for the rate don't count against.
+ended, seconds = hand_over([1000], "--copies 1 --rate 200 --timeout 100ms")
+assert ended.returncode == 0 and seconds >= 4 and uploads == [1000], (seconds, uploads, ended)
+check_rate(200)
+
+# Each byte waits for two seconds, which is longer than a stall may be.
+ended, seconds = hand_over([2, 3], "--copies 1 --rate 1 --timeout 100ms")
+assert ended.returncode == 0 and uploads == [2, 3], (uploads, ended)
+
+# A file that can't arrive in time isn't started.
+ended, _ = hand_over([1000, 1 << 20], "--rate 10KiB --stop-after 5s")
+assert ended.returncode == 1 and uploads == [1000] * 3, (uploads, ended)
+assert "1: 0 of 3 copies; held back by --stop-after\n" in ended.stdout, ended
+
+# An upload is broken off while it waits for an answer, or for the peer to read.
+answers_uploads = False
+for size in [100, 64 << 20]:
+    ended, seconds = hand_over([size], "--stop-after 2s")
+    assert ended.returncode == 1 and 2 <= seconds <= 4 and uploads == [size], (seconds, uploads, ended)
+    assert "0: 0 of 3 copies; held back by --stop-after\n" in ended.stdout, ended
