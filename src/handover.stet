@@ -9,6 +9,7 @@ import ./placement { Aim, Placement }
 import ./policy { Policy }
 import ./progress { Progress }
 import ./questions
+import ./search
 import ./tally { Replica }
 
 // Peers that keep leaving mustn't keep the command running for good.
@@ -24,6 +25,8 @@ pub data Outcome {
 
 // It starts from `seeds`, and from the named leavers.
 pub fn hand_over(parcels: [Parcel], seeds: [Address], policy: Policy) -> Outcome {
+  claim before search.look_up(_, _, given) { identical(given, policy) }
+
   Progress.begin(:greeting)
   with Known = Directory.new(policy.leavers) {
     starts = seeds + policy.leavers.named.map(leaver => leaver.address)
@@ -156,6 +159,8 @@ fn describe(aim: Aim) -> Text {
 }
 
 fn find_all_copies(edit placements: [Placement], policy: Policy) {
+  claim never uses Network.store
+
   Progress.begin(:placing(0, placements.size, ", looking for copies"))
   tasks.each(edit placements, max_tasks: policy.jobs, (_, placement) => {
     placement.find_copies(policy)

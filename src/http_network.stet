@@ -7,7 +7,7 @@ import ./contact { Address, Contact }
 import ./countdown { Countdown, Timer }
 import ./id { Id }
 import ./lookup { Referral }
-import ./meter
+import ./meter { Meter }
 import ./network { Network, Parcel, Upload }
 import ./tally { Content, Receipt }
 
@@ -91,6 +91,12 @@ fn HttpNetwork.get<T: Json + Owned>(self, address: Address, path: Url) -> T? {
 }
 
 fn HttpNetwork.send_file(self, address: Address, parcel: Parcel) -> Upload {
+  // There's one upload at most, and only once its whole size has been charged.
+  claim web.upload.calls.size <= 1
+  claim before web.upload(_, size, _, _, _) {
+    size == parcel.content.size and last Meter.charge(parcel.content, _) returned none
+  }
+
   // Other bytes must not go out under this key.
   file = io.open(parcel.path)
   if file.stat() != parcel.stat { fail file.error(:changed) }
@@ -127,6 +133,10 @@ fn HttpNetwork.put(self, address: Address, content: Content, file: io.File) -> U
 
 // Returns the file's next bytes once they may go out, or none at its end.
 fn next_piece(file: io.File, edit at: Size) -> List<u8>? {
+  claim if succeeds and result is some(piece) {
+    last meter.wait_for_rate(_) returned some(allowed) and piece.size <= allowed
+  }
+
   var ahead = at
   var piece = try file.next_at(edit ahead)
 

@@ -41,6 +41,18 @@ claim never uses Known.note_answer except [questions.ask_nearest, questions.ask_
 claim never uses Network.store except [offer.offer]
 claim never uses offer.offer except [Placement.offer_in_turn]
 
+// Uploads are only made where that's proved to charge them, against the limits that were given.
+claim never uses web.upload except [HttpNetwork.send_file]
+claim before Ledger.new(limits) { are_as_asked(limits) }
+
+spec fn are_as_asked(limits: Limits) -> Bool {
+  any cli.read<Options>(_, _, _, _, _) returned options {
+    limits.max_upload == options.max_upload
+      and limits.rate == options.rate
+      and limits.stop_after == options.stop_after
+  }
+}
+
 // Files are only ever read.
 claim never uses files except [files.read]
 
@@ -74,8 +86,7 @@ spec fn is_as_asked(policy: Policy) -> Bool {
       and policy.parallel == options.parallel
       and policy.jobs == options.jobs
       and policy.max_peers == options.max_peers
-      and policy.limits == options.limits()
-  }
+  } and are_as_asked(policy.limits)
 }
 
 // Copies the files in FOLDER to their nearest peers, and says whether leaving is safe.

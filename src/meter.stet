@@ -33,6 +33,10 @@ pub type Ledger {
   rate_queue: Semaphore,  // The pieces that wait for the rate go in the order that they came.
 }
   claim if @limits.max_upload is some(most) { @charged <= most.bytes }
+  claim @pace?.bytes_per_second == @limits.rate?.bytes
+  claim every method {
+    @limits == old @limits and @started == old @started and @charged >= old @charged
+  }
 
 // The time for --stop-after counts from now.
 pub fn Ledger.new(limits: Limits) -> Ledger {
@@ -83,7 +87,13 @@ pub fn wait_for_turn(content: Content) {
 // Charges for an upload that starts now, or else returns the limit that forbids it.
 fn Ledger.charge(edit self, content: Content, now: MonotonicTime) -> Limit? {
   claim @charged == old @charged + if result is none { content.size } else { 0 }
-  claim result == (old self).refusal(content.size, now)
+
+  // An upload starts just if it fits in both limits. If it fits in neither, --max-upload is named.
+  claim (result == :max_upload)
+    == (@limits.max_upload is some(most) and old @charged + content.size > most.bytes)
+  claim if result != :max_upload and now >= @started {
+    (result == :stop_after) == is_too_late(@limits, content.size, (now - @started).micros())
+  }
 
   refusal = @refusal(content.size, now)
   if refusal is none {
@@ -92,6 +102,13 @@ fn Ledger.charge(edit self, content: Content, now: MonotonicTime) -> Limit? {
   }
 
   refusal
+}
+
+spec fn is_too_late(limits: Limits, size: Int, elapsed_micros: Int) -> Bool {
+  limits.stop_after is some(time)
+    and (elapsed_micros >= time.micros()
+      or limits.rate is some(rate)
+        and size * 1_000_000 > rate.bytes * (time.micros() - elapsed_micros))
 }
 
 fn Ledger.finish(edit self, content: Content) {
@@ -158,6 +175,10 @@ fn Ledger.admit(edit self, size: Size, now: MonotonicTime) -> Duration {
 // Waits until the first of the `ready` bytes may go out, and returns how many may. It returns none
 // if the upload is canceled meanwhile.
 pub fn wait_for_rate(ready: Size) -> Size? {
+  claim if result is some(size) {
+    Meter.piece_size() returned none or last Meter.admit(size, _) returned 0s
+  }
+
   size = min(ready, Meter.piece_size() else return ready)
   semaphore.with_permit_from(
     request => Meter.queue_for_rate(request),

@@ -58,12 +58,12 @@ pub fn Placement.find_copies(edit self, policy: Policy) {
     questions.ask_holds(peer.address, _) returned some(receipt)
   }
 
-  receipts = survey.ask_around(@parcel.content.key, policy) else {
+  answers = survey.ask_around(@parcel.content.key, policy) else {
     @obstacle = :too_many_peers
     return
   }
 
-  for (peer, receipt) in receipts { @tally.count(peer, receipt) }
+  for answer in answers { @tally.count(answer.peer, answer.receipt) }
 }
 
 // Goes on until the aim is met, or there's nobody left to try.
@@ -168,6 +168,12 @@ fn Placement.offer_in_turn(edit self, ranked: [Contact], aim: Aim) {
     if peers.is_empty() or @has_met(aim, peers[0]) { return }
 
     responses = tasks.map(peers, peer => offer.offer(peer, @parcel))
+    prove every i, peer in peers {
+      if responses[i] is :had_it(receipt) | :took_it(receipt) {
+        questions.ask_holds(peer.address, _) returned some(receipt)
+      }
+    }
+
     for i, peer in peers { @record(peer, responses[i]) }
   }
 }

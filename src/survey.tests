@@ -14,7 +14,7 @@ fn start_network(count: Size) {
 
 // The key is 0, so a peer's number is its distance.
 fn numbers_answering(policy: Policy = usual_policy) -> List<Int>? {
-  numbers_of((try ask_around(id_of(0), policy)).map(((answerer, _)) => answerer))
+  numbers_of((try ask_around(id_of(0), policy)).map(answer => answer.peer))
 }
 
 test "just the 20 nearest are asked, or as many as the copies, or all that there are" {

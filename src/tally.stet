@@ -1,5 +1,5 @@
 // Counts the peers that have confirmed holding a file, and decides whether the file is safe.
-import ./contact { Contact, rank }
+import ./contact { Contact, is_ranked, rank }
 import ./id { Id }
 import ./leavers { Leavers }
 import ./policy { Count }
@@ -79,6 +79,9 @@ pub fn Tally.keep_holders(edit self, kept: Set<Contact>) {
 
 // A run with limits may count more copies than are required. These are the nearest, in order.
 pub fn Tally.nearest_holders(self) -> List<Contact> {
+  claim result.size == min(@holders.size, @required) and is_ranked(result, @content.key)
+  claim every named in result { @holders.has(named) }
+
   var nearest = @holders
   rank(edit nearest, @content.key)
   nearest.truncate(@required)
