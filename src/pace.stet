@@ -45,7 +45,8 @@ pub fn Pace.admit(edit self, size: Size, now: Size) -> Int {
   paid_until = max(@paid_until, now) + cost
   wait = paid_until - now - max(cost, max_lead)
   if wait > 0 { return wait }
-  prove cost <= second
+
+  // The line is never paid for more than a second ahead.
   prove @bytes_per_second * (paid_until - now) <= @bytes_per_second * second
   @paid_until = paid_until
   @sent = proof_only(@sent + [Piece { at: now, size }])

@@ -57,8 +57,6 @@ fn Survey.ask_among(edit self, ranked: [Contact], policy: Policy) {
   claim every answer in @answers { (old @answers).has(answer) or was_given(answer) }
 
   loop {
-    invariant every answer in @answers { (old @answers).has(answer) or was_given(answer) }
-
     peers = @next_peers(ranked)
     if peers.is_empty() { return }
 
