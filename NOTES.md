@@ -52,7 +52,8 @@
 - Calls wait their turn if the limit on open files leaves no room for more, whatever `--jobs`,
   `--parallel` and `--copies` say. A limit that leaves room for none is refused, with exit code 2.
 - An upload that breaks off is tried three times. It may stall for twelve times `--timeout`, and may
-  take that long plus a second for each KiB. Waiting for `--rate` counts toward neither.
+  take that long plus a second for each KiB. Waiting for `--rate` counts toward neither, but no upload
+  lasts over a year, since the HTTP client needs some limit.
 - A peer that had no room for a file is only sent smaller ones afterward.
 - A peer isn't sent a file if it has stalled for good on three that were at most twice as large.
   The report says that it refused.
