@@ -154,6 +154,15 @@ fn Placement.offer_in_turn(edit self, ranked: [Contact], aim: Aim) {
     any Placement.next_peers(_, _, _) returned chosen { chosen.has(peer) }
   }
 
+  // It seeks just the copies that the aim calls for.
+  claim before Placement.next_peers(_, _, wanted) {
+    match aim {
+      :safety => wanted == (old @tally).required
+      :copies(count) => wanted == count
+      :nearest_holders => true
+    }
+  }
+
   // No leaver is offered the file, by its identifier or by the address that it was named at.
   claim before offer.offer(peer, _) {
     peer.id != (old @tally).leavers.own_id and every leaver in (old @tally).leavers.named {
