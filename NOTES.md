@@ -2,11 +2,11 @@
 
 ## Open questions
 
-- **Should `--max-upload 0` send an empty file?** It does, since no bytes fit in what's left. But
-  then 0 does a little more than check where you stand.
-- **Should an upload start if it fits in the time left alone, but not beside those under way?** With
-  `--rate` and `--stop-after`, they'd share the rate, and might all be broken off with nothing
-  saved. So it waits for them, and is then judged by the time that's left.
+- **Should `--record` be allowed inside FOLDER?** It's refused as a wrong option, even through a
+  link. Replacing a file there would break rule 6. A new one would break rule 1, since it would be a
+  file in the folder with no copies just as leaving is called safe.
+- **Should a FILE that you have no right to write be refused at the start too?** Only a folder or a
+  missing folder was asked for, so the files are handed over, and then the exit code is 3.
 
 ## Rules that must always hold
 
@@ -25,6 +25,9 @@
    `--stop-after`.
 10. However a limit cuts the work short, I'm only told that leaving is safe if every file has its
     confirmed copies.
+11. The record names just the holders that the report names.
+12. The record's FILE is never half written. A run that's refused, or that I stop before its report,
+    leaves it as it was.
 
 ## Other rules
 
@@ -73,3 +76,8 @@
 - A file that has changed or gone before its upload starts isn't charged.
 - An upload that `--stop-after` breaks off still counts if its peer then confirms the file.
 - Uploads share `--rate` evenly. After a pause, half a second's worth may go out at once.
+- With `--rate` and `--stop-after`, an upload that fits in the time left alone, but not beside those
+  under way, waits for them. It's then judged by the time that's left.
+- If the record's FILE is a link, the file that it leads to is checked and saved, and the link stays.
+  A FILE that can't be looked up, or that ends in a slash, is a wrong option.
+- The record is saved after the report is printed, and even if that printing fails.
