@@ -1,10 +1,12 @@
 // Decides whether leaving is safe, and says why.
 import printf
+import ./contact { Contact }
 import ./handover { Outcome }
 import ./id { Id }
 import ./inventory { Holding, Inventory, parcels_in }
 import ./placement { Obstacle, Placement }
 import ./policy { Policy }
+import ./tally { Tally }
 
 pub fn is_safe_to_leave(inventory: Inventory, outcome: Outcome, policy: Policy) -> Bool {
   // Nothing in the folder is passed over, and each tally is for that file and these leavers.
@@ -28,22 +30,40 @@ fn is_safe(holding: Holding, outcome: Outcome, policy: Policy) -> Bool {
     and tally.holders.size >= policy.copies
 }
 
-// A line for each file, with those that aren't safe last, and then the verdict.
-pub fn write_up(inventory: Inventory, outcome: Outcome, policy: Policy) -> Text {
-  var safe_lines = List<Text>(), unsafe_lines = List<Text>()
+// The order of the report's lines: by name, with the files that aren't safe last.
+pub fn names_in_order(inventory: Inventory, outcome: Outcome, policy: Policy) -> List<Text> {
+  var safe_names = List<Text>(), unsafe_names = List<Text>()
   for name in inventory.keys().sorted() {
-    holding = inventory[name]
-    line = "{printf.replace_control_chars(name)}: {describe(holding, outcome, policy)}\n"
-    if is_safe(holding, outcome, policy) {
-      safe_lines.push("safe      {line}")
+    if is_safe(inventory[name], outcome, policy) {
+      safe_names.push(name)
     } else {
-      unsafe_lines.push("NOT SAFE  {line}")
+      unsafe_names.push(name)
     }
   }
 
+  safe_names + unsafe_names
+}
+
+// It has no tab or line break, whatever the file is called.
+pub fn shown_name(name: Str) -> Text { printf.replace_control_chars(name) }
+
+// The holders that a file's line names, in its order.
+pub fn named_holders(tally: Tally, policy: Policy) -> List<Contact> {
+  if policy.limits.has_any() { tally.nearest_holders() } else { tally.holders }
+}
+
+// A line for each file, and then the verdict.
+pub fn write_up(inventory: Inventory, outcome: Outcome, policy: Policy) -> Text {
+  lines = names_in_order(inventory, outcome, policy).map(name => {
+    holding = inventory[name]
+    status = if is_safe(holding, outcome, policy) { "safe      " } else { "NOT SAFE  " }
+    "{status}{shown_name(name)}: {describe(holding, outcome, policy)}\n"
+  })
+
   files = inventory.size.with_noun("file")
   verdict = if not is_safe_to_leave(inventory, outcome, policy) {
-    "NOT SAFE to leave: {unsafe_lines.size.with_commas()} of {files} could be lost."
+    at_risk = inventory.count((_, holding) => not is_safe(holding, outcome, policy))
+    "NOT SAFE to leave: {at_risk.with_commas()} of {files} could be lost."
   } else if inventory.is_empty() {
     "Safe to leave: the folder holds no files."
   } else {
@@ -51,7 +71,7 @@ pub fn write_up(inventory: Inventory, outcome: Outcome, policy: Policy) -> Text 
   }
 
   totals = if policy.limits.has_any() { describe_totals(inventory, outcome) } else { "" }
-  "{(safe_lines + unsafe_lines).join("")}{describe_network(outcome)}{totals}{verdict}\n"
+  "{lines.join("")}{describe_network(outcome)}{totals}{verdict}\n"
 }
 
 fn describe(holding: Holding, outcome: Outcome, policy: Policy) -> Text {
@@ -65,7 +85,7 @@ fn describe(holding: Holding, outcome: Outcome, policy: Policy) -> Text {
 
 fn describe_placement(placement: Placement, policy: Policy) -> Text {
   tally = placement.tally
-  holders = if policy.limits.has_any() { tally.nearest_holders() } else { tally.holders }
+  holders = named_holders(tally, policy)
   var text = "{holders.size} of {tally.required.with_noun("copy", "copies")}"
   if not holders.is_empty() {
     text += " on {holders.map(holder => abbreviated(holder.id)).join(" ")}"
