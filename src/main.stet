@@ -11,6 +11,7 @@ import system
 import tasks
 import web { Http }
 import ./contact { Address }
+import ./destination
 import ./directory { Known }
 import ./handover
 import ./http_network { HttpNetwork }
@@ -27,6 +28,7 @@ import ./policy { Count, Policy }
 import ./progress { Progress }
 import ./questions
 import ./rationing { Calls, Rationed }
+import ./record
 import ./report
 import ./search
 import ./tally { Tally }
@@ -53,8 +55,8 @@ spec fn are_as_asked(limits: Limits) -> Bool {
   }
 }
 
-// Files are only ever read.
-claim never uses files except [files.read]
+// Files are only ever read, apart from the record.
+claim never uses files except [files.read, destination.save]
 
 // Nothing is uploaded, and there's no verdict, until each machine that's named has said who it is.
 claim never uses Network.store except [handover.hand_over]
@@ -105,6 +107,8 @@ data Options {
   max_upload: ByteCount?,  // the most bytes to send, such as 500MB, or 0 to only check
   rate: Rate?,  // the most bytes to send each second, such as 100kB
   stop_after: Timeout?,  // how long after the start the uploads stop, though the checks go on
+  // a file outside FOLDER, in which to save each file's key and its holders' URLs
+  record: cli.File?,
 }
   where not own.is_empty() or id is not none, "--id is needed without --self",
     not own.is_empty() or not peer.is_empty(), "--peer is required without --self"
@@ -118,7 +122,8 @@ Options is cli.Cli {
   allow as "--allow HOSTS",
   max_upload as "--max-upload SIZE",
   rate as "--rate SIZE",
-  stop_after as "--stop-after TIME"
+  stop_after as "--stop-after TIME",
+  record as "--record FILE"
 }
 
 fn Options.limits(self) -> Limits {
@@ -132,7 +137,7 @@ type Failure =
   | too_few_open_files
   | refused(Refusal)
   | unreadable_folder(io.Error)
-  | lost_report(io.Error)
+  | lost_output  // Standard error has been told what was lost.
 
 // Reads an option's URLs, and allows calls to them.
 fn read_machines(option: Literal, urls: [cli.Setting], edit allowed: List<Url>) -> List<Machine> {
@@ -164,6 +169,12 @@ fn run(options: Options) -> Bool {
       else fail Failure.bad_option("--allow must be like HOST,HOST:PORT")
   }
 
+  folder = options.folder.path()
+  record_file = options.record?.path()
+  if record_file is some(file) {
+    destination.check(file, folder) catch problem { fail Failure.bad_option("--record {problem}") }
+  }
+
   max_calls = rationing.calls_that_fit() else fail Failure.too_few_open_files
 
   // The report tells of silent peers, so the client needn't log each one.
@@ -173,7 +184,7 @@ fn run(options: Options) -> Bool {
     with Network = HttpNetwork { allowed, timeout: options.timeout } {
       with Network = Rationed {} {
         tasks.cancel_when(
-          () => retire(options.folder.path(), seeds, settle_policy(options, own, others)),
+          () => retire(folder, record_file, seeds, settle_policy(options, own, others)),
           () => progress.keep_telling(),
         )
       }
@@ -194,7 +205,7 @@ fn settle_policy(options: Options, own: [Machine], others: [Machine]) -> Policy 
   }
 }
 
-fn retire(folder: Path, seeds: [Address], policy: Policy) -> Bool {
+fn retire(folder: Path, record_file: Path?, seeds: [Address], policy: Policy) -> Bool {
   // The folder is looked at again once the files are handed over, and the verdict goes by that.
   claim before inventory.mark_changes(checked, _) {
     checked == folder and handover.hand_over returned _
@@ -207,14 +218,38 @@ fn retire(folder: Path, seeds: [Address], policy: Policy) -> Bool {
   outcome = handover.hand_over(inventory.parcels_in(stock), seeds, policy)
   inventory.mark_changes(folder, edit stock) catch e { fail Failure.unreadable_folder(e) }
 
-  io.write_stdout(report.write_up(stock, outcome, policy)) catch e { fail Failure.lost_report(e) }
+  // The record comes second, so that a run that's stopped before its report leaves the old one.
+  has_printed = print_report(report.write_up(stock, outcome, policy))
+  has_lost_record = record_file is some(file)
+    and not save_record(file, folder, record.write_up(stock, outcome, policy))
 
   // A peer that has stopped looks just like a mistyped identifier, so this can only be a warning.
-  if not outcome.placements.is_empty() and not outcome.has_met_own_id {
+  if has_printed and not outcome.placements.is_empty() and not outcome.has_met_own_id {
     Log.line("No peer answered as --id. If yours is still running, use --self.")
   }
 
+  if not has_printed or has_lost_record { fail Failure.lost_output }
   report.is_safe_to_leave(stock, outcome, policy)
+}
+
+// Returns whether it was printed.
+fn print_report(text: Str) -> Bool {
+  io.write_stdout(text) catch e {
+    Log.line("hand-over: the report was lost: {e}")
+    return false
+  }
+
+  true
+}
+
+// Returns whether it was saved.
+fn save_record(file: Path, folder: Path, text: Str) -> Bool {
+  destination.save(file, folder, text) catch problem {
+    Log.line("hand-over: the record was lost: --record {problem}")
+    return false
+  }
+
+  true
 }
 
 fn main() -> u8 {
@@ -229,7 +264,7 @@ fn main() -> u8 {
       :too_few_open_files => io.report(2, "hand-over: too few files may be open. Raise ulimit -n.")
       :refused(refusal) => io.report(2, "hand-over: {system.unquoted_line(refusal.explain())}")
       :unreadable_folder(e) => io.report(2, "hand-over: {e}")
-      :lost_report(e) => io.report(3, "hand-over: the report was lost: {e}")
+      :lost_output => 3
     }
   }
 

@@ -1,5 +1,6 @@
 // These tests run the real main against five fake peers, over simulated HTTP.
 import codec
+import file_details
 import sha256
 import tasks
 import server/scenarios {
@@ -996,6 +997,156 @@ test "a file that waited for the rate gets the time that another didn't need" {
   with_files([a, b], peer_count: 3, () => {
     // The first goes out at once, since that much of the rate has been saved up.
     expect run_with("--rate 1kB --stop-after 700ms --copies 1").exit_code == 0
+  })
+}
+
+// ## The record
+
+const old_record = "an older and longer record\n".repeat(12)
+
+const hello_line = "5891b5b522d5df086d0ff0b110fbd9d21bb4fc7163af34d08286a2e846f6be03\t6\t-\t"
+
+fn run_alone(folder: Str, options: Str) -> CommandResult {
+  run_command("{folder} --id {id_of(170)} --peer http://127.0.0.1:1 --timeout 500ms {options}")
+}
+
+fn make_link(at: Path, target: Path) {
+  main_host().run_function(() => file_details.make_symlink(target, at) catch e { panic("{e}") })
+}
+
+// A file's line in the record, which names the peers at these places in its ranking.
+fn recorded_line(text: Str, places: [Int]) -> Text {
+  ranked = ranked_for(text)
+  urls = places.map(place => Peers.urls[ranked[place - 1]]).join(" ")
+  "{key_of(text)}\t{text.size}\t{urls}\t{text.first_bytes(1)}\n"
+}
+
+test "the record replaces an older one, but not in a run that's refused" {
+  with_files([], peer_count: 0, () => {
+    for (name, text) in [("a.txt", "hello\n"), ("empty", ""), ("sub/twin.txt", "hello\n")] {
+      write_file("held/{name}", text)
+    }
+
+    write_file("out/where.tsv", old_record)
+    expect run_alone("held", "--record out/where.tsv") == CommandResult {
+      exit_code: 1,
+      stdout: """
+        NOT SAFE  a.txt: 0 of 3 copies
+        NOT SAFE  empty: 0 of 3 copies
+        NOT SAFE  sub/twin.txt: 0 of 3 copies
+        0 other peers answered, and 1 address didn't. (Private addresses are only tried if --allow lists them.)
+        NOT SAFE to leave: 3 of 3 files could be lost.
+
+        """,
+      stderr: warning,
+    }
+
+    saved = "{hello_line}a.txt\n"
+      + "e3b0c44298fc1c149afbf4c8996fb92427ae41e4649b934ca495991b7852b855\t0\t-\tempty\n"
+      + "{hello_line}sub/twin.txt\n"
+    expect read_file("out/where.tsv") == saved
+
+    refused = run_command("held --self http://127.0.0.1:1 --timeout 500ms --record out/where.tsv")
+    expect refused.exit_code == 2 and refused.stdout == "" and refused.stderr.contains("answer")
+    expect read_file("out/where.tsv") == saved
+
+    // Nothing else was left beside it.
+    expect run_alone("out", "--copies 1 --max-upload 0").stdout == """
+      NOT SAFE  where.tsv: 0 of 1 copy
+      0 other peers answered, and 1 address didn't. (Private addresses are only tried if --allow lists them.)
+      Bytes sent: 0. Bytes still to send: 232. Files with no other copy: 1.
+      NOT SAFE to leave: 1 of 1 file could be lost.
+
+      """
+  })
+}
+
+test "the record can be a new file, and the run ends just as without it" {
+  name = each("first.tsv", "held.tsv", "held/../first.tsv")
+  with_files([], peer_count: 0, () => {
+    write_file("held/a.txt", "hello\n")
+    without = run_alone("held", "--max-upload 0")
+    expect run_alone("held", "--max-upload 0 --record {name}") == without
+    expect read_file(name.trim_prefix("held/../")) == "{hello_line}a.txt\n"
+  })
+}
+
+test "a folder with no files gives an empty record" {
+  with_files([], peer_count: 0, () => {
+    write_file("where.tsv", old_record)
+    expect run_with("--record where.tsv").exit_code == 0 and read_file("where.tsv") == ""
+  })
+}
+
+test "the record has a file's nearest peers, and then only the name of a link" {
+  text = "z".repeat(1500)
+  with_files([text], peer_count: 5, () => {
+    make_link("held/b", "nowhere")
+    expect run_with("--record where.tsv").exit_code == 1
+    expect read_file("where.tsv") == recorded_line(text, [1, 2, 3]) + "-\t-\t-\tb\n"
+  })
+}
+
+test "with a limit, the record has only the copies that the report names" {
+  text = "a".repeat(100)
+  with_files([text], peer_count: 8, () => {
+    put_copies(text, [4, 5, 6])
+    expect run_with("--max-upload 100 --record where.tsv").exit_code == 0
+    expect read_file("where.tsv") == recorded_line(text, [1, 4, 5])
+  })
+}
+
+test "a record that can't be saved exits with 3, after the report and before the warning" {
+  with_files(["abc"], peer_count: 0, () => {
+    write_file("where.tsv", old_record)
+    main_host().edit_disk(disk => disk.free_bytes = 10)
+    ended = run_alone("held", "--record where.tsv")
+    expect ended.exit_code == 3 and ended.stdout == run_alone("held", "").stdout
+    expect ended.stderr.lines()[0].contains("--record") and ended.stderr.ends_with(warning)
+    expect read_file("where.tsv") == old_record
+  })
+}
+
+test "the record is saved even if the report can't be written" {
+  with_files(["abc"], peer_count: 3, () => {
+    process = start_command("held --self {peer_address("187")} --record where.tsv")
+    process.close_output()
+    expect process.wait_for_exit(1m) == 3 and process.stderr().contains("the report was lost")
+    expect read_file("where.tsv") == recorded_line("abc", [1, 2, 3])
+  })
+}
+
+test "the record can't go among my own files, however it's spelled" {
+  folder = each("held", "held/", "alias")
+  name = each("held/a", "held/new", "./held/../held/a", "alias/a", "to_a", "to_new")
+  with_files(["abc"], peer_count: 3, () => {
+    make_link("alias", "held")
+    make_link("to_a", "held/a")
+    make_link("to_new", "held/new")
+    ended = run_command("{folder} --self {peer_address("187")} --record {name}")
+    expect ended.exit_code == 2 and ended.stdout == "" and Peers.questions.is_empty()
+    expect ended.stderr.contains("--record must be outside the folder")
+    expect read_file("held/a") == "abc" and read_file("held/new") is none
+  })
+}
+
+test "nor does it follow a link to one that's made during the run" {
+  with_files(["abc"], peer_count: 3, () => {
+    set_peer("1", :slow(2s))
+    process = start_command("held --self {peer_address("187")} --record where.tsv")
+    wait(1s)
+    make_link("where.tsv", "held/a")
+    expect process.wait_for_exit(1m) == 3 and process.stderr().contains("--record")
+    expect read_file("held/a") == "abc"
+  })
+}
+
+test "a link to somewhere else is followed" {
+  with_files(["abc"], peer_count: 3, () => {
+    write_file("out/note", "x")
+    make_link("latest", "out/where.tsv")
+    expect run_with("--record latest").exit_code == 0
+    expect read_file("out/where.tsv") == recorded_line("abc", [1, 2, 3])
   })
 }
 

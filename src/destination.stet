@@ -1,0 +1,31 @@
+// Checks and saves the file that --record names. No other code writes a file.
+import file_details
+import io
+
+pub type Problem = inside_folder | failed(io.Error)
+
+pub Problem is Shown {
+  fn text(self) -> LogLine {
+    match self {
+      :inside_folder => "must be outside the folder that's handed over"
+      :failed(e) => "{e}"
+    }
+  }
+}
+
+// Fails unless `file` is a place for the record of `folder`. It changes nothing.
+pub fn check(file: Path, folder: Path) {
+  // A save follows a link, even one to a file that doesn't exist yet.
+  is_inside = io.is_within(file_details.resolve_link(file), folder) catch e {
+    fail Problem.failed(e)
+  }
+
+  // There it would replace one of our own files, or else be a new one that has no copies.
+  if is_inside { fail Problem.inside_folder }
+}
+
+// Replaces the whole file at once. Links may have changed during the run, so it's checked again.
+pub fn save(file: Path, folder: Path, record: Str) {
+  check(file, folder)
+  io.save(file, record) catch e { fail Problem.failed(e) }
+}
