@@ -1,6 +1,7 @@
 // Checks and saves the file that --record names. No other code writes a file.
 import file_details
 import io
+import unix { FileInfo }
 
 pub type Problem = inside_folder | failed(io.Error)
 
@@ -15,10 +16,7 @@ pub Problem is Shown {
 
 // Fails unless `file` is a place for the record of `folder`. It changes nothing.
 pub fn check(file: Path, folder: Path) {
-  // A save follows a link, even one to a file that doesn't exist yet.
-  is_inside = io.is_within(file_details.resolve_link(file), folder) catch e {
-    fail Problem.failed(e)
-  }
+  is_inside = io.is_within(find_target(file), folder) catch e { fail Problem.failed(e) }
 
   // There it would replace one of our own files, or else be a new one that has no copies.
   if is_inside { fail Problem.inside_folder }
@@ -28,4 +26,18 @@ pub fn check(file: Path, folder: Path) {
 pub fn save(file: Path, folder: Path, record: Str) {
   check(file, folder)
   io.save(file, record) catch e { fail Problem.failed(e) }
+}
+
+// Returns the file that a save would replace or create, unless that's a folder or has no folder.
+fn find_target(file: Path) -> Path {
+  if io.stat(file)?.kind is some(:folder) { fail io.error(file, :is_folder) }
+
+  // The limits only list the file, so its folder can't be looked up by name.
+  if FileInfo.open_parent(file, :read) is :failed(reason) { fail io.error(file, reason) }
+
+  // A save follows a link, even one to a file that doesn't exist yet.
+  target = file_details.resolve_link(file)
+  spelling: Text = "{target}"
+  if spelling.ends_with("/") { fail io.error(file, :missing) }  // That names a folder too.
+  target
 }

@@ -1,6 +1,7 @@
 // These tests run the real main against five fake peers, over simulated HTTP.
 import codec
 import file_details
+import io
 import sha256
 import tasks
 import server/scenarios {
@@ -1107,12 +1108,52 @@ test "a record that can't be saved exits with 3, after the report and before the
   })
 }
 
+test "a record whose folder is removed during the first upload is lost, but not the report" {
+  with_files(["abc"], peer_count: 3, () => {
+    write_file("out/where.tsv", old_record)
+    for name in ["1", "129", "186"] { set_peer(name, :slow(1s)) }
+    process = start_command("held --self {peer_address("187")} --record out/where.tsv")
+    scenarios.wait_for(1m, () => not Peers.uploads.is_empty())
+    main_host().run_function(() => io.remove_tree("out") catch e { panic("{e}") })
+
+    expect process.wait_for_exit(1m) == 3 and process.stderr().contains("--record")
+    expect process.stdout().ends_with("Safe to leave: 1 file, each confirmed by 3 other peers.\n")
+    expect read_file("out/where.tsv") is none
+  })
+}
+
 test "the record is saved even if the report can't be written" {
   with_files(["abc"], peer_count: 3, () => {
     process = start_command("held --self {peer_address("187")} --record where.tsv")
     process.close_output()
     expect process.wait_for_exit(1m) == 3 and process.stderr().contains("the report was lost")
     expect read_file("where.tsv") == recorded_line("abc", [1, 2, 3])
+  })
+}
+
+test "a --record that's a folder, or has no folder, is refused before anyone is called" {
+  (name, complaint) = each(
+    ("out", "it's a folder"),
+    ("out/", "it's a folder"),
+    (".", "it's a folder"),
+    ("to_out", "it's a folder"),
+    ("missing/where.tsv", "no such file or folder"),
+    ("missing/../where.tsv", "no such file or folder"),
+    ("to_missing", "access is denied"),  // The runtime won't follow such a link.
+    ("missing/", "no such file or folder"),
+    ("missing/.", "no such file or folder"),
+    ("out/note/", "no such file or folder"),
+    ("out/note/where.tsv", "it isn't a folder"),
+  )
+  with_files(["abc"], peer_count: 3, () => {
+    write_file("out/note", "x\n")
+    make_link("to_out", "out")
+    make_link("to_missing", "missing/where.tsv")
+    ended = run_with("--record {name}")
+    expect ended.exit_code == 2 and ended.stdout == ""
+    expect ended.stderr.contains("--record") and ended.stderr.contains(complaint)
+    expect Peers.questions.is_empty() and Peers.uploads.is_empty()
+    expect read_file("out/note") == "x\n"
   })
 }
 
