@@ -4,6 +4,7 @@ import file_details
 import io
 import sha256
 import tasks
+import unix
 import server/scenarios {
   CommandResult, FakeResponse, PeerRequest, Peers, main_host, peer_address, read_file, remove_file,
   run_command, set_peer, start_command, wait, write_file,
@@ -1224,6 +1225,52 @@ test "whatever fails, the limits are kept, and leaving is only called safe if th
     }
 
     expect Peers.bodies.sum(body => body.size) <= most
+  })
+}
+
+test "whatever fails, the record is the old one, or else the whole new one" {
+  with_files([], peer_count: 0, () => {
+    write_file("held/a.txt", "hello\n")
+    write_file("where.tsv", old_record)
+    ended = simulate(() => run_alone("held", "--record where.tsv"))
+    saved = read_file("where.tsv") else panic("the record is gone")
+
+    // A file that the disk failed to read has a line with no count.
+    is_new = saved == "{hello_line}a.txt\n" or saved == "-\t-\t-\ta.txt\n"
+    expect is_new or saved == old_record
+    if ended.exit_code == 1 { expect is_new }
+    if ended.stdout == "" and not ended.stderr.contains("the report was lost") {
+      expect saved == old_record
+    }
+
+    expect read_file("held/a.txt") == "hello\n"
+  })
+}
+
+test "a run that's stopped before its report leaves the record as it was" {
+  signal = each(unix.SignalKind.int, :term, :kill)
+  has_old = each(false, true)
+  with_files(["abc"], peer_count: 3, () => {
+    if has_old { write_file("where.tsv", old_record) }
+    set_peer("1", :slow(2s))
+    process = start_command("held --self {peer_address("187")} --record where.tsv")
+    scenarios.wait_for(1m, () => not Peers.uploads.is_empty())
+    process.signal(signal)
+    expect process.wait_for_exit(1m) is not none and process.stdout() == ""
+    expect read_file("where.tsv") == if has_old { old_record } else { none }
+  })
+}
+
+test "two runs that save one record at once leave the whole of one" {
+  with_files([], peer_count: 0, () => {
+    folders: List<Text> = ["one", "other"]
+    for folder in folders { write_file("{folder}/in_{folder}", "hello\n") }
+    endings = simulate(
+      only: [],
+      () => tasks.map(folders, folder => run_alone(folder, "--record where.tsv")),
+    )
+    expect endings.all(ended => ended.exit_code == 1)
+    expect folders.any(folder => read_file("where.tsv") == "{hello_line}in_{folder}\n")
   })
 }
 

@@ -58,3 +58,7 @@ for case in itertools.product([32, 256], [8, 100], [3, 20], [3, 10]):
 
 # Uploads that wait for each other, or for the rate, don't use up the room that the others need.
 check_hand_over(32, 100, 20, 3, "--rate 1MB --stop-after 1h")
+
+# There's still room to save the record, with the idle connections that are left at the end.
+check_hand_over(32, 100, 20, 3, "--record where.tsv")
+assert len(Path("where.tsv").read_text().splitlines()) == len(keys)

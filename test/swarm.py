@@ -59,9 +59,17 @@ for limits in [["--max-upload", "100GB", "--rate", "1GB", "--stop-after", "1h"],
     # A lookup of its own would take about 20 questions for each file.
     assert calls["nearest"] < 5 * file_count, calls
 
-# The second run finds every copy in place.
-hand_over()
+# The second run finds every copy in place, and its record says where.
+hand_over("--record", "where.tsv")
 assert not any(peer.calls["files"] for peer in willing)
+
+lines = [line.split("\t") for line in Path("where.tsv").read_text("utf-8").splitlines()]
+assert sorted((key, int(size), name) for key, size, _, name in lines) == sorted(
+    (key, path.stat().st_size, os.fsencode(path.relative_to("held")).decode(errors="replace"))
+    for path, key in keys.items()
+)
+for key, _, urls, _ in lines:
+    assert sorted(urls.split(" ")) == sorted(peer.url for peer in peers if key in peer.sizes), key
 
 # Our own files are just as they were.
 held = [path for path in Path("held").rglob("*") if path.is_file()]
