@@ -24,6 +24,16 @@ pub fn check(file: Path, folder: Path) {
 
 // Replaces the whole file at once. Links may have changed during the run, so it's checked again.
 pub fn save(file: Path, folder: Path, record: Str) {
+  claim if succeeds { io.save returned _ }
+  claim io.save.calls.size <= 1
+  claim before io.save(saved, bytes, _) { saved == file and bytes == record.bytes }
+
+  // Our own files aren't touched, even through a link.
+  claim before io.save(_, _, _) {
+    last file_details.resolve_link(file) returned target
+      and last io.is_within(target, folder) returned false
+  }
+
   check(file, folder)
   io.save(file, record) catch e { fail Problem.failed(e) }
 }

@@ -55,8 +55,29 @@ spec fn are_as_asked(limits: Limits) -> Bool {
   }
 }
 
-// Files are only ever read, apart from the record.
-claim never uses files except [files.read, destination.save]
+// Files are only ever read, apart from one all-or-nothing save of the file that --record names.
+claim never uses files except [files.read, io.save]
+claim never uses io.save except [destination.save]
+
+claim before destination.save(file, folder, _) {
+  any cli.read<Options>(_, _, _, _, _) returned options {
+    options.record is some(named) and file == named.path() and folder == options.folder.path()
+  }
+}
+
+// That file is checked before any upload.
+claim before handover.hand_over(_, _, _) {
+  any cli.read<Options>(_, _, _, _, _) returned options {
+    if options.record is some(named) {
+      destination.check(named.path(), options.folder.path()) returned _
+    }
+  }
+}
+
+// It's only saved once the report has been written out, or that has failed.
+claim before io.save(_, _, _) {
+  any report.write_up(_, _, _) returned text { io.write_stdout(text.bytes) called }
+}
 
 // Nothing is uploaded, and there's no verdict, until each machine that's named has said who it is.
 claim never uses Network.store except [handover.hand_over]
@@ -213,6 +234,13 @@ fn retire(folder: Path, record_file: Path?, seeds: [Address], policy: Policy) ->
 
   claim before report.is_safe_to_leave(_, _, _) { inventory.mark_changes returned _ }
 
+  // What's saved is the record of just the findings that the report tells of.
+  claim before record.write_up(listed, placed, given) {
+    report.write_up(listed, placed, given) returned _
+  }
+
+  claim before destination.save(_, _, text) { record.write_up returned text }
+
   Progress.begin(:reading)
   var stock = inventory.take_stock(folder) catch e { fail Failure.unreadable_folder(e) }
   outcome = handover.hand_over(inventory.parcels_in(stock), seeds, policy)
@@ -256,6 +284,14 @@ fn main() -> u8 {
   claim if result == 0 {
     report.is_safe_to_leave returned true or cli.read<Options> failed _
   }
+
+  // A record that was asked for and isn't saved never goes unnoticed, and a refused run saves none.
+  claim if result <= 1 {
+    io.save returned _
+      or not any cli.read<Options>(_, _, _, _, _) returned options { options.record is not none }
+  }
+
+  claim if result == 2 { io.save never called }
 
   options = cli.read<Options>("hand-over") catch e { return cli.report(e) }
   is_safe = run(options) catch failure {

@@ -32,6 +32,8 @@ fn is_safe(holding: Holding, outcome: Outcome, policy: Policy) -> Bool {
 
 // The order of the report's lines: by name, with the files that aren't safe last.
 pub fn names_in_order(inventory: Inventory, outcome: Outcome, policy: Policy) -> List<Text> {
+  claim result.size == inventory.size and every name, _ in inventory { result.has(name) }
+
   var safe_names = List<Text>(), unsafe_names = List<Text>()
   for name in inventory.keys().sorted() {
     if is_safe(inventory[name], outcome, policy) {
@@ -45,10 +47,18 @@ pub fn names_in_order(inventory: Inventory, outcome: Outcome, policy: Policy) ->
 }
 
 // It has no tab or line break, whatever the file is called.
-pub fn shown_name(name: Str) -> Text { printf.replace_control_chars(name) }
+pub fn shown_name(name: Str) -> Text {
+  claim every byte in result.bytes { byte != '\t' and byte != '\n' and byte != '\r' }
+
+  printf.replace_control_chars(name)
+}
 
 // The holders that a file's line names, in its order.
 pub fn named_holders(tally: Tally, policy: Policy) -> List<Contact> {
+  // Nobody is sent to ask a peer that didn't confirm the file, or a machine that has left.
+  claim every named in result { tally.holders.has(named) and not tally.leavers.has(named) }
+  claim result.size >= min(tally.holders.size, tally.required)
+
   if policy.limits.has_any() { tally.nearest_holders() } else { tally.holders }
 }
 
