@@ -1109,6 +1109,17 @@ test "a record that can't be saved exits with 3, after the report and before the
   })
 }
 
+test "a record that I have no right to write doesn't stop the hand-over" {
+  path: Path = each("out", "out/where.tsv")
+  with_files(["abc"], peer_count: 3, () => {
+    write_file("out/where.tsv", old_record)
+    main_host().run_function(() => file_details.chmod(path, 0o555) catch e { panic("{e}") })
+    ended = run_with("--record out/where.tsv")
+    expect ended.exit_code == 3 and ended.stderr.contains("--record")
+    expect holders_of("abc").size == 3 and read_file("out/where.tsv") == old_record
+  })
+}
+
 test "a record whose folder is removed during the first upload is lost, but not the report" {
   with_files(["abc"], peer_count: 3, () => {
     write_file("out/where.tsv", old_record)
