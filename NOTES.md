@@ -78,6 +78,6 @@
 - Uploads share `--rate` evenly. After a pause, half a second's worth may go out at once.
 - With `--rate` and `--stop-after`, an upload that fits in the time left alone, but not beside those
   under way, waits for them. It's then judged by the time that's left.
-- If the record's FILE is a link, the file that it leads to is checked and saved, and the link stays.
-  A FILE that can't be looked up, or that ends in a slash, is a wrong option.
+- If the record's FILE is a link, the file that it leads to is checked and saved, and the link
+  stays. A FILE that can't be looked up, or that ends in a slash, is a wrong option.
 - The record is saved after the report is printed, and even if that printing fails.
