@@ -71,8 +71,8 @@ These follow README.md or NOTES.md, or neither says, but each could hurt.
   and the largest and smallest values of the options.
 - IPv6 and host names, a 507 before the body is read, connections closed without notice, and answers
   that drip or never end.
-- Names with invalid bytes or control characters, a path of 6,000 bytes, and FOLDER as a link or a file. A
-  file that's cut short, grown, replaced or removed during its upload.
+- Names with invalid bytes or control characters, a path of 6,000 bytes, and FOLDER as a link or a
+  file. A file that's cut short, grown, replaced or removed during its upload.
 - `--record` through links and `..`, to /dev/stdout and /dev/full, with the report piped into `head`,
   from two runs at once, and under SIGINT, SIGHUP and SIGKILL.
 - How long `--rate` takes, from 1kB to 50MB, and `--rate` with `--stop-after`.
