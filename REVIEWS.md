@@ -78,3 +78,80 @@ These follow README.md or NOTES.md, or neither says, but each could hurt.
 - How long `--rate` takes, from 1kB to 50MB, and `--rate` with `--stop-after`.
 
 Not tried: https, missing permissions, and a folder that's mounted in two places.
+
+## 2027-01-09, at 47f0603
+
+A second look, where the first didn't go. The code is the same, so the two bugs above still stand.
+As before, these are runs of the built program against pretend peers on the loopback address, with
+`--self` and `--allow`.
+
+### Bugs
+
+**1. A peer with two addresses is sent a file again at the second, after it was full or lost it.**
+
+This takes nothing unusual: a `--peer` given by host name, which the others list by its number. It
+can end a run as not safe when it should be safe. I never saw it call a run safe wrongly.
+
+- Input A: three other peers, two files a and b of 100 bytes, and `--copies 1 --jobs 1`. The peer
+  that's nearest to both keeps only its latest file. The others list it as `http://127.0.0.1:P`, and
+  I add `--peer http://localhost:P`.
+- Right answer: b pushes a out, so a goes to the next peer, and the exit code is 0. NOTES.md says
+  that a holder that no longer has the file "isn't sent it again in that run". That's just what
+  happens without the `--peer`.
+- What it did: it sent that peer a, b, a and b, and the two peers with room nothing. It reported
+  `a: 0 of 1 copy, 2 lost it` and exited with 1. It does the same with no `--peer`, if the others
+  list the peer at both addresses.
+- Input B: four other peers, one file of 100 bytes, and `--max-upload 400`. The nearest answers 507,
+  and is given as `--peer` in the same way.
+- Right answer: one upload to the full peer and three to the rest, so the file is safe, as it is
+  without the `--peer`. NOTES.md says that a peer with no room "is only sent smaller ones afterward".
+- What it did: it sent the file to the full peer twice, reported
+  `2 of 3 copies on …, 2 sent, 2 full; held back by --max-upload`, and exited with 1.
+- Likewise, a peer that answers 500 gets six tries in place of three, and counts as `2 refused`.
+
+### For the owner to decide
+
+- **Should a peer that joins during the run be looked for?** Five other peers and 200 files, with
+  `--jobs 1`. A sixth joined during the first upload, and all the others listed it from then on. It's
+  among the three nearest for 91 files, but was never called, and leaving was called safe. NOTES.md
+  says that a peer that "turns up" is considered for the files that haven't been started, but that
+  only holds if the run happens to hear of it. Over hours, files can miss their nearest peers.
+- **Should the record prefer the address that the network uses?** With `--peer http://localhost:P`,
+  as through a tunnel, all 200 lines named that holder as `localhost`, though the others list it at
+  another address. Such a URL is no use once my machine is off.
+- **Should an error about one file silence a peer for all of them?** One of three peers answered 500
+  to `/holds` for a single key, as a damaged file might cause. It held the other 199 files, but all
+  200 were called unsafe, and nothing in the report points to that key.
+- **Should a peer whose uploads always fail be given up on?** One of eight answered 500 to every
+  upload, and got three tries for each file. With 200 files of 100 bytes and `--max-upload 60000`,
+  which is otherwise just enough, it used up 17,400 bytes, and 174 files were left short.
+- **Should a peer be called silent while it's taking our own upload?** The one peer serves a request
+  at a time. With files of 20 kB and 400 kB and `--copies 1 --rate 10kB`, the question about the
+  first timed out behind the second's upload. Both arrived, but each had `0 of 1 copy, 1 went
+  silent`. It works with `--jobs 1`, or without `--rate`.
+- **Should a file that ends up short get one more look?** One of three peers restarted under a new
+  identifier between storing my file and confirming it. All three had the file, and the report said
+  `2 of 3 copies, 2 sent, 1 refused`. A peer that moves to a new address can be missed in the same way.
+- **Should a stranger be able to mark other peers as leaving?** One answered as my identifier, and
+  then once as each of the three honest peers. All were left out for the rest of the run, and the
+  report said `0 other peers answered.` with no reason.
+
+### Tried, with nothing wrong
+
+- 500 random networks of 5 to 80 peers that die, move, restart or lose their files in mid-run, with
+  second addresses, size caps, copies of the wrong size, other leavers and `--max-upload`. Every
+  holder in the record had the file, no leaver was sent one, and the limit was kept. Two runs left
+  files short after a peer moved or restarted, as in the question above.
+- https: 200 peers with as few as 40 open files, a file of 200 MiB, an early 507, `--stop-after`, and
+  `--rate` as the peers saw it, across a SIGSTOP.
+- Missing permissions on files, subfolders, FOLDER and the record, from the start or in mid-run.
+- A file swapped for a pipe, a link or a folder, and FOLDER swapped or removed. Folders 300 deep,
+  times in 1901 and 2446, and a record that's a hard link to one of my files.
+- Answers that are chunked, HTTP/1.0, without a length, or after a 1xx. Odd referrals, private
+  addresses in disguise, proxy variables, default ports, and closed standard streams.
+- 60,000 different files with a holder lost at the end, in under 90 s and 180 MB. Three runs stopped
+  by SIGTERM, after which a fourth sent just what was missing.
+- A peer that invents neighbors, which the owner has accepted. One among eight kept about half of
+  4,000 files unsafe, and one among 199 kept 180.
+
+Not tried: a folder that's mounted in two places, since mounts aren't allowed here, and a slow line.
