@@ -18,7 +18,8 @@ respond = network.Peer.respond
 
 
 async def respond_watched(peer, target, headers, reader):
-    if at_upload and target.path.startswith("/files/"):
+    # An upload that comes before this run has called --self is left over from the last run.
+    if at_upload and leaver.calls and target.path.startswith("/files/"):
         at_upload()
     return await respond(peer, target, headers, reader)
 
@@ -47,6 +48,7 @@ def hand_over(file, *options, copies_at=()):
     pipes = dict(stdout=subprocess.PIPE, stderr=subprocess.PIPE, text=True)
     process = subprocess.Popen([*command, "--record", file, *options], **pipes)
     report, errors = process.communicate(timeout=120)
+    leaver.calls.clear()
     return process.returncode, report, errors
 
 
