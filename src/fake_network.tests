@@ -34,7 +34,11 @@ pub data FakePeer {
   next_id: Id? = none,
 }
 
-pub shared type FakeNetwork { pub peers: Map<Address, FakePeer> = Map() }
+pub shared type FakeNetwork {
+  pub peers: Map<Address, FakePeer> = Map(),
+  pub aliases: Map<Address, Address> = Map(),  // Each leads to the peer at another address.
+  pub cut_off: Set<Address> = Set(),           // These are silent, whoever is behind them.
+}
 
 // Adds peers that all know each other.
 pub fn FakeNetwork.add_group(edit self, numbers: [Int]) {
@@ -48,8 +52,11 @@ pub fn FakeNetwork.add(edit self, number: Int, knows: [Int]) {
   }
 }
 
+pub fn FakeNetwork.home_of(self, address: Address) -> Address { @aliases.get(address) else address }
+
 fn FakeNetwork.answers(edit self, address: Address) -> Bool {
-  edit there = @peers.get(address) else return false
+  if @cut_off.has(address) { return false }
+  edit there = @peers.get(@home_of(address)) else return false
   there.misses -= 1
   there.misses < 0 and not there.is_silent
 }
@@ -62,7 +69,7 @@ pub fn plain_distance(a: Id, b: Id) -> List<u8> {
 pub FakeNetwork is Network {
   fn nearest(edit self, address: Address, key: Id, count: Size) -> Network.nearest {
     if not @answers(address) { return :ok(none) }
-    edit there = @peers[address]
+    edit there = @peers[@home_of(address)]
     var contacts = there.knows.sorted_by(known => plain_distance(known.id, key))
     contacts.truncate(count)
     referral = Referral { id: there.id, contacts }
@@ -72,7 +79,7 @@ pub FakeNetwork is Network {
 
   fn holds(edit self, address: Address, key: Id) -> Network.holds {
     if not @answers(address) { return :ok(none) }
-    edit there = @peers[address]
+    edit there = @peers[@home_of(address)]
     there.is_silent = there.storing is :confirms_and_dies and there.files.has(key)
     receipt = Receipt { id: there.id, key, size: there.files.get(key) }
     if there.files.has(key) and there.successor is some(id) {
@@ -84,7 +91,7 @@ pub FakeNetwork is Network {
 
   fn store(edit self, address: Address, parcel: Parcel) -> Network.store {
     if not @answers(address) { return :ok(:broke_off) }
-    edit there = @peers[address]
+    edit there = @peers[@home_of(address)]
     Content { key, size } = parcel.content
     if size > there.room { return :ok(:full) }
     if there.storing is :evicts { there.files.clear() }

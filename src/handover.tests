@@ -7,7 +7,9 @@ import ./leavers { Leavers }
 import ./limits { ByteCount, Limits }
 import ./meter { Ledger, Meter }
 import ./network { Network }
-import ./samples { address_of, id_of, number_of, numbers_of, only_leaver, parcel_for, usual_policy }
+import ./samples {
+  address_of, alias_of, id_of, number_of, numbers_of, only_leaver, parcel_for, usual_policy,
+}
 
 with Network = FakeNetwork {}, Meter = Ledger.new(Limits {})
 
@@ -536,4 +538,77 @@ test "however peers restart, no address at which the leaver answered is given or
 
   expect holders.size == min(copies, others.size)
   expect outcome.living_peers == others.size
+}
+
+// ## A named machine that the others know by another address
+
+type Naming = as_self | as_also_leaving | by_its_answer_as_id
+type Seconds = Int where 0 <= it <= 60
+
+// Machine 255 restarts as 64, which is the key of the second file.
+fn restart_and_be_listed() {
+  Network.peers[address_of(255)].id = id_of(64)
+  for _, edit there in Network.peers {
+    there.knows.push(Contact { id: id_of(64), address: address_of(255) })
+  }
+}
+
+test "whenever a named machine restarts, the files end up on the nearest of the others" (
+  naming: Naming,
+  restarts_after: Seconds,
+  is_silent_until_then: Bool,
+  has_the_file: Bool,
+  has_limit: Bool,
+  copies: FewCopies,
+  jobs: FewCopies,
+) {
+  // There are too many others for a lookup to come back to the address that it was named at.
+  others = List.filled_by(24, i => i + 1)
+  Network.add_group(others)
+  Network.add(255, others)
+  Network.aliases[alias_of(255)] = address_of(255)
+  if has_the_file { Network.peers[address_of(255)].files[id_of(64)] = 10 }
+  if is_silent_until_then and naming is not :by_its_answer_as_id {
+    Network.cut_off.add(alias_of(255))
+  }
+
+  named = Contact { id: id_of(255), address: alias_of(255) }
+  leavers = match naming {
+    :as_self => Leavers { own_id: named.id, named: [named] }
+    :as_also_leaving => Leavers { own_id: id_of(254), named: [named] }
+    :by_its_answer_as_id => only_leaver(255)
+  }
+
+  limits = Limits { max_upload: if has_limit { ByteCount { bytes: 9000 } } else { none } }
+  policy = Policy { ..usual_policy, leavers, copies, jobs, limits }
+  parcels = [0, 64].map(key => parcel_for(id_of(key)))
+  (outcome, _) = tasks.all(
+    () => {
+      with Network = Slow {} { hand_over(parcels, [named.address, address_of(1)], policy) }
+    },
+    () => {
+      _ = tasks.sleep(1s * restarts_after + 500ms)
+      Network.cut_off.clear()
+      restart_and_be_listed()
+    },
+  )
+
+  for key in [0, 64] { expect outcome.holders_of(key).sorted() == others[..copies] }
+}
+
+test "a named machine that has stopped by the end changes nothing" {
+  Network.add_group([1, 2, 3, 255])
+  leavers = Leavers { own_id: id_of(255), named: [samples.peer(255)] }
+  (outcome, _) = tasks.all(
+    () => {
+      with Network = Slow {} { hand_over_keys([0], Policy { ..usual_policy, leavers }) }
+    },
+    () => {
+      while Network.store.calls.is_empty() { _ = tasks.sleep(100ms) }
+      Network.cut_off.add(address_of(255))
+    },
+  )
+
+  expect outcome.holders_of(0) == [1, 2, 3]
+  expect outcome.living_peers == 3 and outcome.silent_addresses == 0
 }

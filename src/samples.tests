@@ -16,6 +16,9 @@ pub fn address_of(number: Int) -> Address {
   Address.parse("http://peer{number}.example") else panic("that is an origin")
 }
 
+// A second address for that peer.
+pub fn alias_of(number: Int) -> Address { address_of(1000 + number) }
+
 pub fn peer(number: Int) -> Contact { Contact { id: id_of(number), address: address_of(number) } }
 
 pub fn numbers_of(contacts: [Contact]) -> List<Int> { contacts.map(found => number_of(found.id)) }
