@@ -17,8 +17,9 @@
 4. Each file goes to the nearest living peers that will take it, by exact XOR distance.
 5. A lookup ends, however the peers refer to each other.
 6. My own files are never changed or removed.
-7. No machine that I name as leaving is sent a file or counts as a copy, by its identifier or by its
-   address.
+7. No machine that I name as leaving is sent a file or counts as a copy, by its named address or by
+   an identifier that it's known to have. Nor does it count, at any address, under the identifier
+   that it has at its named address after the last upload.
 8. If a machine that I name doesn't answer, or contradicts `--id`, nothing is uploaded and I'm never
    told that leaving is safe.
 9. A run never sends more than `--max-upload`, or faster than `--rate`, and starts no upload after
@@ -52,6 +53,9 @@
   `--self` had given it.
 - Once a named machine has answered under a new identifier, or at another address, that's left out
   too, wherever it turns up. Lookups start from every named machine.
+- After each round's last upload, every address of a named machine is asked who it is, with five
+  tries, even if it was silent. A holder with that identifier is replaced, and the report says that
+  it went silent. The answer, or the lack of one, changes nothing else.
 - Calls wait their turn if the limit on open files leaves no room for more, whatever `--jobs`,
   `--parallel` and `--copies` say. A limit that leaves room for none is refused, with exit code 2.
 - An upload that breaks off is tried three times. It may stall for twelve times `--timeout`, and may

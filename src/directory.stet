@@ -14,6 +14,8 @@ pub shared port Known = Directory {
   standing,
   is_leaving,
   has_met_own_id,
+  leaver_addresses,
+  note_leaver,
   living,
   silent_count,
   note_mentions,
@@ -36,6 +38,10 @@ pub type Directory {
   stalled_sizes: Map<Contact, List<Size>> = Map(),
   regions: List<Region> = [],  // None of these overlap.
 }
+  // A leaver stays one for the rest of the run.
+  claim every method {
+    every leaver in old @leavers.named { @leavers.named.has(leaver) }
+  }
 
 pub fn Directory.new(leavers: Leavers) -> Directory {
   // Only the named leavers have answered so far.
@@ -59,6 +65,19 @@ fn Directory.standing(self, address: Address) -> Standing { @standings.get(addre
 fn Directory.is_leaving(self, peer: Contact) -> Bool { @leavers.has(peer) }
 
 fn Directory.has_met_own_id(self) -> Bool { @leavers.named.any(met => met.id == @leavers.own_id) }
+
+fn Directory.leaver_addresses(self) -> Set<Address> {
+  claim every leaver in @leavers.named { result.has(leaver.address) }
+
+  Set.of(@leavers.named.map(leaver => leaver.address))
+}
+
+fn Directory.note_leaver(edit self, leaver: Contact) {
+  claim every address: Address { @is_leaving(Contact { id: leaver.id, address }) }
+  claim identical(@standings, old @standings)
+
+  @leavers.named.push_unique(leaver)
+}
 
 // The other peers that have answered for themselves, and haven't gone silent or been replaced.
 fn Directory.living(self) -> Set<Contact> {

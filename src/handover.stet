@@ -57,7 +57,15 @@ fn place_in_rounds(parcels: [Parcel], policy: Policy) -> Map<Id, Placement> {
     }
   }
 
-  // It had also confirmed the file once more, after the last upload to anyone.
+  // The living leave out the leavers, who had been asked who they are after the last upload.
+  claim after place_all(_, _) returned _ { call_leavers called }
+  claim before call_leavers(addresses, _) {
+    last Known.leaver_addresses() returned named and identical(named, addresses)
+  }
+
+  claim after call_leavers(_, _) returned _ { Known.living called }
+
+  // Each holder had also confirmed the file once more, after the last upload to anyone.
   claim never uses Network.store except [place_all]
   claim after place_all(_, _) returned _ { confirm_again called }
   claim every _, placement in result {
@@ -81,6 +89,7 @@ fn place_in_rounds(parcels: [Parcel], policy: Policy) -> Map<Id, Placement> {
     // takes a while too, so the quick roll call comes last.
     Progress.begin(:checking)
     confirmed = confirm_again(replicas_in(placements), policy)
+    call_leavers(Known.leaver_addresses(), policy)
     call_roll(holder_addresses(placements), policy)
     living = Known.living()
     for _, edit placement in placements {
@@ -212,6 +221,13 @@ fn holder_addresses(placements: Map<Id, Placement>) -> Set<Address> {
   }
 
   addresses
+}
+
+// A leaver may have restarted under a new identifier, and become a holder at another address.
+fn call_leavers(addresses: Set<Address>, policy: Policy) {
+  claim every address in addresses { questions.ask_leaver(address) returned _ }
+
+  _ = tasks.map(addresses.keys(), max_tasks: policy.jobs, address => questions.ask_leaver(address))
 }
 
 // Finds out who is at each address now. Any question would do, so this asks the smallest.

@@ -54,7 +54,7 @@ pub fn identify(given_id: Id?, own: [Machine], others: [Machine]) -> Leavers {
 
 pub spec fn have_answered(named: [Contact]) -> Bool {
   every leaver in named {
-    questions.ask_identity(leaver.address) returned some(leaver.id)
+    questions.ask_identity(leaver.address, _) returned some(leaver.id)
   }
 }
 

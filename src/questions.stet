@@ -11,16 +11,21 @@ const first_pause = 200ms
 
 // Routing tables are full of dead peers, so a stranger gets little patience. A peer that has
 // answered gets more, or over thousands of files a lossy link would silence every one of them.
+const attempts_if_new = 2
+const attempts_if_met = 5
+
+type Attempts = Int where it >= 1
+
 table max_attempts(standing: Standing) -> Int {
-  :untried  => 2
-  :alive(_) => 5
+  :untried  => attempts_if_new
+  :alive(_) => attempts_if_met
   :silent   => 0
 }
 
-// Other tasks may change the standing between tries.
-fn keep_trying<T: Owned>(standing: fn() -> Standing, ask: fn() -> T?) -> T? {
+// Other tasks may change the limit between tries.
+fn keep_trying<T: Owned>(limit: fn() -> Int, ask: fn() -> T?) -> T? {
   var attempts = 0, pause = first_pause
-  while attempts < max_attempts(standing()) {
+  while attempts < limit() {
     if attempts > 0 {
       _ = tasks.sleep(pause)
       pause = pause * 2
@@ -35,13 +40,15 @@ fn keep_trying<T: Owned>(standing: fn() -> Standing, ask: fn() -> T?) -> T? {
 
 // Once an address has been given up on, no other file waits for it.
 fn with_patience<T: Owned>(address: Address, ask: fn() -> T?) -> T? {
-  answer = keep_trying(() => Known.standing(address), ask)
+  answer = keep_trying(() => max_attempts(Known.standing(address)), ask)
   if answer is none { Known.note_silence(address) }
   answer
 }
 
-// Asks who is at an address, before there's a directory to note it in. Any key would do.
-pub fn ask_identity(address: Address) -> Id? {
+// Asks who is at an address, whatever the directory says of it, and notes nothing. Any key would
+// do.
+pub fn ask_identity(address: Address, attempts: Attempts = attempts_if_new) -> Id? {
+  claim Network.nearest(address, _, _) called
   claim if result is some(id) {
     any Network.nearest(asked, _, _) returned answer {
       asked == address and answer is :ok(some(referral)) and referral.id == id
@@ -49,13 +56,23 @@ pub fn ask_identity(address: Address) -> Id? {
   }
 
   referral = try keep_trying(
-    () => :untried,
+    () => attempts,
     () => {
       if Network.nearest(address, Id { words: [0; 4] }, 1) is :ok(answer) { answer } else { none }
     },
   )
 
   referral.id
+}
+
+// Finds out who a leaver is now, even if its address has been given up on. It's free to have
+// stopped, so silence isn't noted.
+pub fn ask_leaver(address: Address) {
+  claim last ask_identity(address, _) returned answer
+    and if answer is some(id) { Known.note_leaver(Contact { id, address }) called }
+
+  id = ask_identity(address, attempts_if_met) else return
+  Known.note_leaver(Contact { id, address })
 }
 
 pub fn ask_nearest(address: Address, key: Id, count: Size) -> Referral? {

@@ -57,6 +57,15 @@ test "a named leaver has answered before, so it may miss four questions" {
   }
 }
 
+test "a leaver that was given up on is asked again at the end, with five tries" {
+  Network.add(1, [])
+  Known.note_silence(address_of(1))
+  misses = each(4, 5)
+  Network.peers[address_of(1)].misses = misses
+  ask_leaver(address_of(1))
+  expect Known.is_leaving(Contact { id: id_of(1), address: address_of(2) }) == (misses == 4)
+}
+
 test "a mention doesn't bring a silent peer back" {
   Network.add(1, [2])
   _ = ask_holds(address_of(2), id_of(0))
