@@ -10,7 +10,7 @@ import server/scenarios {
   run_command, set_peer, start_command, wait, write_file,
 }
 import ./fake_network { plain_distance, seconds_for }
-import ./samples { id_of }
+import ./samples { id_of, rewrite_in_place }
 
 with scenarios
 
@@ -247,6 +247,36 @@ test "a file that arrives or changes during the run makes leaving unsafe" {
   with_swarm(() => {
     expect report_after_changing([name])
       .contains("NOT SAFE  {name}: appeared or changed during the run\n")
+  })
+}
+
+test "a file that's rewritten with its size and time kept isn't safe, but one that's read is" {
+  is_rewritten = each(true, false)
+  with_files(["a".repeat(100)], peer_count: 3, () => {
+    for name in ["1", "129", "186"] { set_peer(name, :slow(1s)) }
+    process = start_command("held --self {peer_address("187")}")
+    scenarios.wait_for(1m, () => Peers.uploads.size == 3)
+    wait(2s)
+    main_host()
+      .run_function(
+        () => {
+          if is_rewritten {
+            rewrite_in_place("held/a", "b".repeat(100))
+          } else {
+            _ = io.read("held/a")
+          }
+        } catch e {
+          panic("{e}")
+        }
+      )
+
+    (code, line) = if is_rewritten {
+      (1, "NOT SAFE  a: appeared or changed during the run\n")
+    } else {
+      (0, "safe      a: 3 of 3 copies")
+    }
+
+    expect process.wait_for_exit(1m) == code and process.stdout().starts_with(line)
   })
 }
 

@@ -1,4 +1,6 @@
 // Short ways for tests to write identifiers, contacts, files and a policy.
+import file_details
+import io
 import system
 import ./contact { Address, Contact }
 import ./id { Id }
@@ -44,4 +46,11 @@ pub fn parcel_for(key: Id, size: Size = 10) -> Parcel {
   }
 
   Parcel { content: Content { key, size }, path: "file", stat }
+}
+
+// Writes over a file in place and puts its time back, as `cp -p` can.
+pub fn rewrite_in_place(path: Path, text: Str) {
+  before = file_details.metadata(path, follow: false) else panic("the file is there")
+  io.open_to_write(path).write_at(0, text)
+  file_details.set_times(path, before.modified, before.accessed)
 }
