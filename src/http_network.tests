@@ -4,7 +4,7 @@ import tasks
 import ./inventory
 import ./limits { ByteCount, Limits }
 import ./meter { Ledger, Meter }
-import ./samples { address_of, id_of, peer }
+import ./samples { Meddling, address_of, id_of, peer }
 
 with Fs, Disk, FileInfo, FileControl = FakeDisk.new()
 with Meter = Ledger.new(Limits {})
@@ -235,6 +235,40 @@ test "a file that changes while it's being sent isn't taken to have arrived" {
     },
   )
   expect upload == :unreadable
+}
+
+test "however a file is written to, it isn't sent or charged afterward" (meddling: Meddling) {
+  parcel = saved_parcel()
+  meddling.apply("held/a")
+  (upload, _) = upload_slowly(parcel, 1024, timeout: 5s)
+  expect (upload, web.Http.sent.size, Meter.bytes_charged())
+    == if meddling is :reads { (:accepted, 1, 3) } else { (:unreadable, 0, 0) }
+}
+
+test "nor is it taken to have arrived if that happens on its way" (meddling: Meddling) {
+  parcel = saved_parcel("a".repeat(10_240))
+  upload = upload_while(parcel, () => meddling.apply("held/a") catch e { panic("{e}") })
+
+  // A file that's replaced is still open, with its old bytes.
+  is_intact = meddling is :reads | :writes(:by_replacing, _, _)
+  expect upload == if is_intact { :accepted } else { :unreadable }
+}
+
+test "a file that's removed on its way still arrives" {
+  parcel = saved_parcel("a".repeat(10_240))
+  expect upload_while(parcel, () => io.remove("held/a") catch e { panic("{e}") }) == :accepted
+}
+
+// Does something else a second into the upload.
+fn upload_while(parcel: Parcel, other: concurrent fn()) -> Upload {
+  ((upload, _), _) = tasks.all(
+    () => upload_slowly(parcel, 1024, timeout: 5s),
+    () => {
+      _ = tasks.sleep(1s)
+      other()
+    },
+  )
+  upload
 }
 
 test "under --rate, an upload has just as long for the link, and its waits are extra" {

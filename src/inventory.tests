@@ -1,5 +1,6 @@
 import file_details
 import system { FakeDisk }
+import ./samples { Meddling }
 
 with Fs, Disk, FileInfo, FileControl = FakeDisk.new()
 
@@ -70,6 +71,25 @@ test "new and changed files are marked, and removed ones stay listed" {
 
   expect inventory["a"] is :changed and inventory["deep/new"] is :changed
   expect inventory["same"] is :file(_) and inventory["deep/.empty"] is :file(_)
+}
+
+type Meddlings = List<Meddling> where it.size <= 3
+
+test "whatever is done to a file, under any name, it's marked just if it was written to" (
+  meddlings: Meddlings,
+  is_by_other_name: Bool,
+) {
+  fill_folder()
+  file_details.make_hard_link("held/a", "other")
+  var inventory = take_stock("held")
+  for meddling in meddlings {
+    is_replaced = meddling is :writes(:by_replacing, _, _)
+    meddling.apply(if is_by_other_name and not is_replaced { "other" } else { "held/a" })
+  }
+
+  mark_changes("held", edit inventory)
+  expect (inventory["a"] is :changed) == meddlings.any(meddling => meddling is not :reads)
+  expect inventory["deep/.empty"] is :file(_)
 }
 
 test "a hidden file that appears is marked too" {

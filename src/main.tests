@@ -10,7 +10,7 @@ import server/scenarios {
   run_command, set_peer, start_command, wait, write_file,
 }
 import ./fake_network { plain_distance, seconds_for }
-import ./samples { id_of, rewrite_in_place }
+import ./samples { Meddling, id_of }
 
 with scenarios
 
@@ -257,18 +257,8 @@ test "a file that's rewritten with its size and time kept isn't safe, but one th
     process = start_command("held --self {peer_address("187")}")
     scenarios.wait_for(1m, () => Peers.uploads.size == 3)
     wait(2s)
-    main_host()
-      .run_function(
-        () => {
-          if is_rewritten {
-            rewrite_in_place("held/a", "b".repeat(100))
-          } else {
-            _ = io.read("held/a")
-          }
-        } catch e {
-          panic("{e}")
-        }
-      )
+    meddling: Meddling = if is_rewritten { :writes(:in_place, true, true) } else { :reads }
+    main_host().run_function(() => meddling.apply("held/a") catch e { panic("{e}") })
 
     (code, line) = if is_rewritten {
       (1, "NOT SAFE  a: appeared or changed during the run\n")

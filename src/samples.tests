@@ -48,9 +48,24 @@ pub fn parcel_for(key: Id, size: Size = 10) -> Parcel {
   Parcel { content: Content { key, size }, path: "file", stat }
 }
 
-// Writes over a file in place and puts its time back, as `cp -p` can.
-pub fn rewrite_in_place(path: Path, text: Str) {
+// What another program may do to a file.
+pub type Meddling = reads | writes(Writing, keeps_size: Bool, keeps_time: Bool)
+pub type Writing = in_place | after_emptying | by_replacing
+
+pub fn Meddling.apply(self, path: Path) {
   before = file_details.metadata(path, follow: false) else panic("the file is there")
-  io.open_to_write(path).write_at(0, text)
-  file_details.set_times(path, before.modified, before.accessed)
+  if self is :reads { _ = io.read(path) }
+  :writes(writing, keeps_size, keeps_time) = self else return
+  text = "z".repeat(if keeps_size { before.size } else { before.size + 1 })
+  if writing is :by_replacing {
+    io.save(path, text)
+  } else {
+    file = io.open_to_write(path)
+    if writing is :after_emptying { file.resize(0) }
+    file.write_at(0, text)
+  }
+
+  if keeps_time {
+    file_details.set_times(path, before.modified, before.accessed)
+  }
 }
