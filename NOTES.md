@@ -35,7 +35,10 @@
 - Every regular file in the folder and below it is handed over, including hidden ones. Files with
   the same bytes are handed over once.
 - A link, a pipe, or a file or subfolder that can't be read makes leaving unsafe. So does a file that
-  appears or changes during the run, going by its size, time and inode.
+  appears or changes during the run, going by its size, inode, modification time and status-change
+  time. So a change of its permissions, owner or links counts too, and reading it doesn't.
+- A file that's removed during the run is still safe if it gets its copies. An upload that's under
+  way goes on.
 - A folder with no files is safe to leave, and only the machines named as leaving are called.
 - If `--self` is repeated, each address is asked, and the run is refused unless they all give the
   same identifier.

@@ -9,6 +9,7 @@ import ./id { Id }
 import ./lookup { Referral }
 import ./meter { Meter }
 import ./network { Network, Parcel, Upload }
+import ./stamp
 import ./tally { Content, Receipt }
 
 // A peer may have to hash and sync a large file before it answers an upload.
@@ -97,13 +98,14 @@ fn HttpNetwork.send_file(self, address: Address, parcel: Parcel) -> Upload {
     size == parcel.content.size and last Meter.charge(parcel.content, _) returned none
   }
 
-  // Other bytes must not go out under this key.
   file = io.open(parcel.path)
-  if file.stat() != parcel.stat { fail file.error(:changed) }
-
-  file.fail_if_changed(() => meter.upload(parcel.content, () => {
-    @put(address, parcel.content, file) catch io.Error(_) { :unreadable }
-  }))
+  stamp.while_unchanged(file, now => {
+    // Other bytes must not go out under this key.
+    if now != parcel.stamp { fail file.error(:changed) }
+    meter.upload(parcel.content, () => {
+      @put(address, parcel.content, file) catch io.Error(_) { :unreadable }
+    })
+  })
 }
 
 fn HttpNetwork.put(self, address: Address, content: Content, file: io.File) -> Upload {

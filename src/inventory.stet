@@ -1,11 +1,13 @@
 // Finds out what the leaving peer holds.
 import cores
+import file_details
 import io
 import sha256
 import system
 import tasks
 import ./id { Id }
 import ./network { Parcel }
+import ./stamp { Stamp, while_unchanged }
 import ./tally { Content }
 
 // What can't be handed over is listed too, since leaving would take it away all the same.
@@ -54,19 +56,38 @@ pub fn mark_changes(folder: Path, edit inventory: Inventory) {
   for at, entry in entries {
     invariant every done in entries[..at] { accounts_for(inventory, done) }
 
-    has_changed = match inventory.get(entry.name) {
-      some(:file(parcel)) => parcel.stat != entry.stat
-      some(:not_a_file | :unreadable(_) | :changed) => false
-      none => true
+    change: Holding? = match inventory.get(entry.name) {
+      some(:file(parcel)) => find_change(entry.path, parcel.stamp)
+      some(:not_a_file | :unreadable(_) | :changed) => none
+      none => :changed
     }
 
-    if has_changed { inventory[entry.name] = :changed }
+    if change is some(holding) { inventory[entry.name] = holding }
   }
+}
+
+// Returns none if the file is as it was. The walk's own details don't show every write.
+fn find_change(path: Path, hashed: Stamp) -> Holding? {
+  now = file_details.metadata(path, follow: false) catch e { return :unreadable("{e.reason}") }
+  if now is some(file) and Stamp.of(file) == hashed { none } else { :changed }
 }
 
 spec fn accounts_for(inventory: Inventory, entry: io.WalkEntry) -> Bool {
   inventory.get(entry.name) is some(holding)
-    and if holding is :file(parcel) { parcel.stat == entry.stat }
+    and if holding is :file(parcel) { is_seen_unchanged(entry.path, parcel.stamp) }
+}
+
+spec fn is_seen_unchanged(path: Path, hashed: Stamp) -> Bool {
+  any file_details.metadata(looked_at, _) returned found {
+    looked_at == path
+      and found is some(now)
+      and now.kind == hashed.kind
+      and now.size == hashed.size
+      and now.device == hashed.device
+      and now.inode == hashed.inode
+      and now.modified == hashed.modified
+      and now.changed == hashed.status_changed
+  }
 }
 
 pub fn parcels_in(inventory: Inventory) -> List<Parcel> {
@@ -96,8 +117,7 @@ fn examine(entry: io.WalkEntry) -> Holding {
 
 fn hash_file(path: Path) -> Parcel {
   file = io.open(path)
-  file.fail_if_changed(() => {
-    stat = file.stat()
+  while_unchanged(file, stamp => {
     var hash = sha256.Sha256.new()
     file.read_with(chunk => {
       hash.add(chunk)
@@ -105,6 +125,6 @@ fn hash_file(path: Path) -> Parcel {
     })
 
     key = Id.from_bytes(hash.digest()) else panic("a SHA-256 has 32 bytes")
-    Parcel { content: Content { key, size: hash.size() }, path, stat }
+    Parcel { content: Content { key, size: hash.size() }, path, stamp }
   })
 }

@@ -1,13 +1,13 @@
 // What can be asked of a peer. A provider makes one attempt, within a time limit of its own.
-import system
 import ./contact { Address }
 import ./id { Id }
 import ./limits { Limit }
 import ./lookup { Referral }
+import ./stamp { Stamp }
 import ./tally { Content, Receipt }
 
-// A file to hand over. `stat` is from when its bytes were hashed.
-pub data Parcel { content: Content, path: Path, stat: system.Stat }
+// A file to hand over. `stamp` is from when its bytes were hashed.
+pub data Parcel { content: Content, path: Path, stamp: Stamp }
 
 pub type Upload =
   | accepted  // The peer says that it stored the file, which doesn't yet count as a copy.

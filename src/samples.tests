@@ -7,6 +7,7 @@ import ./id { Id }
 import ./leavers { Leavers }
 import ./network { Parcel }
 import ./policy { Policy }
+import ./stamp { Stamp }
 import ./tally { Content }
 
 // The identifier whose first byte is `number`, so that XOR distances can be worked out by hand.
@@ -37,15 +38,10 @@ pub const usual_policy = Policy {
 }
 
 pub fn parcel_for(key: Id, size: Size = 10) -> Parcel {
-  stat = system.Stat {
-    kind: :file,
-    size,
-    modified: system.FileTime.from_seconds(0),
-    device: 1,
-    inode: 1,
-  }
+  time = system.FileTime.from_seconds(0)
+  stamp = Stamp { kind: :file, size, device: 1, inode: 1, modified: time, status_changed: time }
 
-  Parcel { content: Content { key, size }, path: "file", stat }
+  Parcel { content: Content { key, size }, path: "file", stamp }
 }
 
 // What another program may do to a file.
