@@ -34,6 +34,7 @@ shared type Swarm {
   redirects: Map<Text, Text> = Map(),       // to whom a peer sends its callers on
   first_entries: List<Text> = [],           // what each referral has ahead of the five peers
   hangs: Map<Text, Text> = Map(),           // the kind of call that a peer never answers
+  evicting: List<Text> = [],                // the peers that keep only their latest file
 }
 
 Swarm is Peers {
@@ -72,6 +73,7 @@ Swarm is Peers {
           return FakeResponse { status, delay_ms: @upload_delay_ms }
         }
 
+        if @evicting.has(request.peer) { @stored.retain((at, _) => at.0 != request.peer) }
         @stored[(request.peer, key)] = request.body.size
         FakeResponse { status: 201 }
       }
@@ -1019,6 +1021,42 @@ test "a file that waited for the rate gets the time that another didn't need" {
   with_files([a, b], peer_count: 3, () => {
     // The first goes out at once, since that much of the rate has been saved up.
     expect run_with("--rate 1kB --stop-after 700ms --copies 1").exit_code == 0
+  })
+}
+
+// ## A peer that I give by host name, and that the others list by number
+
+fn by_host_name(name: Str) -> Text {
+  "--peer {peer_address(name).replace("127.0.0.1", "localhost")}"
+}
+
+fn uploads_to(name: Str) -> Int { Peers.uploads.count(peer => peer == name) }
+
+test "a peer that has lost a file isn't sent it at its other address" {
+  is_given = each(false, true)
+  (a, e) = ("a".repeat(100), "e".repeat(100))
+  with_files([a, e], peer_count: 3, () => {
+    [nearest, next, _] = ranked_for(a) else panic("there are three")
+    expect ranked_for(e)[0] == nearest
+    Peers.evicting.push(nearest)
+    ended = run_with("--copies 1 --jobs 1 {if is_given { by_host_name(nearest) } else { "" }}")
+    expect ended.exit_code == 0 and uploads_to(nearest) == 2 and holders_of(a) == [next]
+    expect ended.stdout.contains("a: 1 of 1 copy{on_peers(a, [2])}, 1 sent, 1 lost it\n")
+  })
+}
+
+test "nor is one that's full, or that has had its three tries" {
+  is_given = each(false, true)
+  (status, limit, uploads, words) =
+    each((507, "--max-upload 400", 1, "1 full"), (500, "", 3, "1 refused"))
+  text = "a".repeat(100)
+  with_files([text], peer_count: 4, () => {
+    nearest = ranked_for(text)[0]
+    Peers.upload_statuses[nearest] = status
+    ended = run_with("{limit} {if is_given { by_host_name(nearest) } else { "" }}")
+    expect ended.exit_code == 0 and uploads_to(nearest) == uploads
+    expect ended.stdout.contains(", 3 sent, {words}\n")
+    if limit != "" { expect ended.stdout.contains(totals("400", "0", 0)) }
   })
 }
 
