@@ -5,7 +5,7 @@ import ./id { Id }
 import ./lookup { Referral }
 import ./meter
 import ./network { Network, Parcel }
-import ./samples { peer }
+import ./samples { alias_of, peer }
 import ./tally { Content, Receipt }
 
 pub type Storing =
@@ -37,12 +37,21 @@ pub data FakePeer {
 pub shared type FakeNetwork {
   pub peers: Map<Address, FakePeer> = Map(),
   pub aliases: Map<Address, Address> = Map(),  // Each leads to the peer at another address.
-  pub cut_off: Set<Address> = Set(),           // These are silent, whoever is behind them.
+  pub calls_left: Map<Address, Int> = Map(),  // Then the address is silent, whoever is behind it.
+  pub arrivals: List<(Id, Id)> = [],  // the peer and the key of each upload that reached one
 }
 
 // Adds peers that all know each other.
 pub fn FakeNetwork.add_group(edit self, numbers: [Int]) {
   for number in numbers { @add(number, numbers) }
+}
+
+// Gives a peer a second address, and has everyone list it at both.
+pub fn FakeNetwork.add_alias(edit self, number: Int) {
+  @aliases[alias_of(number)] = peer(number).address
+  for _, edit there in @peers {
+    there.knows.push(Contact { id: peer(number).id, address: alias_of(number) })
+  }
 }
 
 pub fn FakeNetwork.add(edit self, number: Int, knows: [Int]) {
@@ -52,10 +61,14 @@ pub fn FakeNetwork.add(edit self, number: Int, knows: [Int]) {
   }
 }
 
-pub fn FakeNetwork.home_of(self, address: Address) -> Address { @aliases.get(address) else address }
+fn FakeNetwork.home_of(self, address: Address) -> Address { @aliases.get(address) else address }
 
 fn FakeNetwork.answers(edit self, address: Address) -> Bool {
-  if @cut_off.has(address) { return false }
+  if edit @calls_left.get(address) is some(left) {
+    if left == 0 { return false }
+    left -= 1
+  }
+
   edit there = @peers.get(@home_of(address)) else return false
   there.misses -= 1
   there.misses < 0 and not there.is_silent
@@ -91,8 +104,9 @@ pub FakeNetwork is Network {
 
   fn store(edit self, address: Address, parcel: Parcel) -> Network.store {
     if not @answers(address) { return :ok(:broke_off) }
-    edit there = @peers[@home_of(address)]
     Content { key, size } = parcel.content
+    @arrivals.push((@peers[@home_of(address)].id, key))
+    edit there = @peers[@home_of(address)]
     if size > there.room { return :ok(:full) }
     if there.storing is :evicts { there.files.clear() }
     if there.storing is :properly | :evicts | :loses_reply | :confirms_and_dies {

@@ -7,6 +7,7 @@ import ./leavers { Leavers }
 import ./limits { ByteCount, Limits }
 import ./meter { Ledger, Meter }
 import ./network { Network }
+import ./report
 import ./samples {
   address_of, alias_of, id_of, number_of, numbers_of, only_leaver, parcel_for, usual_policy,
 }
@@ -569,7 +570,7 @@ test "whenever a named machine restarts, the files end up on the nearest of the 
   Network.aliases[alias_of(255)] = address_of(255)
   if has_the_file { Network.peers[address_of(255)].files[id_of(64)] = 10 }
   if is_silent_until_then and naming is not :by_its_answer_as_id {
-    Network.cut_off.add(alias_of(255))
+    Network.calls_left[alias_of(255)] = 0
   }
 
   named = Contact { id: id_of(255), address: alias_of(255) }
@@ -588,7 +589,7 @@ test "whenever a named machine restarts, the files end up on the nearest of the 
     },
     () => {
       _ = tasks.sleep(1s * restarts_after + 500ms)
-      Network.cut_off.clear()
+      Network.calls_left.clear()
       restart_and_be_listed()
     },
   )
@@ -605,10 +606,91 @@ test "a named machine that has stopped by the end changes nothing" {
     },
     () => {
       while Network.store.calls.is_empty() { _ = tasks.sleep(100ms) }
-      Network.cut_off.add(address_of(255))
+      Network.calls_left[address_of(255)] = 0
     },
   )
 
   expect outcome.holders_of(0) == [1, 2, 3]
   expect outcome.living_peers == 3 and outcome.silent_addresses == 0
+}
+
+// ## Peers with two addresses
+
+// These don't make a peer silent.
+type Habit = Storing where it is not :dies | :confirms_and_dies | :unreadable
+type Habits = List<(Habit, Few)> where it.size <= 4  // with the room that each has
+type Sizes = List<Bytes> where it.size <= 6
+
+fn report_on(parcels: [Parcel], outcome: Outcome, policy: Policy) -> Text {
+  report.write_up(
+    Map.of(parcels, parcel => ("{parcel.content.key}", :file(parcel))),
+    outcome,
+    policy,
+  )
+}
+
+test "second addresses change neither the uploads nor the report" (
+  habits: Habits,
+  has_alias: [Bool; 4],
+  sizes: Sizes,
+  copies: FewCopies,
+  budget: Budget?,
+) {
+  parcels = List.filled_by(sizes.size, key => parcel_for(id_of(key), sizes[key]))
+  limits = Limits { max_upload: budget.map(bytes => ByteCount { bytes }) }
+  policy = Policy { ..usual_policy, copies, jobs: 1, limits }
+  runs = [[false; 4], has_alias].map(aliased => {
+    Network.arrivals.clear()
+    Network.add_group(List.filled_by(habits.size, i => i + 1))
+    for i, (storing, room) in habits {
+      Network.peers[address_of(i + 1)].storing = storing
+      Network.peers[address_of(i + 1)].room = 3 * room
+      if aliased[i] { Network.add_alias(i + 1) }
+    }
+
+    outcome = with Meter = Ledger.new(limits), Network = Metered {} {
+      hand_over(parcels, [address_of(1)], policy)
+    }
+
+    uploads = Network.arrivals.map(((id, key)) => (number_of(id), number_of(key)))
+    (uploads.sorted(), report_on(parcels, outcome, policy))
+  })
+
+  expect runs[1] == runs[0]
+}
+
+type Calls = Int where 0 <= it <= 16
+
+test "a peer that goes silent at one address is used at the other, and gets no more uploads" (
+  habit: Habit,
+  is_alias_cut: Bool,
+  calls: Calls,
+  had_first_file: Bool,
+) {
+  Network.add_group([1])
+  Network.add_alias(1)
+  Network.peers[address_of(1)].storing = habit
+  if had_first_file { Network.peers[address_of(1)].files[id_of(0)] = 10 }
+  Network.calls_left[if is_alias_cut { alias_of(1) } else { address_of(1) }] = calls
+
+  parcels = [0, 1].map(key => parcel_for(id_of(key)))
+  policy = Policy { ..usual_policy, copies: 1, jobs: 1 }
+  outcome = hand_over(parcels, [address_of(1), alias_of(1)], policy)
+
+  lines = report_on(parcels, outcome, policy).lines().filter(line => line.contains(" of 1 copy"))
+  expect lines.size == 2 and lines.all(line => line.count(",") <= 1 and not line.contains(", 2"))
+  for key in [0, 1] {
+    most = if key == 0 and had_first_file {
+      0
+    } else if habit is :loses_file | :stalls {
+      3
+    } else {
+      1
+    }
+
+    expect Network.arrivals.count(((_, sent)) => sent == id_of(key)) <= most
+    is_held = Network.peers[address_of(1)].files.has(id_of(key))
+    expect (outcome.holders_of(key) == [1]) == is_held
+    if habit is :properly | :loses_reply { expect is_held }
+  }
 }
