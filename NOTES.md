@@ -29,6 +29,7 @@
 11. The record names just the holders that the report names.
 12. The record's FILE is never half written. A run that's refused, or that I stop before its report,
     leaves it as it was.
+13. A second address never gets a peer more uploads.
 
 ## Other rules
 
@@ -67,6 +68,10 @@
 - A peer that had no room for a file is only sent smaller ones afterward.
 - A peer isn't sent a file if it has stalled for good on three that were at most twice as large.
   The report says that it refused.
+- What a peer did at one address holds at all of them: being full, losing a file, refusing, stalling
+  and its three tries. A file's line counts it once, by what came of it last.
+- Silence belongs to the address, and so does another peer's answering there. The peer can then be
+  used at another address, with the tries that it has left.
 - A holder that has gone silent by the end is replaced, and so is one at whose address another
   identifier answers. The newcomer is a peer like any other. A holder that no longer has the file is
   replaced too, and isn't sent it again in that run. Files are placed three times at most.

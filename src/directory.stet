@@ -34,8 +34,9 @@ pub type Directory {
   leavers: Leavers,
   heard_of: Set<Contact> = Set(),
   standings: Map<Address, Standing>,
-  smallest_refused: Map<Contact, Size> = Map(),
-  stalled_sizes: Map<Contact, List<Size>> = Map(),
+  // What a peer did goes by its identifier, so it holds at all of its addresses.
+  smallest_refused: Map<Id, Size> = Map(),
+  stalled_sizes: Map<Id, List<Size>> = Map(),
   regions: List<Region> = [],  // None of these overlap.
 }
   // A leaver stays one for the rest of the run.
@@ -135,22 +136,22 @@ fn Directory.note_silence(edit self, silent: Address) {
 }
 
 // A peer that had no room for one file may still take a smaller one.
-fn Directory.may_have_room(self, peer: Contact, size: Size) -> Bool {
+fn Directory.may_have_room(self, peer: Id, size: Size) -> Bool {
   size < (@smallest_refused.get(peer) else return true)
 }
 
-fn Directory.note_full(edit self, peer: Contact, size: Size) {
+fn Directory.note_full(edit self, peer: Id, size: Size) {
   if @may_have_room(peer, size) { @smallest_refused[peer] = size }
 }
 
 // A peer that hangs on large files may still take much smaller ones. If any smaller one would do,
 // files that came in falling sizes would each wait for it.
-fn Directory.would_stall(self, peer: Contact, size: Size) -> Bool {
+fn Directory.would_stall(self, peer: Id, size: Size) -> Bool {
   sizes = @stalled_sizes.get(peer) else return false
   sizes.count(stalled => stalled / 2 <= size) >= max_stalled_files
 }
 
-fn Directory.note_stall(edit self, peer: Contact, size: Size) {
+fn Directory.note_stall(edit self, peer: Id, size: Size) {
   @stalled_sizes.get_or_insert(peer, []).push(size)
 }
 

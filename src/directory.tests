@@ -45,9 +45,9 @@ test "a lookup hasn't missed the leaver, the silent or the replaced" {
 
 test "a full peer is only sent files smaller than any that it had no room for" {
   var directory = Directory.new(only_leaver(255))
-  for size in each([10, 20], [20, 10]) { directory.note_full(peer(1), size) }
+  for size in each([10, 20], [20, 10]) { directory.note_full(id_of(1), size) }
 
-  expect directory.may_have_room(peer(1), 9)
-  expect not directory.may_have_room(peer(1), 10)
-  expect directory.may_have_room(peer(2), 20)
+  expect directory.may_have_room(id_of(1), 9)
+  expect not directory.may_have_room(id_of(1), 10)
+  expect directory.may_have_room(id_of(2), 20)
 }

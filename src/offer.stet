@@ -14,16 +14,34 @@ pub type Response =
   | took_it(Receipt)
   | full
   | refused
-  | silent
   | unreadable
   | held_back(Limit)
-  | leaving  // It's a leaver, under another identifier or at another address.
-  | lost_it  // It confirmed the file, but no longer had it at the end.
+  | lost_it                   // It confirmed the file, but no longer had it later.
+  | absent(Absence, History)  // This address is of no use, but the peer may have another.
+
+pub type Absence =
+  | silent
+  | replaced  // Another peer answers there.
+  | leaving   // It's a leaver's address or identifier.
+
+// What has passed between one file and one peer, at any of its addresses.
+pub data History { uploads: List<Upload> = [], was_holder: Bool = false }
+
+fn History.is_worth_sending(self) -> Bool {
+  @uploads.last() is none | some(:broke_off | :stalled) and @uploads.size < max_uploads
+}
 
 // Sends the file only if the peer lacks it. Whatever an upload seemed to do, the peer is asked
 // again afterward, and only that answer counts.
-pub fn offer(peer: Contact, parcel: Parcel) -> Response {
-  claim Network.store.calls.size <= 3
+pub fn offer(peer: Contact, parcel: Parcel, earlier: History = History {}) -> Response {
+  // The three tries are for all of the peer's addresses together, and a lost copy isn't sent again.
+  claim Network.store.calls.size <= max(3 - earlier.uploads.size, 0)
+  claim if earlier.was_holder { Network.store never called }
+  claim if result is :absent(_, passed_on) {
+    passed_on.uploads.size == earlier.uploads.size + Network.store.calls.size
+      and passed_on.was_holder == earlier.was_holder
+  }
+
   claim if result is :had_it(receipt) | :took_it(receipt) {
     questions.ask_holds(peer.address, parcel.content.key) returned some(receipt)
   }
@@ -37,38 +55,42 @@ pub fn offer(peer: Contact, parcel: Parcel) -> Response {
   }
 
   content = parcel.content
-  var uploads = 0
-  var last_upload: Upload? = none
+  var history = earlier
   loop {
     answer = questions.ask_holds(peer.address, content.key)
     has_it = answer is some(given) and given.confirms(peer, content)
-    if not has_it and last_upload is some(:out_of_time) { return :held_back(:stop_after) }
-    receipt = answer else return :silent
+    if not has_it and history.uploads.last() is some(:out_of_time) {
+      return :held_back(:stop_after)
+    }
+
+    receipt = answer else return :absent(:silent, history)
 
     // Others may find out meanwhile that the peer is leaving or full, so the wait comes first.
     if not has_it { meter.wait_for_turn(content) }
-    if Known.is_leaving(peer) { return :leaving }
+    if Known.is_leaving(peer) { return :absent(:leaving, history) }
     if has_it {
-      return if uploads == 0 { :had_it(receipt) } else { :took_it(receipt) }
+      return if history.uploads.is_empty() { :had_it(receipt) } else { :took_it(receipt) }
     }
 
-    is_worth_sending = last_upload is none | some(:broke_off | :stalled) and uploads < max_uploads
-    if receipt.id != peer.id or not is_worth_sending { return :refused }
-    if not Known.may_have_room(peer, content.size) { return :full }
-    if Known.would_stall(peer, content.size) { return :refused }
+    if receipt.id != peer.id { return :absent(:replaced, history) }
+    if history.was_holder { return :lost_it }
+    if not history.is_worth_sending() { return :refused }
+    if not Known.may_have_room(peer.id, content.size) { return :full }
+    if Known.would_stall(peer.id, content.size) { return :refused }
 
     upload = if Network.store(peer.address, parcel) is :ok(ended) { ended } else { :broke_off }
     match upload {
       :full => {
-        Known.note_full(peer, content.size)
+        Known.note_full(peer.id, content.size)
         return :full
       }
       :unreadable => return :unreadable
       :held_back(limit) => return :held_back(limit)
-      :accepted | :refused | :broke_off | :stalled | :out_of_time => last_upload = upload
+      :accepted | :refused | :broke_off | :stalled | :out_of_time => history.uploads.push(upload)
     }
 
-    uploads += 1
-    if upload is :stalled and uploads == max_uploads { Known.note_stall(peer, content.size) }
+    if upload is :stalled and history.uploads.size == max_uploads {
+      Known.note_stall(peer.id, content.size)
+    }
   }
 }

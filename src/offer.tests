@@ -38,7 +38,7 @@ test "a peer that takes a file but doesn't keep it isn't believed" {
 
 test "a peer that dies after the upload has confirmed nothing" {
   Network.peers[address_of(1)].storing = :dies
-  expect offer_file() == :silent
+  expect offer_file() == :absent(:silent, History { uploads: [:accepted] })
 }
 
 test "an upload whose reply was lost isn't repeated" {
@@ -85,7 +85,7 @@ test "uploads that fail quickly aren't held against a peer" {
 
 test "nothing is sent to an address where another peer now answers" {
   Network.peers[address_of(1)].id = id_of(2)
-  expect offer_file() == :refused
+  expect offer_file() == :absent(:replaced, History {})
   expect Network.store never called
 }
 
@@ -143,5 +143,5 @@ test "an upload that ran out of time isn't repeated, and only counts if it's con
 test "a last try that ran out of time is no stall" {
   Network.peers[address_of(1)].storing = :forgets
   for _ in 0..3 { expect offer_until(150s) == :held_back(:stop_after) }
-  expect Network.store.calls.size == 9 and not Known.would_stall(peer(1), 10)
+  expect Network.store.calls.size == 9 and not Known.would_stall(id_of(1), 10)
 }

@@ -2,11 +2,12 @@
 import tasks
 import ./contact { Contact }
 import ./directory { Known }
+import ./id { Id }
 import ./leavers { Leavers }
 import ./limits { Limit }
 import ./lookup { Lookup }
 import ./network { Network, Parcel }
-import ./offer { Response }
+import ./offer { History, Response }
 import ./policy { Count, Policy }
 import ./questions
 import ./region { Region }
@@ -27,7 +28,8 @@ pub type Placement {
   parcel: Parcel,
   spares: List<Parcel> = [],  // Other files with the same bytes.
   pub readonly tally: Tally,
-  pub readonly responses: Map<Contact, Response> = Map(),
+  pub readonly responses: Map<Id, Response> = Map(),  // Each peer's latest, from any address.
+  dead_ends: Set<Contact> = Set(),                    // Where a peer was absent.
   pub readonly obstacle: Obstacle? = none,
   // The limit that stopped an upload. Limits only get tighter, so no other upload is tried.
   pub readonly held_back_by: Limit? = none,
@@ -106,7 +108,14 @@ pub fn Placement.drop_lost(edit self, living: Set<Contact>, confirmed: Set<Repli
 
   lost = @tally.holders.filter(holder => not kept.has(holder))
   for holder in lost {
-    @responses[holder] = if living.has(holder) { :lost_it } else { :silent }
+    if living.has(holder) {
+      @responses[holder.id] = :lost_it
+    } else {
+      was_sent = @responses.get(holder.id) is some(:took_it(_))
+      history = History { uploads: if was_sent { [:accepted] } else { [] }, was_holder: true }
+      @responses[holder.id] = :absent(:silent, history)
+      @dead_ends.add(holder)
+    }
   }
 
   @tally.keep_holders(kept)
@@ -150,7 +159,7 @@ fn Placement.offer_in_turn(edit self, ranked: [Contact], aim: Aim) {
 
   // The file only goes to peers that were chosen from this ranking, and only those count as tried.
   claim before Placement.next_peers(_, choices, _) { choices == ranked }
-  claim before offer.offer(peer, _) {
+  claim before offer.offer(peer, _, _) {
     any Placement.next_peers(_, _, _) returned chosen { chosen.has(peer) }
   }
 
@@ -164,19 +173,19 @@ fn Placement.offer_in_turn(edit self, ranked: [Contact], aim: Aim) {
   }
 
   // No leaver is offered the file, by its identifier or by the address that it was named at.
-  claim before offer.offer(peer, _) {
+  claim before offer.offer(peer, _, _) {
     peer.id != (old @tally).leavers.own_id and every leaver in (old @tally).leavers.named {
       peer.id != leaver.id and peer.address != leaver.address
     }
   }
 
-  claim before Placement.record(_, peer, response) { offer.offer(peer, _) returned response }
+  claim before Placement.record(_, peer, response) { offer.offer(peer, _, _) returned response }
 
   while not @is_stopped() {
     peers = @next_peers(ranked, @copies_wanted(aim))
     if peers.is_empty() or @has_met(aim, peers[0]) { return }
 
-    responses = tasks.map(peers, peer => offer.offer(peer, @parcel))
+    responses = tasks.map(peers, peer => offer.offer(peer, @parcel, @history_with(peer.id)))
     prove every i, peer in peers {
       if responses[i] is :had_it(receipt) | :took_it(receipt) {
         questions.ask_holds(peer.address, _) returned some(receipt)
@@ -190,12 +199,16 @@ fn Placement.offer_in_turn(edit self, ranked: [Contact], aim: Aim) {
 fn Placement.next_peers(self, ranked: [Contact], wanted: Count) -> List<Contact> {
   claim result.is_empty() or @tally.holders.size + result.size <= wanted
   claim every peer in result {
-    ranked.has(peer) and not @responses.has(peer) and not @tally.leavers.has(peer)
+    ranked.has(peer) and not @dead_ends.has(peer) and not @tally.leavers.has(peer)
   }
+
+  // A peer only gets another turn, at another address, if it was absent from the last.
+  claim every peer in result { @responses.get(peer.id) is none | some(:absent(_, _)) }
 
   // A peer that could add a copy and hasn't been tried is only left out for enough nearer ones.
   claim every i, peer in ranked {
-    @responses.has(peer)
+    @dead_ends.has(peer)
+      or @responses.get(peer.id) is some(response) and response is not :absent(_, _)
       or not @tally.has_place_for(peer)
       or result.any(chosen => chosen.id == peer.id)
       or @tally.holders.size + result.size >= wanted
@@ -205,19 +218,28 @@ fn Placement.next_peers(self, ranked: [Contact], wanted: Count) -> List<Contact>
   var chosen = List<Contact>()
   for peer in ranked {
     if @tally.holders.size + chosen.size >= wanted { break }
-    is_new = not @responses.has(peer) and chosen.all(other => other.id != peer.id)
+    is_new = @is_untried(peer) and chosen.all(other => other.id != peer.id)
     if is_new and @tally.has_place_for(peer) { chosen.push(peer) }
   }
 
   chosen
 }
 
+fn Placement.is_untried(self, peer: Contact) -> Bool {
+  @responses.get(peer.id) is none | some(:absent(_, _)) and not @dead_ends.has(peer)
+}
+
+fn Placement.history_with(self, peer: Id) -> History {
+  if @responses.get(peer) is some(:absent(_, history)) { history } else { History {} }
+}
+
 fn Placement.record(edit self, peer: Contact, response: Response) {
-  @responses[peer] = response
+  @responses[peer.id] = response
   match response {
     :had_it(receipt) | :took_it(receipt) => @tally.count(peer, receipt)
     :unreadable => @obstacle = :unreadable
     :held_back(limit) => @held_back_by = limit
-    :full | :refused | :silent | :leaving | :lost_it => {}
+    :absent(_, _) => { @dead_ends.add(peer) }
+    :full | :refused | :lost_it => {}
   }
 }

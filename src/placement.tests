@@ -4,7 +4,9 @@ import ./fake_network { FakeNetwork, FakePeer, Slow, seconds_for }
 import ./limits { Limits }
 import ./meter { Ledger, Meter }
 import ./network { Network }
-import ./samples { address_of, id_of, numbers_of, only_leaver, parcel_for, peer, usual_policy }
+import ./samples {
+  address_of, alias_of, id_of, numbers_of, only_leaver, parcel_for, peer, usual_policy,
+}
 
 with Network = FakeNetwork {},
   Known = Directory.new(only_leaver(255)),
@@ -91,6 +93,16 @@ test "a peer with two addresses gets one copy" {
   Network.peers[address_of(2)].id = id_of(1)
   expect place_file().numbers() == [1, 3, 4]
   expect Network.store.calls.size == 3
+}
+
+test "a peer is used at its other address if a stranger or a leaver has taken over the first" {
+  start_network(3)
+  Network.peers[alias_of(1)] = FakePeer { id: id_of(1) }
+  Known.note_mentions([Contact { id: id_of(1), address: alias_of(1) }])
+  first_address = place_file().tally.holders[0].address
+
+  Network.peers[first_address] = FakePeer { id: id_of(each(99, 255)) }
+  expect place(parcel_for(id_of(1)), usual_policy).numbers().sorted() == [1, 2, 3]
 }
 
 test "nothing is sent after a lookup that hit the limit" {

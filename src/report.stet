@@ -105,8 +105,8 @@ fn describe_placement(placement: Placement, policy: Policy) -> Text {
   counts = [
     (responses.count(response => response is :took_it(_)), "sent"),
     (responses.count(response => response is :full), "full"),
-    (responses.count(response => response is :refused), "refused"),
-    (responses.count(response => response is :silent), "went silent"),
+    (responses.count(response => response is :refused | :absent(:replaced, _)), "refused"),
+    (responses.count(response => response is :absent(:silent, _)), "went silent"),
     (responses.count(response => response is :lost_it), "lost it"),
   ]
   for (count, word) in counts {
