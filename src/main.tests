@@ -21,20 +21,21 @@ data Question { key: Text, at: Moment }
 
 shared type Swarm {
   urls: Map<Text, Text> = Map(),
-  leaving: List<Text> = ["187"],            // the peers that must get no upload
-  next_ids: Map<Text, Id> = Map(),          // what a peer restarts as, after its next answer
-  restarted: Map<Text, Id> = Map(),         // and what it has answered as since
-  stored: Map<(Text, Text), Size> = Map(),  // sizes, by peer and key
-  uploads: List<Text> = [],                 // the peer that got each upload so far
-  bodies: List<Text> = [],                  // and what it got
-  upload_statuses: Map<Text, Int> = Map(),  // for the peers that don't take files
-  upload_delay_ms: Int = 0,                 // before those peers say so
-  delay_ms: Int = 0,                        // before each referral
-  questions: List<Question> = [],           // the calls for referrals so far
-  redirects: Map<Text, Text> = Map(),       // to whom a peer sends its callers on
-  first_entries: List<Text> = [],           // what each referral has ahead of the five peers
-  hangs: Map<Text, Text> = Map(),           // the kind of call that a peer never answers
-  evicting: List<Text> = [],                // the peers that keep only their latest file
+  leaving: List<Text> = ["187"],                // the peers that must get no upload
+  next_ids: Map<Text, Id> = Map(),              // what a peer restarts as, after its next answer
+  restarted: Map<Text, Id> = Map(),             // and what it has answered as since
+  stored: Map<(Text, Text), Size> = Map(),      // sizes, by peer and key
+  uploads: List<Text> = [],                     // the peer that got each upload so far
+  bodies: List<Text> = [],                      // and what it got
+  upload_statuses: Map<Text, Int> = Map(),      // for the peers that don't take files
+  next_statuses: Map<Text, List<Int>> = Map(),  // for a peer's next uploads, where 0 hangs up
+  upload_delay_ms: Int = 0,                     // before those peers say so
+  delay_ms: Int = 0,                            // before each referral
+  questions: List<Question> = [],               // the calls for referrals so far
+  redirects: Map<Text, Text> = Map(),           // to whom a peer sends its callers on
+  first_entries: List<Text> = [],               // what each referral has ahead of the five peers
+  hangs: Map<Text, Text> = Map(),               // the kind of call that a peer never answers
+  evicting: List<Text> = [],                    // the peers that keep only their latest file
 }
 
 Swarm is Peers {
@@ -71,6 +72,11 @@ Swarm is Peers {
         @bodies.push(request.body)
         if @upload_statuses.get(request.peer) is some(status) {
           return FakeResponse { status, delay_ms: @upload_delay_ms }
+        }
+
+        if edit @next_statuses.get(request.peer) is some(statuses) and not statuses.is_empty() {
+          status = statuses.remove(0)
+          if status != 201 { return FakeResponse { status } }
         }
 
         if @evicting.has(request.peer) { @stored.retain((at, _) => at.0 != request.peer) }
@@ -1057,6 +1063,38 @@ test "nor is one that's full, or that has had its three tries" {
     expect ended.exit_code == 0 and uploads_to(nearest) == uploads
     expect ended.stdout.contains(", 3 sent, {words}\n")
     if limit != "" { expect ended.stdout.contains(totals("400", "0", 0)) }
+  })
+}
+
+// ## A peer whose uploads fail
+
+// Of four other peers, 186 is among the three nearest for ten of the twenty files.
+fn with_twenty_files(story: fn()) {
+  with_files([], peer_count: 4, () => {
+    texts = List.filled_by(200, number => number.zero_pad(100))
+    near = texts.filter(text => ranked_for(text)[3] != "186")
+    far = texts.filter(text => ranked_for(text)[3] == "186")
+    for text in near[..10] + far[..10] { write_file("held/{text.last_bytes(3)}", text) }
+    story()
+  })
+}
+
+test "a peer that fails every upload is given up on after three files, unless it's only busy" {
+  (status, limit, uploads) = each((500, "--max-upload 6900", 9), (500, "", 9), (503, "", 30))
+  with_twenty_files(() => {
+    Peers.upload_statuses["186"] = status
+    ended = run_with("--jobs 1 {limit}")
+    expect ended.exit_code == 0 and uploads_to("186") == uploads
+    expect ended.stdout.count(", 3 sent, 1 refused\n") == 10
+    if limit != "" { expect ended.stdout.contains(totals("6,900", "0", 0)) }
+  })
+}
+
+test "a peer that has accepted an upload isn't given up on" {
+  with_twenty_files(() => {
+    Peers.next_statuses["186"] = [201] + List.filled(12, 500)
+    expect run_with("--jobs 1").exit_code == 0
+    expect Peers.stored.count((at, _) => at.0 == "186") == 6
   })
 }
 
