@@ -1098,6 +1098,69 @@ test "a peer that has accepted an upload isn't given up on" {
   })
 }
 
+table Reply   | status: Int {
+  hangs_up    | 0
+  error       | 500
+  bad_gateway | 502
+  last_error  | 599
+  busy        | 503
+  too_slow    | 408
+  too_many    | 429
+  full        | 507
+  forbidden   | 403
+  stored      | 201
+}
+
+type FileSize = Int where 1 <= it <= 9
+type Try = Int where 0 <= it < 3
+
+// The peer answers 500 to each try, apart from one that may go otherwise.
+data TriedFile { size: FileSize, exception: (Try, Reply)? }
+
+type TriedFiles = List<TriedFile> where it.size <= 6
+
+// The ticket's rule, worked out plainly. Each upload is the file's bytes and the status for it.
+fn plain_tries(files: [TriedFile]) -> List<(Text, Int)> {
+  var uploads = List<(Text, Int)>(), wasted_sizes = List<Int>(), no_room_for = 100
+  for number, file in files {
+    has_accepted = uploads.any(((_, status)) => status == 201)
+    is_given_up = not has_accepted and wasted_sizes.count(size => size <= 2 * file.size) >= 3
+    if is_given_up or file.size >= no_room_for { continue }
+
+    var failures = 0
+    for attempt in 0..3 {
+      status = if file.exception is some((at, reply)) and at == attempt {
+        reply.status
+      } else {
+        500
+      }
+
+      uploads.push(("{number}".repeat(file.size), status))
+      if status == 507 { no_room_for = file.size }
+      if status is 201 | 403 | 507 { break }
+      if status is 0 | 500 | 502 | 599 { failures += 1 }
+    }
+
+    if failures == 3 { wasted_sizes.push(file.size) }
+  }
+
+  uploads
+}
+
+test "however a peer answers, it gets just the uploads of a plain model" (
+  first_sizes: [FileSize; 2],
+  more: TriedFiles,
+) {
+  set_time_limit(120s)
+  files = first_sizes.map(size => TriedFile { size, exception: none }) + more
+  with_files(List.filled_by(files.size, i => "{i}".repeat(files[i].size)), peer_count: 1, () => {
+    expected = plain_tries(files)
+    Peers.next_statuses["1"] = expected.map(((_, status)) => status)
+    _ = run_with("--copies 1 --jobs 1")
+    expect Peers.bodies == expected.map(((body, _)) => body)
+  })
+}
+
 // ## The record
 
 const old_record = "an older and longer record\n".repeat(12)
