@@ -62,14 +62,19 @@
   it went silent. The answer, or the lack of one, changes nothing else.
 - Calls wait their turn if the limit on open files leaves no room for more, whatever `--jobs`,
   `--parallel` and `--copies` say. A limit that leaves room for none is refused, with exit code 2.
-- An upload that breaks off is tried three times. It may stall for twelve times `--timeout`, and may
-  take that long plus a second for each KiB. Waiting for `--rate` counts toward neither, but no upload
-  lasts over a year, since the HTTP client needs some limit.
+- An upload that breaks off, or gets a 408, a 429 or a 5xx but 507, is tried three times, with no
+  pause. It may stall for twelve times `--timeout`, and may take that long plus a second for each
+  KiB. Waiting for `--rate` counts toward neither, but no upload lasts over a year, since the HTTP
+  client needs some limit.
 - A peer that had no room for a file is only sent smaller ones afterward.
 - A peer isn't sent a file if it has stalled for good on three that were at most twice as large.
   The report says that it refused.
-- What a peer did at one address holds at all of them: being full, losing a file, refusing, stalling
-  and its three tries. A file's line counts it once, by what came of it last.
+- Nor is a peer that has accepted no upload in this run, once three such files have each failed all
+  three tries there. Only a broken connection or a status from 500 to 599, apart from 503 and 507,
+  is a failure. The report says that it refused, and the copies that it has still count. An upload
+  was accepted if it got a 2xx, or if the peer then confirmed the file.
+- What a peer did at one address holds at all of them: being full, losing a file, refusing, stalling,
+  failing and its three tries. A file's line counts it once, by what came of it last.
 - Silence belongs to the address, and so does another peer's answering there. The peer can then be
   used at another address, with the tries that it has left.
 - A holder that has gone silent by the end is replaced, and so is one at whose address another

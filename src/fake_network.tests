@@ -13,6 +13,7 @@ pub type Storing =
   | forgets
   | evicts  // It drops its other files to keep this one.
   | refuses
+  | is_busy
   | loses_file
   | loses_reply
   | stalls
@@ -118,6 +119,7 @@ pub FakeNetwork is Network {
     :ok(match there.storing {
       :properly | :forgets | :evicts | :dies | :confirms_and_dies => :accepted
       :refuses => :refused
+      :is_busy => :put_off
       :loses_file | :loses_reply => :broke_off
       :stalls => :stalled
       :unreadable => :unreadable

@@ -682,7 +682,7 @@ test "a peer that goes silent at one address is used at the other, and gets no m
   for key in [0, 1] {
     most = if key == 0 and had_first_file {
       0
-    } else if habit is :loses_file | :stalls {
+    } else if habit is :is_busy | :loses_file | :stalls {
       3
     } else {
       1

@@ -74,10 +74,11 @@ fn read_contact(entry: json.RawJson) -> Contact? {
 }
 
 table upload_for(status: u16?) -> Upload {
-  some(200..=299)        => :accepted
-  some(413) or some(507) => :full
-  none or some(408) or some(429) or some(500..=599) => :broke_off
-  some(_)                => :refused
+  some(200..=299)                     => :accepted
+  some(413) or some(507)              => :full
+  some(408) or some(429) or some(503) => :put_off
+  none or some(500..=599)             => :broke_off
+  some(_)                             => :refused
 }
 
 fn HttpNetwork.send(self, address: Address, path: Url, request: web.Request) -> web.SendResult {

@@ -153,9 +153,11 @@ test "an upload's status says how it went" {
     (413, :full),
     (400, :refused),
     (301, :refused),
-    (408, :broke_off),
-    (429, :broke_off),
-    (503, :broke_off),
+    (408, :put_off),
+    (429, :put_off),
+    (503, :put_off),
+    (500, :broke_off),
+    (599, :broke_off),
   )
   parcel = saved_parcel()
   web.Http.replies.push(web.reply(status))

@@ -155,7 +155,7 @@ fn send_in_time(send: fn() -> Upload) -> Upload {
   )
 
   is_late = time_left() is some(left) and left <= 0s
-  if is_late and ended is :broke_off | :stalled { :out_of_time } else { ended }
+  if is_late and ended is :put_off | :broke_off | :stalled { :out_of_time } else { ended }
 }
 
 fn time_left() -> Duration? { Meter.time_left(Clock.monotonic()) }

@@ -13,11 +13,12 @@ pub type Upload =
   | accepted  // The peer says that it stored the file, which doesn't yet count as a copy.
   | full
   | refused
-  | broke_off         // The file may or may not have arrived.
-  | stalled           // The same, but only after we had waited as long as we may.
-  | unreadable        // Our own file can't be read, or has changed.
+  | put_off  // The peer is busy, or ran out of patience. It may take the file on another try.
+  | broke_off  // The connection or the peer failed. The file may or may not have arrived.
+  | stalled  // The same, but only after we had waited as long as we may.
+  | unreadable  // Our own file can't be read, or has changed.
   | held_back(Limit)  // It was never started.
-  | out_of_time       // We broke it off at --stop-after. The file may or may not have arrived.
+  | out_of_time  // We broke it off at --stop-after. The file may or may not have arrived.
 
 // An error, or an answer that makes no sense, is none, just as silence is.
 pub port Network {

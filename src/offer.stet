@@ -28,7 +28,7 @@ pub type Absence =
 pub data History { uploads: List<Upload> = [], was_holder: Bool = false }
 
 fn History.is_worth_sending(self) -> Bool {
-  @uploads.last() is none | some(:broke_off | :stalled) and @uploads.size < max_uploads
+  @uploads.last() is none | some(:put_off | :broke_off | :stalled) and @uploads.size < max_uploads
 }
 
 // Sends the file only if the peer lacks it. Whatever an upload seemed to do, the peer is asked
@@ -69,7 +69,9 @@ pub fn offer(peer: Contact, parcel: Parcel, earlier: History = History {}) -> Re
     if not has_it { meter.wait_for_turn(content) }
     if Known.is_leaving(peer) { return :absent(:leaving, history) }
     if has_it {
-      return if history.uploads.is_empty() { :had_it(receipt) } else { :took_it(receipt) }
+      if history.uploads.is_empty() { return :had_it(receipt) }
+      Known.note_acceptance(peer.id)  // The upload's own answer may have been lost.
+      return :took_it(receipt)
     }
 
     if receipt.id != peer.id { return :absent(:replaced, history) }
@@ -77,6 +79,7 @@ pub fn offer(peer: Contact, parcel: Parcel, earlier: History = History {}) -> Re
     if not history.is_worth_sending() { return :refused }
     if not Known.may_have_room(peer.id, content.size) { return :full }
     if Known.would_stall(peer.id, content.size) { return :refused }
+    if Known.would_fail(peer.id, content.size) { return :refused }
 
     upload = if Network.store(peer.address, parcel) is :ok(ended) { ended } else { :broke_off }
     match upload {
@@ -86,11 +89,16 @@ pub fn offer(peer: Contact, parcel: Parcel, earlier: History = History {}) -> Re
       }
       :unreadable => return :unreadable
       :held_back(limit) => return :held_back(limit)
-      :accepted | :refused | :broke_off | :stalled | :out_of_time => history.uploads.push(upload)
+      :accepted => Known.note_acceptance(peer.id)
+      :refused | :put_off | :broke_off | :stalled | :out_of_time => {}
     }
 
-    if upload is :stalled and history.uploads.size == max_uploads {
-      Known.note_stall(peer.id, content.size)
+    history.uploads.push(upload)
+    if history.uploads.size == max_uploads {
+      if upload is :stalled { Known.note_stall(peer.id, content.size) }
+      if history.uploads.all(tried => tried is :broke_off) {
+        Known.note_failure(peer.id, content.size)
+      }
     }
   }
 }

@@ -47,8 +47,9 @@ test "an upload whose reply was lost isn't repeated" {
   expect Network.store.calls.size == 1
 }
 
-test "an upload that broke off is tried three times" {
-  Network.peers[address_of(1)].storing = :loses_file
+test "an upload that broke off or was put off is tried three times" {
+  storing: Storing = each(:loses_file, :is_busy)
+  Network.peers[address_of(1)].storing = storing
   expect offer_file() == :refused
   expect Network.store.calls.size == 3
 }
@@ -75,8 +76,42 @@ test "a peer that has stalled on three files is only sent much smaller ones, and
   expect offer_file(5, size: 100) is :had_it(_)
 }
 
-test "uploads that fail quickly aren't held against a peer" {
-  storing: Storing = each(:loses_file, :refuses)
+test "a peer that has failed three files is only sent much smaller ones, and still confirms" {
+  Network.peers[address_of(1)].storing = :loses_file
+  Network.peers[address_of(1)].files[id_of(5)] = 100
+  for number in 0..5 { expect offer_file(number, size: 11) == :refused }
+  expect Network.store.calls.size == 9
+
+  // A copy that it had already doesn't show that it takes uploads, but a new one does.
+  Network.peers[address_of(1)].storing = :properly
+  expect offer_file(5, size: 100) is :had_it(_)
+  expect offer_file(6, size: 6) == :refused
+  expect offer_file(7, size: 5) is :took_it(_)
+  expect offer_file(8, size: 11) is :took_it(_)
+}
+
+test "an upload that's answered with success, or that arrives all the same, was accepted" {
+  storing: Storing = each(:forgets, :loses_reply)
+  Network.peers[address_of(1)].storing = storing
+  _ = offer_file(9)
+
+  Network.peers[address_of(1)].storing = :loses_file
+  for number in 0..5 { expect offer_file(number) == :refused }
+  expect Network.store.calls.size == 1 + 15
+}
+
+test "failures add up across files that are offered at the same time" {
+  Network.peers[address_of(1)].storing = :loses_file
+  responses = simulate(only: [], () => tasks.map_index(8, number => offer_file(number)))
+  expect responses.all(response => response == :refused)
+
+  uploads = Network.arrivals.size
+  expect 9 <= uploads <= 24
+  expect offer_file(8) == :refused and Network.arrivals.size == uploads
+}
+
+test "uploads that are put off or refused aren't held against a peer" {
+  storing: Storing = each(:is_busy, :refuses)
   Network.peers[address_of(1)].storing = storing
   for number in 0..5 { expect offer_file(number) == :refused }
   Network.peers[address_of(1)].storing = :properly
