@@ -383,11 +383,29 @@ test "--timeout is how long an answer is waited for" {
   })
 }
 
-test "the answer to an upload is waited for twelve times as long" {
-  (delay_ms, words) = each((23_000, "4 full"), (25_000, "4 refused"))
+type TimeoutSeconds = Int where 1 <= it <= 20
+type Kibibytes = Int where 0 <= it <= 400
+
+test "an upload that shows no progress is kept up until the first of its two limits" (
+  timeout: TimeoutSeconds,
+  kibibytes: Kibibytes,
+  is_in_time: Bool,
+) {
+  set_time_limit(120s)
+  seconds = min(12 * timeout + 240, 12 * timeout + kibibytes)
+  with_files(["a".repeat(1024 * kibibytes + 1)], peer_count: 1, () => {
+    Peers.upload_statuses["1"] = 507
+    Peers.upload_delay_ms = 1000 * seconds + if is_in_time { -900 } else { 900 }
+    words = if is_in_time { "1 full" } else { "1 refused" }
+    expect run_with("--copies 1 --timeout {timeout}s").stdout.contains("0 of 1 copy, {words}\n")
+  })
+}
+
+test "the answer to an upload is waited for twelve times as long, and four minutes more" {
+  (delay_ms, words) = each((263_000, "4 full"), (265_000, "4 refused"))
   with_swarm(() => {
-    // This file's size would allow it 100 s more, if it were still being sent.
-    write_file("held/a", "a".repeat(102_400))
+    // This file's size would allow it 60 s more, if it were still being sent.
+    write_file("held/a", "a".repeat(307_200))
     for name in names { Peers.upload_statuses[name] = 507 }
     Peers.upload_delay_ms = delay_ms
     expect run_command(command("--timeout 2s")).stdout.contains("a: 0 of 2 copies, {words}\n")
