@@ -62,10 +62,12 @@
   it went silent. The answer, or the lack of one, changes nothing else.
 - Calls wait their turn if the limit on open files leaves no room for more, whatever `--jobs`,
   `--parallel` and `--copies` say. A limit that leaves room for none is refused, with exit code 2.
-- An upload that breaks off, or gets a 408, a 429 or a 5xx but 507, is tried three times, with no
-  pause. It may stall for twelve times `--timeout`, and may take that long plus a second for each
-  KiB. Waiting for `--rate` counts toward neither, but no upload lasts over a year, since the HTTP
-  client needs some limit.
+- An upload that breaks off, or gets a 408, a 429 or a 5xx other than 507, is tried three times,
+  with no pause between the tries.
+- An upload may stall for twelve times `--timeout` plus four minutes, which also goes for the wait
+  for its answer. In all, it may take twelve times `--timeout` plus a second for each KiB. Waiting
+  for `--rate` counts toward neither, but no upload lasts over a year, since the HTTP client needs
+  some limit.
 - A peer that had no room for a file is only sent smaller ones afterward.
 - A peer isn't sent a file if it has stalled for good on three that were at most twice as large.
   The report says that it refused.

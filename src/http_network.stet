@@ -15,6 +15,10 @@ import ./tally { Content, Receipt }
 // A peer may have to hash and sync a large file before it answers an upload.
 const upload_patience = 12
 
+// The system may show no progress until a peer has read 128 kB or more, so a slow reader looks
+// like a stopped one for minutes.
+const slow_reader_allowance = 4m
+
 // An upload has to end some time, even if the peer takes a few bytes now and then.
 const min_bytes_per_second = 1024
 
@@ -110,15 +114,15 @@ fn HttpNetwork.send_file(self, address: Address, parcel: Parcel) -> Upload {
 }
 
 fn HttpNetwork.put(self, address: Address, content: Content, file: io.File) -> Upload {
-  stall_limit = @timeout * upload_patience
+  patience = @timeout * upload_patience
   request = web.Request {
     method: "PUT",
     headers: [("content-type", "application/octet-stream")],
-    timeout: stall_limit,
+    timeout: patience + slow_reader_allowance,  // This limits each stall.
   }
 
   // The client's own time limit would count the waits for --rate, so we keep the time ourselves.
-  with Countdown = Timer.new(stall_limit + 1s * (content.size / min_bytes_per_second)) {
+  with Countdown = Timer.new(patience + 1s * (content.size / min_bytes_per_second)) {
     sent = tasks.cancel_when(
       () => web.upload(
         request,

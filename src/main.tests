@@ -1020,6 +1020,16 @@ test "waiting for --rate is no stall, and doesn't use up an upload's time" {
   })
 }
 
+test "nor is it a stall if each byte waits for longer than one may last" {
+  set_time_limit(120s)
+  with_files([], peer_count: 1, () => {
+    for number in 0..245 { write_file("held/{number}", number.zero_pad(3)) }
+    options = "--copies 1 --jobs 245 --rate 1 --timeout 100ms"
+    expect start_command("held --self {peer_address("187")} {options}").wait_for_exit(1h) == 0
+    expect Peers.uploads.size == 245
+  })
+}
+
 test "a file that the rate can't carry in the time that's left isn't started" {
   small = "a".repeat(1000)
   with_files([small, "b".repeat(1 << 20)], peer_count: 3, () => {

@@ -82,7 +82,7 @@ ended, seconds = hand_over([1000], "--copies 1 --rate 200 --timeout 100ms")
 assert ended.returncode == 0 and seconds >= 4 and uploads == [1000], (seconds, uploads, ended)
 check_rate(200)
 
-# Each byte waits for two seconds, which is longer than a stall may be.
+# Each byte waits for two seconds, which is longer than the whole upload may take.
 ended, seconds = hand_over([2, 3], "--copies 1 --rate 1 --timeout 100ms")
 assert ended.returncode == 0 and uploads == [2, 3], (uploads, ended)
 
