@@ -2,11 +2,7 @@
 
 ## Open questions
 
-- **Should `--record` be allowed inside FOLDER?** It's refused as a wrong option, even through a
-  link. Replacing a file there would break rule 6. A new one would break rule 1, since it would be a
-  file in the folder with no copies just as leaving is called safe.
-- **Should a FILE that you have no right to write be refused at the start too?** Only a folder or a
-  missing folder was asked for, so the files are handed over, and then the exit code is 3.
+None. Those in REVIEWS.md are settled, as README.md and the rules below say.
 
 ## Rules that must always hold
 
@@ -14,14 +10,15 @@
    required number of peers.
 2. No peer counts twice for a file, and my own machine doesn't count at all.
 3. A peer that was only mentioned by another never counts as alive.
-4. Each file goes to the nearest living peers that will take it, by exact XOR distance.
+4. Each file goes to the nearest living peers that will take it, by exact XOR distance. Only one
+   that joins during the run may be missed.
 5. A lookup ends, however the peers refer to each other.
 6. My own files are never changed or removed.
 7. No machine that I name as leaving is sent a file or counts as a copy, by its named address or by
    an identifier that it's known to have. Nor does it count, at any address, under the identifier
    that it has at its named address after the last upload.
-8. If a machine that I name doesn't answer, or contradicts `--id`, nothing is uploaded and I'm never
-   told that leaving is safe.
+8. If a machine that I name doesn't answer at the start, or contradicts `--id`, nothing is uploaded
+   and I'm never told that leaving is safe.
 9. A run never sends more than `--max-upload`, or faster than `--rate`, and starts no upload after
    `--stop-after`.
 10. However a limit cuts the work short, I'm only told that leaving is safe if every file has its
@@ -45,12 +42,15 @@
   same identifier.
 - The warning that no peer answered as `--id` only follows a report, and only if the folder had a
   file that could be sent.
-- A peer that turns up during the run is considered for the files that haven't been started.
+- A peer that joins during the run is only used if the run happens to hear of it, and then for the
+  files that haven't been started. It isn't looked for.
 - A copy on a farther peer doesn't save a nearer one from being sent the file. With a limit, it
-  counts all the same, and the nearer one is sent the file last of all, if the limits allow.
+  counts all the same if it's found, and the nearer one is sent the file last of all, if the limits
+  allow.
 - An address that has never answered is tried twice, and one that has is tried five times in a row.
-  After that it's silent for the rest of the run. An error, a redirect or a senseless answer
-  counts as silence.
+  After that it's silent for the rest of the run, and its copies don't count, even if it's back by
+  the end. An error, a redirect or a senseless answer counts as silence, even if it's about just one
+  file. So does a question that times out behind one of our own uploads.
 - A peer is who it says it is, whatever a referral called it. A malformed or repeated referral is
   skipped, and the peer is asked for more to make up the number, up to 5,120 entries.
 - An address that has answered as `--id` is a named machine for the rest of the run, just as if
@@ -63,7 +63,7 @@
 - Calls wait their turn if the limit on open files leaves no room for more, whatever `--jobs`,
   `--parallel` and `--copies` say. A limit that leaves room for none is refused, with exit code 2.
 - An upload that breaks off, or gets a 408, a 429 or a 5xx other than 507, is tried three times,
-  with no pause between the tries.
+  with no pause between the tries, whatever `Retry-After` says.
 - An upload may stall for twelve times `--timeout` plus four minutes, which also goes for the wait
   for its answer. In all, it may take twelve times `--timeout` plus a second for each KiB. Waiting
   for `--rate` counts toward neither, but no upload lasts over a year, since the HTTP client needs
@@ -82,6 +82,8 @@
 - A holder that has gone silent by the end is replaced, and so is one at whose address another
   identifier answers. The newcomer is a peer like any other. A holder that no longer has the file is
   replaced too, and isn't sent it again in that run. Files are placed three times at most.
+- A file is only placed again if it has lost a holder. One that ended short, say because a peer
+  restarted or moved before it could confirm, gets no second look in that run.
 - A nearly full network gets the right answer, however slowly. Each file that's short of copies asks
   every full peer whether it has the file already.
 - Never asking an address twice ends a circle of referrals, but not a chain of ever new addresses.
@@ -99,4 +101,6 @@
   under way, waits for them. It's then judged by the time that's left.
 - If the record's FILE is a link, the file that it leads to is checked and saved, and the link
   stays. A FILE that can't be looked up, or that ends in a slash, is a wrong option.
+- The record's FILE can't be inside FOLDER, even through a link. Replacing a file there would break
+  rule 6, and a new one would break rule 1.
 - The record is saved after the report is printed, and even if that printing fails.
