@@ -1390,6 +1390,54 @@ test "a link to somewhere else is followed" {
   })
 }
 
+// ## With nobody running
+
+test "with nobody running at either of two addresses, both are counted as silent" {
+  with_files([], peer_count: 0, () => {
+    write_file("held/a.txt", "hello\n")
+    ended = run_alone("held", "--peer http://localhost:1")
+    expect ended.exit_code == 1 and ended.stdout == """
+      NOT SAFE  a.txt: 0 of 3 copies
+      0 other peers answered, and 2 addresses didn't. (Private addresses are only tried if --allow lists them.)
+      NOT SAFE to leave: 1 of 1 file could be lost.
+
+      """
+
+    refused = run_alone("held", "--also-leaving http://localhost:1")
+    expect refused.exit_code == 2
+      and refused.stdout == ""
+      and refused.stderr.contains("--also-leaving")
+  })
+}
+
+test "no file is called changed by one run after another" {
+  with_files([], peer_count: 0, () => {
+    for (name, text) in [(".hidden", "one\n"), ("deep/er/b", "three\n"), ("twin", "one\n")] {
+      write_file("held/{name}", text)
+    }
+
+    for (options, copies, to_send) in [
+      ("--copies 2 --max-upload 1kB", "2 copies", some("20")),
+      ("--copies 1 --record where.tsv", "1 copy", none),
+      ("--copies 1 --max-upload 0", "1 copy", some("10")),
+    ] {
+      ended = run_alone("held", options)
+      expect ended.exit_code == 1
+        and ended.stdout
+          == [".hidden", "deep/er/b", "twin"]
+              .map(name => "NOT SAFE  {name}: 0 of {copies}\n")
+              .join("")
+            + "0 other peers answered, and 1 address didn't. "
+            + "(Private addresses are only tried if --allow lists them.)"
+            + (to_send.map(bytes => totals("0", bytes, 3)) else "\n")
+            + "NOT SAFE to leave: 3 of 3 files could be lost.\n"
+    }
+
+    refused = run_alone("held", "--record held/deep/where.tsv")
+    expect refused.exit_code == 2 and refused.stdout == "" and refused.stderr.contains("outside")
+  })
+}
+
 // ## When things go wrong
 
 test "whatever fails, leaving is only called safe if the copies exist" {
