@@ -49,6 +49,12 @@ fn with_patience<T: Owned>(address: Address, ask: fn() -> T?) -> T? {
 // do.
 pub fn ask_identity(address: Address, attempts: Attempts = attempts_if_new) -> Id? {
   claim Network.nearest(address, _, _) called
+
+  // No answer is passed over.
+  claim if result is none {
+    every Network.nearest(_, _, _) returned answer { answer is not :ok(some(_)) }
+  }
+
   claim if result is some(id) {
     any Network.nearest(asked, _, _) returned answer {
       asked == address and answer is :ok(some(referral)) and referral.id == id
