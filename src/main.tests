@@ -1410,6 +1410,51 @@ test "with nobody running at either of two addresses, both are counted as silent
   })
 }
 
+test "two spellings of one address are counted as one that's silent" {
+  with_files([], peer_count: 0, () => {
+    write_file("held/a.txt", "hello\n")
+    ended = run_alone("held", "--peer HTTP://127.0.0.1:1/")
+    expect ended.exit_code == 1 and ended.stdout == """
+      NOT SAFE  a.txt: 0 of 3 copies
+      0 other peers answered, and 1 address didn't. (Private addresses are only tried if --allow lists them.)
+      NOT SAFE to leave: 1 of 1 file could be lost.
+
+      """
+  })
+}
+
+test "files are listed in the order of their names' bytes, with control characters replaced" {
+  with_files([], peer_count: 0, () => {
+    for i, name in ["b", "a\tb", "Z", "é"] { write_file("held/{name}", "{i + 1}\n") }
+    ended = run_alone("held", "--copies 1")
+    expect ended.exit_code == 1 and ended.stdout == """
+      NOT SAFE  Z: 0 of 1 copy
+      NOT SAFE  a\u{FFFD}b: 0 of 1 copy
+      NOT SAFE  b: 0 of 1 copy
+      NOT SAFE  é: 0 of 1 copy
+      0 other peers answered, and 1 address didn't. (Private addresses are only tried if --allow lists them.)
+      NOT SAFE to leave: 4 of 4 files could be lost.
+
+      """
+  })
+}
+
+test "the bytes still to send add up over the files and their copies" {
+  with_files([], peer_count: 0, () => {
+    write_file("held/a.txt", "hello\n")
+    write_file("held/b.txt", "hi\n")
+    ended = run_alone("held", "--copies 1000 --stop-after 1h")
+    expect ended.exit_code == 1 and ended.stdout == """
+      NOT SAFE  a.txt: 0 of 1,000 copies
+      NOT SAFE  b.txt: 0 of 1,000 copies
+      0 other peers answered, and 1 address didn't. (Private addresses are only tried if --allow lists them.)
+      Bytes sent: 0. Bytes still to send: 9,000. Files with no other copy: 2.
+      NOT SAFE to leave: 2 of 2 files could be lost.
+
+      """
+  })
+}
+
 test "no file is called changed by one run after another" {
   with_files([], peer_count: 0, () => {
     for (name, text) in [(".hidden", "one\n"), ("deep/er/b", "three\n"), ("twin", "one\n")] {
@@ -1554,6 +1599,7 @@ test "a wrong command line or a missing folder exits with 2" {
       (command("--timeout 0s"), "--timeout"),
       (command("--max-upload lots"), "--max-upload"),
       (command("--max-upload -1"), "--max-upload"),
+      (command("--max-upload 8589934592GiB"), "--max-upload"),
       (command("--stop-after 0s"), "--stop-after"),
       (command("--stop-after -1s"), "--stop-after"),
       (command("--stop-after soon"), "--stop-after"),
@@ -1561,6 +1607,7 @@ test "a wrong command line or a missing folder exits with 2" {
       (command("--rate 0kB"), "--rate"),
       (command("--rate 1.5MB"), "--rate"),
       (command("--id 12"), "64 hexadecimal digits"),
+      (command("--id {"a".repeat(63)}"), "64 hexadecimal digits"),
       (command("--peer ftp://a.example"), "--peer must be like"),
       ("held --self http://127.0.0.1:1/files", "--self must be like"),
       (command("--also-leaving http://127.0.0.1:1/files"), "--also-leaving must be like"),
@@ -1569,7 +1616,7 @@ test "a wrong command line or a missing folder exits with 2" {
       (command("--allow a/b"), "--allow must be like"),
       ("held --id {id_of(187)}", "--peer"),
       ("held --peer {peer_address("1")}", "--id"),
-      (command().replace("held", "gone"), "no such file or folder"),
+      (command().replace("held", "gone"), `"gone": no such file or folder`),
     )
     ended = run_command(arguments)
     expect ended.exit_code == 2 and ended.stdout == "" and ended.stderr.contains(complaint)

@@ -90,6 +90,23 @@ test "a peer that has failed three files is only sent much smaller ones, and sti
   expect offer_file(8, size: 11) is :took_it(_)
 }
 
+test "half of an odd size is rounded down after stalls, and not after failures" {
+  (storing, wasted, largest_sent) = each<(Storing, Size, Size)>(
+    (:stalls, 200, 99),
+    (:stalls, 201, 99),
+    (:stalls, 202, 100),
+    (:loses_file, 200, 99),
+    (:loses_file, 201, 100),
+    (:loses_file, 202, 100),
+  )
+  Network.peers[address_of(1)].storing = storing
+  for number in 0..3 { _ = offer_file(number, wasted) }
+
+  Network.peers[address_of(1)].storing = :properly
+  expect offer_file(3, largest_sent + 1) == :refused
+  expect offer_file(4, largest_sent) is :took_it(_)
+}
+
 test "an upload that's answered with success, or that arrives all the same, was accepted" {
   storing: Storing = each(:forgets, :loses_reply)
   Network.peers[address_of(1)].storing = storing

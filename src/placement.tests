@@ -161,3 +161,58 @@ test "a file isn't placed by an earlier lookup once a nearer peer has turned up"
   _ = questions.ask_nearest(address_of(1), id_of(200), 20)
   expect place(parcel_for(id_of(1)), usual_policy).numbers() == [1, 5, 4]
 }
+
+// ## A peer that gets a second turn
+
+// The file needs one copy, and the only peer has two addresses.
+fn start_lone_peer() -> Placement {
+  start_network(1)
+  Network.add_alias(1)
+  Placement.new(parcel_for(id_of(0)), Frozen.of(usual_policy.leavers), 1)
+}
+
+// As if the holders had been silent at the last checks.
+fn Placement.lose_holders(edit self) { expect @drop_lost(Set(), Set()) }
+
+fn Placement.last_response(self) -> Response? { @responses.get(id_of(1)) }
+
+test "a holder whose upload ran out of time isn't said to be held back when it loses the file" {
+  var placement = start_lone_peer()
+  Network.store.answer_next(:ok(:out_of_time))
+  Network.holds.answer_next(:ok(tally.Receipt { id: id_of(1), key: id_of(0), size: none }))
+  Network.peers[address_of(1)].files[id_of(0)] = 10
+  placement.find_holders(usual_policy)
+  expect placement.last_response() is some(:took_it(_))
+
+  placement.lose_holders()
+  Network.peers[address_of(1)].files.clear()
+  placement.find_holders(usual_policy)
+  expect placement.last_response() == :lost_it and placement.held_back_by is none
+}
+
+test "a copy that's confirmed again at another address only counts as sent if it did before" {
+  is_confirmed_at_once = each(true, false)
+  var placement = start_lone_peer()
+  if not is_confirmed_at_once { Network.peers[address_of(1)].storing = :forgets }
+  placement.find_holders(usual_policy)
+  Network.peers[address_of(1)].files[id_of(0)] = 10
+  placement.find_copies(usual_policy)
+
+  placement.lose_holders()
+  placement.find_holders(usual_policy)
+  expect placement.numbers() == [1] and Network.arrivals.size == 1
+  expect (placement.last_response() is some(:took_it(_))) == is_confirmed_at_once
+}
+
+test "when our file can't be read, another with the same bytes gets three tries of its own" {
+  var placement = start_lone_peer()
+  placement.add_spare(parcel_for(id_of(0)))
+  Network.store.answer_next(:ok(:put_off))
+  Network.store.answer_next(:ok(:unreadable))
+  Network.peers[address_of(1)].storing = :is_busy
+  placement.find_holders(usual_policy)
+
+  expect placement.switch_to_spare()
+  placement.find_holders(usual_policy)
+  expect Network.arrivals.size == 3
+}
