@@ -4,12 +4,6 @@ import ./id { Id }
 import ./leavers { Leavers }
 import ./region { Region, outsiders_are_farther }
 
-// A stalled upload costs minutes, so a peer only gets to hold up a few files.
-const max_stalled_files = 3
-
-// A failed upload costs its bytes, so a broken peer only gets to waste those of a few files.
-const max_failed_files = 3
-
 pub type Standing = untried | alive(Id) | silent
 
 pub shared port Known = Directory {
@@ -24,13 +18,6 @@ pub shared port Known = Directory {
   note_mentions,
   note_answer,
   note_silence,
-  may_have_room,
-  note_full,
-  would_stall,
-  note_stall,
-  would_fail,
-  note_failure,
-  note_acceptance,
   surveyed_near,
   has_surveyed_everyone,
   note_region,
@@ -40,11 +27,6 @@ pub type Directory {
   leavers: Leavers,
   heard_of: Set<Contact> = Set(),
   standings: Map<Address, Standing>,
-  // What a peer did goes by its identifier, so it holds at all of its addresses.
-  smallest_refused: Map<Id, Size> = Map(),
-  stalled_sizes: Map<Id, List<Size>> = Map(),
-  failed_sizes: Map<Id, List<Size>> = Map(),
-  have_accepted: Set<Id> = Set(),
   regions: List<Region> = [],  // None of these overlap.
 }
   // A leaver stays one for the rest of the run.
@@ -142,39 +124,6 @@ fn Directory.note_silence(edit self, silent: Address) {
 
   @standings[silent] = :silent
 }
-
-// A peer that had no room for one file may still take a smaller one.
-fn Directory.may_have_room(self, peer: Id, size: Size) -> Bool {
-  size < (@smallest_refused.get(peer) else return true)
-}
-
-fn Directory.note_full(edit self, peer: Id, size: Size) {
-  if @may_have_room(peer, size) { @smallest_refused[peer] = size }
-}
-
-// A peer that hangs on large files may still take much smaller ones. If any smaller one would do,
-// files that came in falling sizes would each wait for it.
-fn Directory.would_stall(self, peer: Id, size: Size) -> Bool {
-  sizes = @stalled_sizes.get(peer) else return false
-  sizes.count(stalled => stalled / 2 <= size) >= max_stalled_files
-}
-
-fn Directory.note_stall(edit self, peer: Id, size: Size) {
-  @stalled_sizes.get_or_insert(peer, []).push(size)
-}
-
-// As with stalls, a peer that fails on large files may still take much smaller ones.
-fn Directory.would_fail(self, peer: Id, size: Size) -> Bool {
-  if @have_accepted.has(peer) { return false }
-  sizes = @failed_sizes.get(peer) else return false
-  sizes.count(failed => failed <= 2 * size) >= max_failed_files
-}
-
-fn Directory.note_failure(edit self, peer: Id, size: Size) {
-  @failed_sizes.get_or_insert(peer, []).push(size)
-}
-
-fn Directory.note_acceptance(edit self, peer: Id) { @have_accepted.add(peer) }
 
 // The nearest living peers to `key`, in order, as far as earlier lookups have settled them.
 fn Directory.surveyed_near(self, key: Id) -> List<Contact> {

@@ -42,12 +42,3 @@ test "a lookup hasn't missed the leaver, the silent or the replaced" {
   directory.note_answer(Contact { id: id_of(5), address: address_of(255) })
   expect numbers_of(directory.surveyed_near(id_of(3))) == [2, 1]
 }
-
-test "a full peer is only sent files smaller than any that it had no room for" {
-  var directory = Directory.new(only_leaver(255))
-  for size in each([10, 20], [20, 10]) { directory.note_full(id_of(1), size) }
-
-  expect directory.may_have_room(id_of(1), 9)
-  expect not directory.may_have_room(id_of(1), 10)
-  expect directory.may_have_room(id_of(2), 20)
-}

@@ -1,5 +1,6 @@
 // Hands over all of the files, several at a time.
 import tasks
+import ./conduct { Conduct, ConductBook }
 import ./contact { Address }
 import ./directory { Directory, Known }
 import ./id { Id }
@@ -28,7 +29,7 @@ pub fn hand_over(parcels: [Parcel], seeds: [Address], policy: Policy) -> Outcome
   claim before search.look_up(_, _, given) { identical(given, policy) }
 
   Progress.begin(:greeting)
-  with Known = Directory.new(policy.leavers) {
+  with Known = Directory.new(policy.leavers), Conduct = ConductBook.new() {
     starts = seeds + policy.leavers.named.map(leaver => leaver.address)
     if not parcels.is_empty() { call_roll(Set.of(starts), policy) }
     Outcome {

@@ -1,4 +1,5 @@
 // Gets one peer to hold one file.
+import ./conduct { Conduct }
 import ./contact { Contact }
 import ./directory { Known }
 import ./limits { Limit }
@@ -70,35 +71,34 @@ pub fn offer(peer: Contact, parcel: Parcel, earlier: History = History {}) -> Re
     if Known.is_leaving(peer) { return :absent(:leaving, history) }
     if has_it {
       if history.uploads.is_empty() { return :had_it(receipt) }
-      Known.note_acceptance(peer.id)  // The upload's own answer may have been lost.
+      Conduct.note_acceptance(peer.id)  // The upload's own answer may have been lost.
       return :took_it(receipt)
     }
 
     if receipt.id != peer.id { return :absent(:replaced, history) }
     if history.was_holder { return :lost_it }
     if not history.is_worth_sending() { return :refused }
-    if not Known.may_have_room(peer.id, content.size) { return :full }
-    if Known.would_stall(peer.id, content.size) { return :refused }
-    if Known.would_fail(peer.id, content.size) { return :refused }
+    match Conduct.objection(peer.id, content.size) {
+      some(:full) => return :full
+      some(:given_up) => return :refused
+      none => {}
+    }
 
     upload = if Network.store(peer.address, parcel) is :ok(ended) { ended } else { :broke_off }
     match upload {
       :full => {
-        Known.note_full(peer.id, content.size)
+        Conduct.note_full(peer.id, content.size)
         return :full
       }
       :unreadable => return :unreadable
       :held_back(limit) => return :held_back(limit)
-      :accepted => Known.note_acceptance(peer.id)
+      :accepted => Conduct.note_acceptance(peer.id)
       :refused | :put_off | :broke_off | :stalled | :out_of_time => {}
     }
 
     history.uploads.push(upload)
     if history.uploads.size == max_uploads {
-      if upload is :stalled { Known.note_stall(peer.id, content.size) }
-      if history.uploads.all(tried => tried is :broke_off) {
-        Known.note_failure(peer.id, content.size)
-      }
+      Conduct.note_last_try(peer.id, content.size, history.uploads)
     }
   }
 }

@@ -1,4 +1,5 @@
 import tasks
+import ./conduct { ConductBook }
 import ./contact { Address }
 import ./directory { Directory }
 import ./fake_network { FakeNetwork, FakePeer, Metered, Storing }
@@ -6,7 +7,10 @@ import ./limits { Limits }
 import ./meter { Ledger, Meter }
 import ./samples { address_of, id_of, only_leaver, parcel_for, peer }
 
-with Network = one_peer(), Known = Directory.new(only_leaver(255)), Meter = Ledger.new(Limits {})
+with Network = one_peer(),
+  Known = Directory.new(only_leaver(255)),
+  Conduct = ConductBook.new(),
+  Meter = Ledger.new(Limits {})
 
 fn one_peer() -> FakeNetwork {
   var network = FakeNetwork {}
@@ -195,5 +199,5 @@ test "an upload that ran out of time isn't repeated, and only counts if it's con
 test "a last try that ran out of time is no stall" {
   Network.peers[address_of(1)].storing = :forgets
   for _ in 0..3 { expect offer_until(150s) == :held_back(:stop_after) }
-  expect Network.store.calls.size == 9 and not Known.would_stall(id_of(1), 10)
+  expect Network.store.calls.size == 9 and Conduct.objection(id_of(1), 10) is none
 }

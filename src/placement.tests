@@ -1,4 +1,5 @@
 import sim
+import ./conduct { Conduct, ConductBook }
 import ./directory { Directory, Known }
 import ./fake_network { FakeNetwork, FakePeer, Slow, seconds_for }
 import ./limits { Limits }
@@ -10,6 +11,7 @@ import ./samples {
 
 with Network = FakeNetwork {},
   Known = Directory.new(only_leaver(255)),
+  Conduct = ConductBook.new(),
   Meter = Ledger.new(Limits {})
 
 // Peers 1 to `count` all know each other, and we know the last.
