@@ -1,49 +1,29 @@
-// Gets one peer to hold one file.
-import ./conduct { Conduct }
+// Gives one peer its turn at one file, at one address.
+import ./conduct { Conduct, Objection }
 import ./contact { Contact }
 import ./directory { Known }
-import ./limits { Limit }
+import ./history { History, Response, Stage }
 import ./meter
 import ./network { Network, Parcel, Upload }
 import ./questions
-import ./tally { Receipt }
+import ./tally { Content, Receipt }
 
-const max_uploads = 3
+// `confirmation` is the peer's own answer, if the turn ended with its having the file.
+pub data Turn { history: History, confirmation: Receipt? }
 
-pub type Response =
-  | had_it(Receipt)
-  | took_it(Receipt)
-  | full
-  | refused
-  | unreadable
-  | held_back(Limit)
-  | lost_it                   // It confirmed the file, but no longer had it later.
-  | absent(Absence, History)  // This address is of no use, but the peer may have another.
-
-pub type Absence =
-  | silent
-  | replaced  // Another peer answers there.
-  | leaving   // It's a leaver's address or identifier.
-
-// What has passed between one file and one peer, at any of its addresses.
-pub data History { uploads: List<Upload> = [], was_holder: Bool = false }
-
-fn History.is_worth_sending(self) -> Bool {
-  @uploads.last() is none | some(:put_off | :broke_off | :stalled) and @uploads.size < max_uploads
-}
+// What came back when an address was asked whether the peer has the file.
+type Reply = silence | other_peer | lacks_it | has_it
 
 // Sends the file only if the peer lacks it. Whatever an upload seemed to do, the peer is asked
 // again afterward, and only that answer counts.
-pub fn offer(peer: Contact, parcel: Parcel, earlier: History = History {}) -> Response {
+pub fn offer(peer: Contact, parcel: Parcel, earlier: History = History {}) -> Turn {
   // The three tries are for all of the peer's addresses together, and a lost copy isn't sent again.
   claim Network.store.calls.size <= max(3 - earlier.uploads.size, 0)
-  claim if earlier.was_holder { Network.store never called }
-  claim if result is :absent(_, passed_on) {
-    passed_on.uploads.size == earlier.uploads.size + Network.store.calls.size
-      and passed_on.was_holder == earlier.was_holder
-  }
+  claim if earlier.dropped_copy is not none { Network.store never called }
+  claim result.history.uploads.size == earlier.uploads.size + Network.store.calls.size
+    and result.history.dropped_copy == earlier.dropped_copy
 
-  claim if result is :had_it(receipt) | :took_it(receipt) {
+  claim if result.confirmation is some(receipt) {
     questions.ask_holds(peer.address, parcel.content.key) returned some(receipt)
   }
 
@@ -58,47 +38,79 @@ pub fn offer(peer: Contact, parcel: Parcel, earlier: History = History {}) -> Re
   content = parcel.content
   var history = earlier
   loop {
-    answer = questions.ask_holds(peer.address, content.key)
-    has_it = answer is some(given) and given.confirms(peer, content)
-    if not has_it and history.uploads.last() is some(:out_of_time) {
-      return :held_back(:stop_after)
-    }
-
-    receipt = answer else return :absent(:silent, history)
+    receipt = questions.ask_holds(peer.address, content.key)
+    reply = read_reply(receipt, peer, content)
+    stage = history.stage()
 
     // Others may find out meanwhile that the peer is leaving or full, so the wait comes first.
-    if not has_it { meter.wait_for_turn(content) }
-    if Known.is_leaving(peer) { return :absent(:leaving, history) }
-    if has_it {
-      if history.uploads.is_empty() { return :had_it(receipt) }
-      Conduct.note_acceptance(peer.id)  // The upload's own answer may have been lost.
-      return :took_it(receipt)
+    if reply is :other_peer | :lacks_it and stage is not :out_of_time {
+      meter.wait_for_turn(content)
     }
 
-    if receipt.id != peer.id { return :absent(:replaced, history) }
-    if history.was_holder { return :lost_it }
-    if not history.is_worth_sending() { return :refused }
-    match Conduct.objection(peer.id, content.size) {
-      some(:full) => return :full
-      some(:given_up) => return :refused
-      none => {}
-    }
+    objection = Conduct.objection(peer.id, content.size)
+    ending = reason_not_to_send(reply, stage, Known.is_leaving(peer), objection)
+      else reason_not_to_ask_again(send(peer, parcel, edit history))
+    response = ending else continue
 
-    upload = if Network.store(peer.address, parcel) is :ok(ended) { ended } else { :broke_off }
-    match upload {
-      :full => {
-        Conduct.note_full(peer.id, content.size)
-        return :full
-      }
-      :unreadable => return :unreadable
-      :held_back(limit) => return :held_back(limit)
-      :accepted => Conduct.note_acceptance(peer.id)
-      :refused | :put_off | :broke_off | :stalled | :out_of_time => {}
-    }
-
-    history.uploads.push(upload)
-    if history.uploads.size == max_uploads {
-      Conduct.note_last_try(peer.id, content.size, history.uploads)
-    }
+    // The upload's own answer may have been lost.
+    if response is :confirmed(:sent) { Conduct.note_acceptance(peer.id) }
+    history.note_response(peer.address, response)
+    return Turn { history, confirmation: if response is :confirmed(_) { receipt } else { none } }
   }
+}
+
+fn read_reply(answer: Receipt?, peer: Contact, content: Content) -> Reply {
+  receipt = answer else return :silence
+  if receipt.id != peer.id { return :other_peer }
+  if receipt.confirms(peer, content) { :has_it } else { :lacks_it }
+}
+
+// The first row that matches wins, and the comments say where that matters.
+table reason_not_to_send(
+  reply: Reply,
+  stage: Stage,
+  is_leaving: Bool,
+  objection: Objection?,
+) -> Response? {
+  // We broke the upload off ourselves, so the limit gets the blame for anything but a copy.
+  :silence    | :out_of_time     | _    | _               => :held_back(:stop_after)
+  :other_peer | :out_of_time     | _    | _               => :held_back(:stop_after)
+  :lacks_it   | :out_of_time     | _    | _               => :held_back(:stop_after)
+  :silence    | _                | _    | _               => :absent(:silent)
+
+  // Whatever a leaver answers, it doesn't count, isn't sent the file and isn't said to refuse.
+  _           | _                | true | _               => :absent(:leaving)
+  :other_peer | _                | _    | _               => :absent(:replaced)
+
+  // A copy counts however the peer has taken uploads.
+  :has_it     | :none_sent       | _    | _               => :confirmed(:found)
+  :has_it     | :dropped(origin) | _    | _               => :confirmed(origin)
+  :has_it     | _                | _    | _               => :confirmed(:sent)
+
+  // What the peer did with this file goes before what it did with others.
+  :lacks_it   | :dropped(_)      | _    | _               => :lost_it
+  :lacks_it   | :finished        | _    | _               => :refused
+  :lacks_it   | _                | _    | some(:full)     => :full
+  :lacks_it   | _                | _    | some(:given_up) => :refused
+  :lacks_it   | _                | _    | none            => none
+}
+
+// After these uploads, the peer can't have gained the file.
+table reason_not_to_ask_again(upload: Upload) -> Response? {
+  :full             => :full
+  :unreadable       => :unreadable
+  :held_back(limit) => :held_back(limit)
+  :accepted or :refused or :put_off or :broke_off or :stalled or :out_of_time => none
+}
+
+// Makes one upload, and notes how it went, for this file and for the others.
+fn send(peer: Contact, parcel: Parcel, edit history: History) -> Upload {
+  upload = if Network.store(peer.address, parcel) is :ok(ended) { ended } else { :broke_off }
+  history.uploads.push(upload)
+
+  size = parcel.content.size
+  if upload is :full { Conduct.note_full(peer.id, size) }
+  if upload is :accepted { Conduct.note_acceptance(peer.id) }
+  if not history.has_tries_left() { Conduct.note_last_try(peer.id, size, history.uploads) }
+  upload
 }

@@ -18,19 +18,21 @@ fn one_peer() -> FakeNetwork {
   network
 }
 
-fn offer_file(number: Int = 0, size: Size = 10) -> Response {
-  offer(peer(1), parcel_for(id_of(number), size))
+fn offer_file(number: Int = 0, size: Size = 10, to: Contact = peer(1)) -> Response {
+  turn = offer(to, parcel_for(id_of(number), size))
+  expect (turn.confirmation is not none) == (turn.history.latest is some(:confirmed(_)))
+  turn.history.latest else panic("a turn ends with a response")
 }
 
 test "a missing file is sent once" {
-  expect offer_file() is :took_it(_)
-  expect offer_file() is :had_it(_)
+  expect offer_file() == :confirmed(:sent)
+  expect offer_file() == :confirmed(:found)
   expect Network.store.calls.size == 1
 }
 
 test "a copy of the wrong size is sent again" {
   Network.peers[address_of(1)].files[id_of(0)] = 9
-  expect offer_file() is :took_it(_)
+  expect offer_file() == :confirmed(:sent)
 }
 
 test "a peer that takes a file but doesn't keep it isn't believed" {
@@ -42,12 +44,15 @@ test "a peer that takes a file but doesn't keep it isn't believed" {
 
 test "a peer that dies after the upload has confirmed nothing" {
   Network.peers[address_of(1)].storing = :dies
-  expect offer_file() == :absent(:silent, History { uploads: [:accepted] })
+  expect offer(peer(1), parcel_for(id_of(0))) == Turn {
+    history: History { uploads: [:accepted], latest: :absent(:silent), dead_ends: [address_of(1)] },
+    confirmation: none,
+  }
 }
 
 test "an upload whose reply was lost isn't repeated" {
   Network.peers[address_of(1)].storing = :loses_reply
-  expect offer_file() is :took_it(_)
+  expect offer_file() == :confirmed(:sent)
   expect Network.store.calls.size == 1
 }
 
@@ -65,8 +70,8 @@ test "a full peer is only sent smaller files, and still confirms what it has" {
   expect offer_file(3, size: 10) == :full
   expect Network.store.calls.size == 1
 
-  expect offer_file(4, size: 9) is :took_it(_)
-  expect offer_file(5, size: 100) is :had_it(_)
+  expect offer_file(4, size: 9) == :confirmed(:sent)
+  expect offer_file(5, size: 100) == :confirmed(:found)
 }
 
 test "a peer that has stalled on three files is only sent much smaller ones, and still confirms" {
@@ -76,8 +81,8 @@ test "a peer that has stalled on three files is only sent much smaller ones, and
   expect Network.store.calls.size == 9
 
   Network.peers[address_of(1)].storing = :properly
-  expect offer_file(6, size: 4) is :took_it(_)
-  expect offer_file(5, size: 100) is :had_it(_)
+  expect offer_file(6, size: 4) == :confirmed(:sent)
+  expect offer_file(5, size: 100) == :confirmed(:found)
 }
 
 test "a peer that has failed three files is only sent much smaller ones, and still confirms" {
@@ -88,10 +93,10 @@ test "a peer that has failed three files is only sent much smaller ones, and sti
 
   // A copy that it had already doesn't show that it takes uploads, but a new one does.
   Network.peers[address_of(1)].storing = :properly
-  expect offer_file(5, size: 100) is :had_it(_)
+  expect offer_file(5, size: 100) == :confirmed(:found)
   expect offer_file(6, size: 6) == :refused
-  expect offer_file(7, size: 5) is :took_it(_)
-  expect offer_file(8, size: 11) is :took_it(_)
+  expect offer_file(7, size: 5) == :confirmed(:sent)
+  expect offer_file(8, size: 11) == :confirmed(:sent)
 }
 
 test "half of an odd size is rounded down after stalls, and not after failures" {
@@ -108,7 +113,7 @@ test "half of an odd size is rounded down after stalls, and not after failures" 
 
   Network.peers[address_of(1)].storing = :properly
   expect offer_file(3, largest_sent + 1) == :refused
-  expect offer_file(4, largest_sent) is :took_it(_)
+  expect offer_file(4, largest_sent) == :confirmed(:sent)
 }
 
 test "an upload that's answered with success, or that arrives all the same, was accepted" {
@@ -136,12 +141,16 @@ test "uploads that are put off or refused aren't held against a peer" {
   Network.peers[address_of(1)].storing = storing
   for number in 0..5 { expect offer_file(number) == :refused }
   Network.peers[address_of(1)].storing = :properly
-  expect offer_file(5) is :took_it(_)
+  expect offer_file(5) == :confirmed(:sent)
 }
 
 test "nothing is sent to an address where another peer now answers" {
   Network.peers[address_of(1)].id = id_of(2)
-  expect offer_file() == :absent(:replaced, History {})
+  expect offer(peer(1), parcel_for(id_of(0))) == Turn {
+    history: History { latest: :absent(:replaced), dead_ends: [address_of(1)] },
+    confirmation: none,
+  }
+
   expect Network.store never called
 }
 
@@ -151,7 +160,7 @@ test "a peer that takes over a full one's address isn't taken for full" {
 
   newcomer = Contact { id: id_of(2), address: address_of(1) }
   Network.peers[address_of(1)] = FakePeer { id: newcomer.id }
-  expect offer(newcomer, parcel_for(id_of(0))) is :took_it(_)
+  expect offer_file(to: newcomer) == :confirmed(:sent)
 }
 
 test "whatever became of the files offered to a peer, its successor gets its own chance" (
@@ -166,7 +175,7 @@ test "whatever became of the files offered to a peer, its successor gets its own
   newcomer = Contact { id: id_of(2), address: address_of(1) }
   Network.peers[address_of(1)] = FakePeer { id: newcomer.id }
   Known.note_answer(newcomer)
-  expect offer(newcomer, parcel_for(id_of(0), size)) is :took_it(_)
+  expect offer_file(0, size, to: newcomer) == :confirmed(:sent)
 }
 
 // Passes each upload on, and then waits for as long as a stall takes.
@@ -192,7 +201,7 @@ test "an upload that ran out of time isn't repeated, and only counts if it's con
   (storing, is_kept) = each<(Storing, Bool)>((:properly, true), (:forgets, false), (:dies, false))
   Network.peers[address_of(1)].storing = storing
   response = offer_until(1s)
-  expect if is_kept { response is :took_it(_) } else { response == :held_back(:stop_after) }
+  expect if is_kept { response == :confirmed(:sent) } else { response == :held_back(:stop_after) }
   expect Network.store.calls.size == 1
 }
 

@@ -2,12 +2,13 @@
 import tasks
 import ./contact { Contact }
 import ./directory { Known }
+import ./history { History }
 import ./id { Id }
 import ./leavers { Leavers }
 import ./limits { Limit }
 import ./lookup { Lookup }
 import ./network { Network, Parcel }
-import ./offer { History, Response }
+import ./offer { Turn }
 import ./policy { Count, Policy }
 import ./questions
 import ./region { Region }
@@ -28,8 +29,7 @@ pub type Placement {
   parcel: Parcel,
   spares: List<Parcel> = [],  // Other files with the same bytes.
   pub readonly tally: Tally,
-  pub readonly responses: Map<Id, Response> = Map(),  // Each peer's latest, from any address.
-  dead_ends: Set<Contact> = Set(),                    // Where a peer was absent.
+  pub readonly histories: Map<Id, History> = Map(),  // by the peer's identifier
   pub readonly obstacle: Obstacle? = none,
   // The limit that stopped an upload. Limits only get tighter, so no other upload is tried.
   pub readonly held_back_by: Limit? = none,
@@ -49,7 +49,7 @@ pub fn Placement.switch_to_spare(edit self) -> Bool {
   spare = @spares.pop() else return false
   @parcel = spare
   @obstacle = none
-  @responses.retain((_, response) => response is not :unreadable)
+  for _, edit history in @histories { history.restart_if_unreadable() }
   true
 }
 
@@ -108,14 +108,7 @@ pub fn Placement.drop_lost(edit self, living: Set<Contact>, confirmed: Set<Repli
 
   lost = @tally.holders.filter(holder => not kept.has(holder))
   for holder in lost {
-    if living.has(holder) {
-      @responses[holder.id] = :lost_it
-    } else {
-      was_sent = @responses.get(holder.id) is some(:took_it(_))
-      history = History { uploads: if was_sent { [:accepted] } else { [] }, was_holder: true }
-      @responses[holder.id] = :absent(:silent, history)
-      @dead_ends.add(holder)
-    }
+    @histories.get_or_insert(holder.id, History {}).note_drop(holder.address, living.has(holder))
   }
 
   @tally.keep_holders(kept)
@@ -179,36 +172,38 @@ fn Placement.offer_in_turn(edit self, ranked: [Contact], aim: Aim) {
     }
   }
 
-  claim before Placement.record(_, peer, response) { offer.offer(peer, _, _) returned response }
+  claim before Placement.record(_, peer, turn) { offer.offer(peer, _, _) returned turn }
 
   while not @is_stopped() {
     peers = @next_peers(ranked, @copies_wanted(aim))
     if peers.is_empty() or @has_met(aim, peers[0]) { return }
 
-    responses = tasks.map(peers, peer => offer.offer(peer, @parcel, @history_with(peer.id)))
+    turns = tasks.map(peers, peer => offer.offer(peer, @parcel, @history_with(peer.id)))
     prove every i, peer in peers {
-      if responses[i] is :had_it(receipt) | :took_it(receipt) {
+      if turns[i].confirmation is some(receipt) {
         questions.ask_holds(peer.address, _) returned some(receipt)
       }
     }
 
-    for i, peer in peers { @record(peer, responses[i]) }
+    for i, peer in peers { @record(peer, turns[i]) }
   }
 }
 
 fn Placement.next_peers(self, ranked: [Contact], wanted: Count) -> List<Contact> {
   claim result.is_empty() or @tally.holders.size + result.size <= wanted
   claim every peer in result {
-    ranked.has(peer) and not @dead_ends.has(peer) and not @tally.leavers.has(peer)
+    ranked.has(peer)
+      and not @history_with(peer.id).dead_ends.has(peer.address)
+      and not @tally.leavers.has(peer)
   }
 
   // A peer only gets another turn, at another address, if it was absent from the last.
-  claim every peer in result { @responses.get(peer.id) is none | some(:absent(_, _)) }
+  claim every peer in result { @history_with(peer.id).latest is none | some(:absent(_)) }
 
   // A peer that could add a copy and hasn't been tried is only left out for enough nearer ones.
   claim every i, peer in ranked {
-    @dead_ends.has(peer)
-      or @responses.get(peer.id) is some(response) and response is not :absent(_, _)
+    @history_with(peer.id).dead_ends.has(peer.address)
+      or @history_with(peer.id).latest is some(response) and response is not :absent(_)
       or not @tally.has_place_for(peer)
       or result.any(chosen => chosen.id == peer.id)
       or @tally.holders.size + result.size >= wanted
@@ -218,28 +213,22 @@ fn Placement.next_peers(self, ranked: [Contact], wanted: Count) -> List<Contact>
   var chosen = List<Contact>()
   for peer in ranked {
     if @tally.holders.size + chosen.size >= wanted { break }
-    is_new = @is_untried(peer) and chosen.all(other => other.id != peer.id)
+    is_new = @is_owed_a_turn(peer) and chosen.all(other => other.id != peer.id)
     if is_new and @tally.has_place_for(peer) { chosen.push(peer) }
   }
 
   chosen
 }
 
-fn Placement.is_untried(self, peer: Contact) -> Bool {
-  @responses.get(peer.id) is none | some(:absent(_, _)) and not @dead_ends.has(peer)
+fn Placement.is_owed_a_turn(self, peer: Contact) -> Bool {
+  (@histories.get(peer.id) else return true).allows_turn_at(peer.address)
 }
 
-fn Placement.history_with(self, peer: Id) -> History {
-  if @responses.get(peer) is some(:absent(_, history)) { history } else { History {} }
-}
+fn Placement.history_with(self, peer: Id) -> History { @histories.get(peer) else History {} }
 
-fn Placement.record(edit self, peer: Contact, response: Response) {
-  @responses[peer.id] = response
-  match response {
-    :had_it(receipt) | :took_it(receipt) => @tally.count(peer, receipt)
-    :unreadable => @obstacle = :unreadable
-    :held_back(limit) => @held_back_by = limit
-    :absent(_, _) => { @dead_ends.add(peer) }
-    :full | :refused | :lost_it => {}
-  }
+fn Placement.record(edit self, peer: Contact, turn: Turn) {
+  @histories[peer.id] = turn.history
+  if turn.confirmation is some(receipt) { @tally.count(peer, receipt) }
+  if turn.history.latest is some(:unreadable) { @obstacle = :unreadable }
+  if turn.history.latest is some(:held_back(limit)) { @held_back_by = limit }
 }

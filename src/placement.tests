@@ -2,6 +2,7 @@ import sim
 import ./conduct { Conduct, ConductBook }
 import ./directory { Directory, Known }
 import ./fake_network { FakeNetwork, FakePeer, Slow, seconds_for }
+import ./history { Response }
 import ./limits { Limits }
 import ./meter { Ledger, Meter }
 import ./network { Network }
@@ -176,7 +177,7 @@ fn start_lone_peer() -> Placement {
 // As if the holders had been silent at the last checks.
 fn Placement.lose_holders(edit self) { expect @drop_lost(Set(), Set()) }
 
-fn Placement.last_response(self) -> Response? { @responses.get(id_of(1)) }
+fn Placement.last_response(self) -> Response? { @history_with(id_of(1)).latest }
 
 test "a holder whose upload ran out of time isn't said to be held back when it loses the file" {
   var placement = start_lone_peer()
@@ -184,7 +185,7 @@ test "a holder whose upload ran out of time isn't said to be held back when it l
   Network.holds.answer_next(:ok(tally.Receipt { id: id_of(1), key: id_of(0), size: none }))
   Network.peers[address_of(1)].files[id_of(0)] = 10
   placement.find_holders(usual_policy)
-  expect placement.last_response() is some(:took_it(_))
+  expect placement.last_response() == :confirmed(:sent)
 
   placement.lose_holders()
   Network.peers[address_of(1)].files.clear()
@@ -203,7 +204,7 @@ test "a copy that's confirmed again at another address only counts as sent if it
   placement.lose_holders()
   placement.find_holders(usual_policy)
   expect placement.numbers() == [1] and Network.arrivals.size == 1
-  expect (placement.last_response() is some(:took_it(_))) == is_confirmed_at_once
+  expect (placement.last_response() == :confirmed(:sent)) == is_confirmed_at_once
 }
 
 test "when our file can't be read, another with the same bytes gets three tries of its own" {

@@ -101,12 +101,12 @@ fn describe_placement(placement: Placement, policy: Policy) -> Text {
     text += " on {holders.map(holder => abbreviated(holder.id)).join(" ")}"
   }
 
-  responses = placement.responses.values()
+  responses = placement.histories.filter_map((_, history) => history.latest)
   counts = [
-    (responses.count(response => response is :took_it(_)), "sent"),
+    (responses.count(response => response is :confirmed(:sent)), "sent"),
     (responses.count(response => response is :full), "full"),
-    (responses.count(response => response is :refused | :absent(:replaced, _)), "refused"),
-    (responses.count(response => response is :absent(:silent, _)), "went silent"),
+    (responses.count(response => response is :refused | :absent(:replaced)), "refused"),
+    (responses.count(response => response is :absent(:silent)), "went silent"),
     (responses.count(response => response is :lost_it), "lost it"),
   ]
   for (count, word) in counts {
