@@ -129,7 +129,7 @@ fn place_all(edit placements: [Placement], policy: Policy) {
 // A limit may end the uploads at any point, so those that save the most files come first.
 fn place_rarest_first(edit placements: [Placement], policy: Policy) {
   placements.sort_by(placement => (placement.tally.content.size, placement.tally.content.key.words))
-  find_all_copies(edit placements, policy)
+  count_existing_copies(edit placements, policy)
 
   // A file that gets no copy in its round has nowhere left to go, and drops out.
   for copies in 1..=policy.copies {
@@ -156,8 +156,8 @@ fn work_toward(aim: Aim, edit placements: [Placement], policy: Policy) {
 }
 
 fn place(edit placement: Placement, policy: Policy, aim: Aim) {
-  placement.find_holders(policy, aim)
-  while placement.switch_to_spare() { placement.find_holders(policy, aim) }
+  placement.send_copies(policy, aim)
+  while placement.switch_to_spare() { placement.send_copies(policy, aim) }
 }
 
 fn describe(aim: Aim) -> Text {
@@ -168,12 +168,12 @@ fn describe(aim: Aim) -> Text {
   }
 }
 
-fn find_all_copies(edit placements: [Placement], policy: Policy) {
+fn count_existing_copies(edit placements: [Placement], policy: Policy) {
   claim never uses Network.store
 
   Progress.begin(:placing(0, placements.size, ", looking for copies"))
   tasks.each(edit placements, max_tasks: policy.jobs, (_, placement) => {
-    placement.find_copies(policy)
+    placement.count_existing_copies(policy)
     Progress.count_file()
   })
 }

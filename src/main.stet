@@ -34,7 +34,7 @@ import ./search
 import ./tally { Tally }
 
 // Holders are only counted where that's proved to take the peer's own answer.
-claim never uses Tally.count except [Placement.offer_in_turn, Placement.find_copies]
+claim never uses Tally.count except [Placement.offer_in_turn, Placement.count_existing_copies]
 
 // Nor does anyone become alive, except on an answer from its address that gave its identifier.
 claim never uses Known.note_answer except [questions.ask_nearest, questions.ask_holds]

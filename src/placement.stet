@@ -53,8 +53,8 @@ pub fn Placement.switch_to_spare(edit self) -> Bool {
   true
 }
 
-// Finds the copies that are there already, by asking the nearest living peers. It sends nothing.
-pub fn Placement.find_copies(edit self, policy: Policy) {
+// Asks the nearest living peers whether they have the file already. It sends nothing.
+pub fn Placement.count_existing_copies(edit self, policy: Policy) {
   claim never uses Network.store
   claim before Tally.count(_, peer, receipt) {
     questions.ask_holds(peer.address, _) returned some(receipt)
@@ -68,8 +68,8 @@ pub fn Placement.find_copies(edit self, policy: Policy) {
   for answer in answers { @tally.count(answer.peer, answer.receipt) }
 }
 
-// Goes on until the aim is met, or there's nobody left to try.
-pub fn Placement.find_holders(edit self, policy: Policy, aim: Aim = :safety) {
+// Offers the file to ever farther peers, until the aim is met or there's nobody left to try.
+pub fn Placement.send_copies(edit self, policy: Policy, aim: Aim = :safety) {
   // The peers come from a lookup or a region for this file's key, and both give them nearest first.
   claim before search.look_up(sought, _, _) { sought == (old @parcel).content.key }
   claim before Placement.offer_in_turn(_, ranked, _) {

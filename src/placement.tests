@@ -23,7 +23,7 @@ fn start_network(count: Size) {
 
 fn place(parcel: Parcel, policy: Policy) -> Placement {
   var placement = Placement.new(parcel, Frozen.of(policy.leavers), policy.copies)
-  placement.find_holders(policy)
+  placement.send_copies(policy)
   placement
 }
 
@@ -184,12 +184,12 @@ test "a holder whose upload ran out of time isn't said to be held back when it l
   Network.store.answer_next(:ok(:out_of_time))
   Network.holds.answer_next(:ok(tally.Receipt { id: id_of(1), key: id_of(0), size: none }))
   Network.peers[address_of(1)].files[id_of(0)] = 10
-  placement.find_holders(usual_policy)
+  placement.send_copies(usual_policy)
   expect placement.last_response() == :confirmed(:sent)
 
   placement.lose_holders()
   Network.peers[address_of(1)].files.clear()
-  placement.find_holders(usual_policy)
+  placement.send_copies(usual_policy)
   expect placement.last_response() == :lost_it and placement.held_back_by is none
 }
 
@@ -197,12 +197,12 @@ test "a copy that's confirmed again at another address only counts as sent if it
   is_confirmed_at_once = each(true, false)
   var placement = start_lone_peer()
   if not is_confirmed_at_once { Network.peers[address_of(1)].storing = :forgets }
-  placement.find_holders(usual_policy)
+  placement.send_copies(usual_policy)
   Network.peers[address_of(1)].files[id_of(0)] = 10
-  placement.find_copies(usual_policy)
+  placement.count_existing_copies(usual_policy)
 
   placement.lose_holders()
-  placement.find_holders(usual_policy)
+  placement.send_copies(usual_policy)
   expect placement.numbers() == [1] and Network.arrivals.size == 1
   expect (placement.last_response() == :confirmed(:sent)) == is_confirmed_at_once
 }
@@ -213,9 +213,9 @@ test "when our file can't be read, another with the same bytes gets three tries 
   Network.store.answer_next(:ok(:put_off))
   Network.store.answer_next(:ok(:unreadable))
   Network.peers[address_of(1)].storing = :is_busy
-  placement.find_holders(usual_policy)
+  placement.send_copies(usual_policy)
 
   expect placement.switch_to_spare()
-  placement.find_holders(usual_policy)
+  placement.send_copies(usual_policy)
   expect Network.arrivals.size == 3
 }
