@@ -1,8 +1,8 @@
 // What this run has learned about the network. The work on every file shares it, through `Known`.
-import ./contact { Address, Contact, is_ranked }
+import ./contact { Address, Contact }
 import ./id { Id }
 import ./leavers { Leavers }
-import ./region { Region, outsiders_are_farther }
+import ./region { Region }
 
 pub type Standing = untried | alive(Id) | silent
 
@@ -15,19 +15,16 @@ pub shared port Known = Directory {
   note_leaver,
   living,
   silent_count,
+  has_others_in,
   note_mentions,
   note_answer,
   note_silence,
-  surveyed_near,
-  has_surveyed_everyone,
-  note_region,
 }
 
 pub type Directory {
   leavers: Leavers,
   heard_of: Set<Contact> = Set(),
   standings: Map<Address, Standing>,
-  regions: List<Region> = [],  // None of these overlap.
 }
   // A leaver stays one for the rest of the run.
   claim every method {
@@ -82,6 +79,26 @@ fn Directory.living(self) -> Set<Contact> {
 
 fn Directory.silent_count(self) -> Int { @standings.count((_, standing) => standing is :silent) }
 
+// Whether we've heard of someone in the region who might take a file, and whom it doesn't list.
+fn Directory.has_others_in(self, region: Region) -> Bool {
+  // Nobody is overlooked who's alive, or whom we've heard of and haven't tried.
+  claim result or every other in @heard_of {
+    not region.covers(other.id)
+      or region.living.has(other)
+      or @leavers.has(other)
+      or @standings.get(other.address) is some(standing) and standing != :alive(other.id)
+  }
+
+  @heard_of.any(other => {
+    region.covers(other.id) and not region.living.has(other) and @may_be_living(other)
+  })
+}
+
+fn Directory.may_be_living(self, contact: Contact) -> Bool {
+  standing = @standing(contact.address)
+  (standing is :untried or standing == :alive(contact.id)) and not @is_leaving(contact)
+}
+
 fn Directory.note_mentions(edit self, contacts: [Contact]) {
   // Hearsay neither brings a peer to life nor back from silence.
   claim identical(@standings, old @standings)
@@ -123,60 +140,4 @@ fn Directory.note_silence(edit self, silent: Address) {
   }
 
   @standings[silent] = :silent
-}
-
-// The nearest living peers to `key`, in order, as far as earlier lookups have settled them.
-fn Directory.surveyed_near(self, key: Id) -> List<Contact> {
-  claim is_ranked(result, key)
-  claim result.is_empty()
-    or any known in @regions { known.covers(key) and is_permutation(result, known.living) }
-
-  // No nearer peer is passed over that's alive, or that we've heard of and haven't tried.
-  claim every other in @heard_of {
-    result.has(other)
-      or @leavers.has(other)
-      or @standings.get(other.address) is some(standing) and standing != :alive(other.id)
-      or every peer in result { key.distance_to(peer.id) < key.distance_to(other.id) }
-  }
-
-  region = @regions.first_where(known => known.covers(key)) else return []
-  if @is_outdated(region) { return [] }
-
-  prove every other in @heard_of {
-    region.covers(other.id)
-      or every peer in region.living { key.distance_to(peer.id) < key.distance_to(other.id) }
-  } by {
-    if not region.covers(other.id) { outsiders_are_farther(region, key, other.id) }
-  }
-
-  region.ranked_for(key)
-}
-
-// Whether `surveyed_near` gives the whole network, whatever the key.
-fn Directory.has_surveyed_everyone(self) -> Bool {
-  @regions.any(known => known.is_whole_network() and not @is_outdated(known))
-}
-
-// Whether someone who might take a file has turned up in the region, and its lookup missed them.
-fn Directory.is_outdated(self, region: Region) -> Bool {
-  @heard_of.any(other => {
-    region.covers(other.id) and not region.living.has(other) and @may_be_living(other)
-  })
-}
-
-fn Directory.may_be_living(self, contact: Contact) -> Bool {
-  standing = @standing(contact.address)
-  (standing is :untried or standing == :alive(contact.id)) and not @is_leaving(contact)
-}
-
-fn Directory.note_region(edit self, take region: Region) {
-  // A wider region is the better one, unless it's no longer of use.
-  @regions = @regions.filter(known => not (known.is_around(region) and @is_outdated(known)))
-  if region.living.is_empty()
-      or @regions.any(known => known.is_around(region) and not region.is_around(known)) {
-    return
-  }
-
-  @regions.retain(known => not region.is_around(known))
-  @regions.push(region)
 }

@@ -10,6 +10,7 @@ import ./placement { Aim, Placement }
 import ./policy { Policy }
 import ./progress { Progress }
 import ./questions
+import ./region_cache { RegionCache, Regions }
 import ./search
 import ./tally { Replica }
 
@@ -29,7 +30,9 @@ pub fn hand_over(parcels: [Parcel], seeds: [Address], policy: Policy) -> Outcome
   claim before search.look_up(_, _, given) { identical(given, policy) }
 
   Progress.begin(:greeting)
-  with Known = Directory.new(policy.leavers), Conduct = ConductBook.new() {
+  with Known = Directory.new(policy.leavers),
+      Regions = RegionCache.new(),
+      Conduct = ConductBook.new() {
     starts = seeds + policy.leavers.named.map(leaver => leaver.address)
     if not parcels.is_empty() { call_roll(Set.of(starts), policy) }
     Outcome {

@@ -1,7 +1,6 @@
 // Gets one file onto the nearest living peers that will take it.
 import tasks
 import ./contact { Contact }
-import ./directory { Known }
 import ./history { History }
 import ./id { Id }
 import ./leavers { Leavers }
@@ -11,7 +10,7 @@ import ./network { Network, Parcel }
 import ./offer { Turn }
 import ./policy { Count, Policy }
 import ./questions
-import ./region { Region }
+import ./region_cache { Regions }
 import ./search
 import ./survey
 import ./tally { Replica, Tally }
@@ -73,7 +72,7 @@ pub fn Placement.send_copies(edit self, policy: Policy, aim: Aim = :safety) {
   // The peers come from a lookup or a region for this file's key, and both give them nearest first.
   claim before search.look_up(sought, _, _) { sought == (old @parcel).content.key }
   claim before Placement.offer_in_turn(_, ranked, _) {
-    Known.surveyed_near((old @parcel).content.key) returned ranked
+    Regions.settled_near((old @parcel).content.key) returned ranked
       or Lookup.living(_) returned ranked
   }
 

@@ -6,12 +6,14 @@ import ./history { Response }
 import ./limits { Limits }
 import ./meter { Ledger, Meter }
 import ./network { Network }
+import ./region_cache { RegionCache }
 import ./samples {
   address_of, alias_of, id_of, numbers_of, only_leaver, parcel_for, peer, usual_policy,
 }
 
 with Network = FakeNetwork {},
   Known = Directory.new(only_leaver(255)),
+  Regions = RegionCache.new(),
   Conduct = ConductBook.new(),
   Meter = Ledger.new(Limits {})
 

@@ -1,6 +1,6 @@
-// A finished lookup has met every peer around its key, and so has answered for other keys too. A
-// region is all the identifiers that begin with the same bits. Each peer inside it is nearer to a
-// key inside it than any peer outside is.
+// A finished lookup has met every peer around its key, and so has settled who is nearest to other
+// keys too. A region is all the identifiers that begin with the same bits. Each peer inside it is
+// nearer to a key inside it than any peer outside is.
 import ./contact { Contact, is_ranked, rank }
 import ./id { Id, prefixes_decide }
 import ./lookup { Lookup }
@@ -9,7 +9,7 @@ pub type Region { center: Id, prefix_bits: Int, pub readonly living: List<Contac
   claim every peer in @living { @covers(peer.id) }
 
 // The largest region that lies wholly inside the window of a complete lookup.
-pub fn Region.surveyed_by(found: Lookup) -> Region {
+pub fn Region.settled_by(found: Lookup) -> Region {
   prefix_bits = match found.edge() {
     some(edge) => found.key.shared_bits(edge) + 1
     none => 0
@@ -45,7 +45,7 @@ pub proof fn outsiders_are_farther(region: Region, key: Id, outsider: Id) {
 
 // A region doesn't reach as far as the last contact that its lookup kept.
 pub proof fn stays_inside_window(found: Lookup, id: Id) {
-  claim if found.edge() is some(edge) and Region.surveyed_by(found).covers(id) {
+  claim if found.edge() is some(edge) and Region.settled_by(found).covers(id) {
     found.key.distance_to(id) < found.key.distance_to(edge)
   }
 }

@@ -7,6 +7,7 @@ import ./lookup { Lookup }
 import ./policy { Policy }
 import ./questions
 import ./region { Region }
+import ./region_cache { Regions }
 
 // Kademlia's k. A lookup looks this wide even for a few copies, since one that followed only the
 // nearest few peers would be misled by a single poor routing table.
@@ -20,17 +21,17 @@ pub type Ending = satisfied | nobody_left | cut_short
 pub fn look_outward(key: Id, policy: Policy, is_enough: fn([Contact]) -> Bool) -> Ending {
   // A lookup that was cut short is neither used nor kept for other files.
   claim before Lookup.living(found) { found.is_complete() }
-  claim before Region.surveyed_by(found) { found.is_complete() }
+  claim before Region.settled_by(found) { found.is_complete() }
 
   // Most files are near one that has been looked up already, and need no lookup of their own.
-  if is_enough(Known.surveyed_near(key)) { return :satisfied }
+  if is_enough(Regions.settled_near(key)) { return :satisfied }
 
   var width: Size = first_width
   loop {
     // An unfinished lookup may have found only far peers, where nobody would look for the file.
     found = look_up(key, width, policy)
     if not found.is_complete() { return :cut_short }
-    Known.note_region(Region.surveyed_by(found))
+    Regions.add(Region.settled_by(found))
     if is_enough(found.living()) { return :satisfied }
     if found.edge() is none { return :nobody_left }
 

@@ -5,6 +5,7 @@ import ./directory { Known }
 import ./id { Id }
 import ./policy { Policy }
 import ./questions
+import ./region_cache { Regions }
 import ./search
 import ./tally { Receipt }
 
@@ -27,8 +28,8 @@ pub fn ask_around(key: Id, policy: Policy) -> List<Answer>? {
   }
 
   var survey = Survey { key, wanted: max(min_peers, policy.copies) }
-  if Known.has_surveyed_everyone() {
-    survey.ask_among(Known.surveyed_near(key), policy)
+  if Regions.has_settled_everyone() {
+    survey.ask_among(Regions.settled_near(key), policy)
     return survey.answers
   }
 
@@ -49,7 +50,7 @@ fn Survey.is_complete(self) -> Bool { @answers.size >= @wanted }
 // A lookup settles a region of fewer peers than it met. If that's too few for a survey, every file
 // there would need lookups of its own, so it pays to look a little wider once.
 fn Survey.has_served_neighbors(self, ranked: [Contact]) -> Bool {
-  ranked.size / 2 > @wanted or Known.surveyed_near(@key).size >= @wanted
+  ranked.size / 2 > @wanted or Regions.settled_near(@key).size >= @wanted
 }
 
 // A peer that turns out to be silent, replaced or leaving gives its place to the next.

@@ -1,44 +1,0 @@
-import ./lookup { Lookup, Referral }
-import ./samples { address_of, id_of, numbers_of, only_leaver, peer }
-
-// What a lookup for key 0 settles if it asks these peers, who all answer.
-fn region_of(numbers: [Int], width: Size) -> Region {
-  var lookup =
-    Lookup.new(id_of(0), only_leaver(255), width, 100, numbers.map(number => peer(number)))
-  for number in numbers.first_items(width) {
-    expect lookup.next() == :ask(address_of(number))
-    lookup.hear(address_of(number), Referral { id: id_of(number), contacts: [] })
-  }
-
-  Region.surveyed_by(lookup)
-}
-
-test "of two lookups around a key, the wider one is reused, whichever came first" {
-  narrow = region_of([1, 2, 4, 8], width: 3)
-  wide = region_of([1, 2, 4, 8], width: 4)
-  var directory = Directory.new(only_leaver(255))
-  for region in each([narrow, wide], [wide, narrow]) { directory.note_region(region) }
-
-  expect numbers_of(directory.surveyed_near(id_of(3))) == [2, 1, 4]
-  expect directory.surveyed_near(id_of(8)).is_empty()
-}
-
-test "a lookup that missed a peer gives way to one that didn't, even a narrower one" {
-  var directory = Directory.new(only_leaver(255))
-  directory.note_region(region_of([1, 2, 4, 8], width: 4))
-  directory.note_mentions([peer(3)])
-  expect directory.surveyed_near(id_of(3)).is_empty()
-
-  directory.note_region(region_of([1, 2, 3, 4], width: 4))
-  expect numbers_of(directory.surveyed_near(id_of(3))) == [3, 2, 1]
-}
-
-test "a lookup hasn't missed the leaver, the silent or the replaced" {
-  var directory = Directory.new(only_leaver(255))
-  directory.note_region(region_of([1, 2], width: 20))
-  directory.note_mentions([peer(3), Contact { id: id_of(4), address: address_of(1) }])
-  directory.note_silence(address_of(3))
-  for number in [1, 255] { directory.note_answer(peer(number)) }
-  directory.note_answer(Contact { id: id_of(5), address: address_of(255) })
-  expect numbers_of(directory.surveyed_near(id_of(3))) == [2, 1]
-}
