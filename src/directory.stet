@@ -1,7 +1,7 @@
-// What this run has learned about the network. The work on every file shares it, through `Known`.
+// Who this run has heard of, and who is alive. The work on every file shares it, through `Known`.
 import ./contact { Address, Contact }
 import ./id { Id }
-import ./leavers { Leavers }
+import ./leavers { Leaving, NamedLeavers }
 import ./region { Region }
 
 pub type Standing = untried | alive(Id) | silent
@@ -9,10 +9,6 @@ pub type Standing = untried | alive(Id) | silent
 pub shared port Known = Directory {
   contacts,
   standing,
-  is_leaving,
-  has_met_own_id,
-  leaver_addresses,
-  note_leaver,
   living,
   silent_count,
   has_others_in,
@@ -21,27 +17,17 @@ pub shared port Known = Directory {
   note_silence,
 }
 
-pub type Directory {
-  leavers: Leavers,
-  heard_of: Set<Contact> = Set(),
-  standings: Map<Address, Standing>,
-}
-  // A leaver stays one for the rest of the run.
-  claim every method {
-    every leaver in old @leavers.named { @leavers.named.has(leaver) }
-  }
+pub type Directory { heard_of: Set<Contact> = Set(), standings: Map<Address, Standing> }
 
-pub fn Directory.new(leavers: Leavers) -> Directory {
+pub fn Directory.new(named: NamedLeavers) -> Directory {
   // Only the named leavers have answered so far.
   claim every address, standing in result.standings {
-    standing is :alive(id) and leavers.named.has(Contact { id, address })
+    standing is :alive(id) and named.machines.has(Contact { id, address })
   }
 
-  claim result.leavers == leavers
-
   var standings = Map<Address, Standing>()
-  for leaver in leavers.named { standings[leaver.address] = :alive(leaver.id) }
-  Directory { leavers, standings }
+  for leaver in named.machines { standings[leaver.address] = :alive(leaver.id) }
+  Directory { standings }
 }
 
 // Everyone that we've heard of, alive or not.
@@ -49,31 +35,13 @@ fn Directory.contacts(self) -> List<Contact> { @heard_of.keys() }
 
 fn Directory.standing(self, address: Address) -> Standing { @standings.get(address) else :untried }
 
-// If our peer restarts under a new identifier, it's still the machine that will be switched off.
-fn Directory.is_leaving(self, peer: Contact) -> Bool { @leavers.has(peer) }
-
-fn Directory.has_met_own_id(self) -> Bool { @leavers.named.any(met => met.id == @leavers.own_id) }
-
-fn Directory.leaver_addresses(self) -> Set<Address> {
-  claim every leaver in @leavers.named { result.has(leaver.address) }
-
-  Set.of(@leavers.named.map(leaver => leaver.address))
-}
-
-fn Directory.note_leaver(edit self, leaver: Contact) {
-  claim every address: Address { @is_leaving(Contact { id: leaver.id, address }) }
-  claim identical(@standings, old @standings)
-
-  @leavers.named.push_unique(leaver)
-}
-
 // The other peers that have answered for themselves, and haven't gone silent or been replaced.
 fn Directory.living(self) -> Set<Contact> {
   claim every contact in result { @standing(contact.address) == :alive(contact.id) }
-  claim every contact in result { not @leavers.has(contact) }
+  claim every contact in result { Leaving.has(contact) returned false }
 
   @heard_of.filter(contact => {
-    @standing(contact.address) == :alive(contact.id) and not @is_leaving(contact)
+    @standing(contact.address) == :alive(contact.id) and not Leaving.has(contact)
   })
 }
 
@@ -85,7 +53,7 @@ fn Directory.has_others_in(self, region: Region) -> Bool {
   claim result or every other in @heard_of {
     not region.covers(other.id)
       or region.living.has(other)
-      or @leavers.has(other)
+      or Leaving.has(other) returned true
       or @standings.get(other.address) is some(standing) and standing != :alive(other.id)
   }
 
@@ -96,7 +64,7 @@ fn Directory.has_others_in(self, region: Region) -> Bool {
 
 fn Directory.may_be_living(self, contact: Contact) -> Bool {
   standing = @standing(contact.address)
-  (standing is :untried or standing == :alive(contact.id)) and not @is_leaving(contact)
+  (standing is :untried or standing == :alive(contact.id)) and not Leaving.has(contact)
 }
 
 fn Directory.note_mentions(edit self, contacts: [Contact]) {
@@ -113,23 +81,10 @@ fn Directory.note_answer(edit self, speaker: Contact) {
       == if address == speaker.address { :alive(speaker.id) } else { (old self).standing(address) }
   }
 
-  // An address is our own from our peer's first answer there, whoever answers afterward.
-  claim if speaker.id == @leavers.own_id {
-    every id: Id { @is_leaving(Contact { id, address: speaker.address }) }
-  }
+  // The known leavers are told of every answer, and of nothing else.
+  claim Leaving.recognize(speaker) called and Leaving.recognize.calls.size == 1
 
-  // No leaver is forgotten, and only an answer from one of them adds to them.
-  claim @leavers.own_id == old @leavers.own_id
-  claim every contact: Contact {
-    @leavers.named.has(contact)
-      == ((old @leavers.named).has(contact)
-        or contact == speaker
-          and (speaker.id == @leavers.own_id or any leaver in old @leavers.named {
-            leaver.id == speaker.id or leaver.address == speaker.address
-          }))
-  }
-
-  @leavers.recognize(speaker)
+  Leaving.recognize(speaker)
   @heard_of.add(speaker)
   @standings[speaker.address] = :alive(speaker.id)
 }

@@ -4,6 +4,7 @@ import ./conduct { Conduct, ConductBook }
 import ./contact { Address }
 import ./directory { Directory, Known }
 import ./id { Id }
+import ./leavers { KnownLeavers, Leaving }
 import ./meter { Meter }
 import ./network { Network, Parcel }
 import ./placement { Aim, Placement }
@@ -30,16 +31,17 @@ pub fn hand_over(parcels: [Parcel], seeds: [Address], policy: Policy) -> Outcome
   claim before search.look_up(_, _, given) { identical(given, policy) }
 
   Progress.begin(:greeting)
-  with Known = Directory.new(policy.leavers),
+  with Leaving = KnownLeavers.new(policy.named_leavers),
+      Known = Directory.new(policy.named_leavers),
       Regions = RegionCache.new(),
       Conduct = ConductBook.new() {
-    starts = seeds + policy.leavers.named.map(leaver => leaver.address)
+    starts = seeds + policy.named_leavers.machines.map(leaver => leaver.address)
     if not parcels.is_empty() { call_roll(Set.of(starts), policy) }
     Outcome {
       placements: place_in_rounds(parcels, policy),
       living_peers: Set.of(Known.living().map(peer => peer.id)).size,
       silent_addresses: Known.silent_count(),
-      has_met_own_id: Known.has_met_own_id(),
+      has_met_own_id: Leaving.has_met_own_id(),
       bytes_charged: Meter.bytes_charged(),
     }
   }
@@ -64,7 +66,7 @@ fn place_in_rounds(parcels: [Parcel], policy: Policy) -> Map<Id, Placement> {
   // The living leave out the leavers, who had been asked who they are after the last upload.
   claim after place_all(_, _) returned _ { call_leavers called }
   claim before call_leavers(addresses, _) {
-    last Known.leaver_addresses() returned named and identical(named, addresses)
+    last Leaving.addresses() returned named and identical(named, addresses)
   }
 
   claim after call_leavers(_, _) returned _ { Known.living called }
@@ -93,7 +95,7 @@ fn place_in_rounds(parcels: [Parcel], policy: Policy) -> Map<Id, Placement> {
     // takes a while too, so the quick roll call comes last.
     Progress.begin(:checking)
     confirmed = confirm_again(replicas_in(placements), policy)
-    call_leavers(Known.leaver_addresses(), policy)
+    call_leavers(Leaving.addresses(), policy)
     call_roll(holder_addresses(placements), policy)
     living = Known.living()
     for _, edit placement in placements {
@@ -106,15 +108,15 @@ fn place_in_rounds(parcels: [Parcel], policy: Policy) -> Map<Id, Placement> {
 
 // Files with the same bytes are one file to the network.
 fn new_placements(parcels: [Parcel], policy: Policy) -> List<Placement> {
-  claim every placement in result { placement.tally.leavers.value == policy.leavers }
+  claim every placement in result { placement.tally.named_leavers.value == policy.named_leavers }
 
-  leavers = Frozen.of(policy.leavers)
+  named_leavers = Frozen.of(policy.named_leavers)
   var by_key = Map<Id, Placement>()
   for parcel in parcels {
     if edit by_key.get(parcel.content.key) is some(placement) {
       placement.add_spare(parcel)
     } else {
-      by_key[parcel.content.key] = Placement.new(parcel, leavers, policy.copies)
+      by_key[parcel.content.key] = Placement.new(parcel, named_leavers, policy.copies)
     }
   }
 
@@ -241,6 +243,6 @@ fn call_roll(addresses: Set<Address>, policy: Policy) {
   _ = tasks.map(
     addresses.keys(),
     max_tasks: policy.jobs,
-    address => questions.ask_nearest(address, policy.leavers.own_id, 1),
+    address => questions.ask_nearest(address, policy.named_leavers.own_id, 1),
   )
 }

@@ -3,7 +3,7 @@ import sha256
 import sim
 import ./contact { Contact }
 import ./fake_network { FakeNetwork, FakePeer, Metered, Slow, Storing, plain_distance, seconds_for }
-import ./leavers { Leavers }
+import ./leavers { NamedLeavers }
 import ./limits { ByteCount, Limits }
 import ./meter { Ledger, Meter }
 import ./network { Network }
@@ -165,7 +165,9 @@ test "the roll call reaches every address, as many at a time as there are jobs" 
   for number in numbers { Network.add(number, []) }
   jobs = each(1, 8)
 
-  with Network = Slow {}, Known = Directory.new(only_leaver(255)) {
+  with Network = Slow {},
+      Leaving = KnownLeavers.new(only_leaver(255)),
+      Known = Directory.new(only_leaver(255)) {
     addresses = Set.of(numbers.map(number => address_of(number)))
     expect seconds_for(() => call_roll(addresses, Policy { ..usual_policy, jobs })) == 120 / jobs
     expect Known.living().size == 120
@@ -433,7 +435,7 @@ test "each file ends up on just the nearest peers that are alive and have room" 
   }
 
   keys = List.filled_by(24, _ => random_id(edit rng))
-  policy = Policy { ..usual_policy, leavers: Leavers { own_id: leaver }, copies }
+  policy = Policy { ..usual_policy, named_leavers: NamedLeavers { own_id: leaver }, copies }
   parcels = keys.map(key => parcel_for(key))
   outcome = if has_limit {
     hand_over_within(1 << 40, parcels, policy)
@@ -488,7 +490,7 @@ test "whatever peers say and do, the run ends, and each copy that's counted is r
   parcels = [0, 3, 5].map(key => parcel_for(id_of(key)))
   seeds = [address_of(0), address_of(1), address_of(2)]
   limits = Limits { max_upload: max_upload.map(bytes => ByteCount { bytes }) }
-  policy = Policy { ..usual_policy, leavers: only_leaver(leaver), copies, limits }
+  policy = Policy { ..usual_policy, named_leavers: only_leaver(leaver), copies, limits }
   outcome = with Meter = Ledger.new(limits), Network = Metered {} {
     hand_over(parcels, seeds, policy)
   }
@@ -521,7 +523,7 @@ test "however peers restart, no address at which the leaver answered is given or
   }
 
   // Every peer is a seed, so each answers under both of its identifiers.
-  policy = Policy { ..usual_policy, leavers: only_leaver(leaver), copies }
+  policy = Policy { ..usual_policy, named_leavers: only_leaver(leaver), copies }
   outcome = hand_over([parcel_for(id_of(0))], Network.peers.keys(), policy)
 
   holders = outcome.placements[id_of(0)].tally.holders
@@ -574,14 +576,14 @@ test "whenever a named machine restarts, the files end up on the nearest of the 
   }
 
   named = Contact { id: id_of(255), address: alias_of(255) }
-  leavers = match naming {
-    :as_self => Leavers { own_id: named.id, named: [named] }
-    :as_also_leaving => Leavers { own_id: id_of(254), named: [named] }
+  named_leavers = match naming {
+    :as_self => NamedLeavers { own_id: named.id, machines: [named] }
+    :as_also_leaving => NamedLeavers { own_id: id_of(254), machines: [named] }
     :by_its_answer_as_id => only_leaver(255)
   }
 
   limits = Limits { max_upload: if has_limit { ByteCount { bytes: 9000 } } else { none } }
-  policy = Policy { ..usual_policy, leavers, copies, jobs, limits }
+  policy = Policy { ..usual_policy, named_leavers, copies, jobs, limits }
   parcels = [0, 64].map(key => parcel_for(id_of(key)))
   (outcome, _) = tasks.all(
     () => {
@@ -599,10 +601,12 @@ test "whenever a named machine restarts, the files end up on the nearest of the 
 
 test "a named machine that has stopped by the end changes nothing" {
   Network.add_group([1, 2, 3, 255])
-  leavers = Leavers { own_id: id_of(255), named: [samples.peer(255)] }
+  named_leavers = NamedLeavers { own_id: id_of(255), machines: [samples.peer(255)] }
   (outcome, _) = tasks.all(
     () => {
-      with Network = Slow {} { hand_over_keys([0], Policy { ..usual_policy, leavers }) }
+      with Network = Slow {} {
+        hand_over_keys([0], Policy { ..usual_policy, named_leavers })
+      }
     },
     () => {
       while Network.store.calls.is_empty() { _ = tasks.sleep(100ms) }

@@ -2,7 +2,7 @@
 // never waits.
 import ./contact { Address, Contact, is_ranked, rank }
 import ./id { Id, xor_number }
-import ./leavers { Leavers }
+import ./leavers { NamedLeavers }
 import ./policy { Count }
 
 // A peer's answer: who it is, and the peers that it knows nearest to the key.
@@ -12,7 +12,7 @@ pub type Step = ask(Address) | wait | stop
 
 pub type Lookup {
   pub readonly key: Id,
-  pub readonly leavers: Leavers,
+  pub readonly named_leavers: NamedLeavers,
   pub readonly width: Size,
   pub readonly max_questions: Count,
 
@@ -34,16 +34,18 @@ pub type Lookup {
 
 pub fn Lookup.new(
   key: Id,
-  leavers: Leavers,
+  named_leavers: NamedLeavers,
   width: Size,
   max_questions: Count,
   known: [Contact],
 ) -> Lookup {
   claim result.answered.is_empty() and result.asked.is_empty()
-  claim result.key == key and result.leavers == leavers and result.max_questions == max_questions
+  claim result.key == key
+    and result.named_leavers == named_leavers
+    and result.max_questions == max_questions
   claim keeps_nearest(result.window, known, key, width)
 
-  Lookup { key, leavers, width, max_questions, window: nearest(known, key, width) }
+  Lookup { key, named_leavers, width, max_questions, window: nearest(known, key, width) }
 }
 
 // A contact is only left out if there's no room, and nobody who was kept is farther.
@@ -121,14 +123,14 @@ pub fn Lookup.is_complete(self) -> Bool { @awaited.is_empty() and @nearest_unask
 
 // The other peers in the window that answered for themselves, nearest first.
 pub fn Lookup.living(self) -> List<Contact> {
-  claim every contact in result { @answered.has(contact) and not @leavers.has(contact) }
+  claim every contact in result { @answered.has(contact) and not @named_leavers.has(contact) }
   claim every contact in @window {
-    if @answered.has(contact) and not @leavers.has(contact) { result.has(contact) }
+    if @answered.has(contact) and not @named_leavers.has(contact) { result.has(contact) }
   }
 
   claim is_ranked(result, @key)
 
-  @window.filter(contact => @answered.has(contact) and not @leavers.has(contact))
+  @window.filter(contact => @answered.has(contact) and not @named_leavers.has(contact))
 }
 
 // The farthest in the window, or none if there was room for everyone that we heard of.

@@ -17,7 +17,7 @@ import ./handover
 import ./http_network { HttpNetwork }
 import ./id { Id }
 import ./inventory
-import ./leavers { Leavers }
+import ./leavers { NamedLeavers }
 import ./limits { ByteCount, Limits, Rate }
 import ./meter { Ledger, Meter }
 import ./naming { Machine, Refusal }
@@ -81,18 +81,18 @@ claim before io.save(_, _, _) {
 
 // Nothing is uploaded, and there's no verdict, until each machine that's named has said who it is.
 claim never uses Network.store except [handover.hand_over]
-claim before handover.hand_over(_, _, policy) { has_met_leavers(policy.leavers) }
-claim before report.is_safe_to_leave(_, _, policy) { has_met_leavers(policy.leavers) }
+claim before handover.hand_over(_, _, policy) { has_met_leavers(policy.named_leavers) }
+claim before report.is_safe_to_leave(_, _, policy) { has_met_leavers(policy.named_leavers) }
 
-spec fn has_met_leavers(leavers: Leavers) -> Bool {
-  naming.have_answered(leavers.named) and any cli.read<Options>(_, _, _, _, _) returned options {
+spec fn has_met_leavers(named: NamedLeavers) -> Bool {
+  naming.have_answered(named.machines) and any cli.read<Options>(_, _, _, _, _) returned options {
     every url in options.own {
-      any leaver in leavers.named {
-        Address.parse(url.text()) == leaver.address and leaver.id == leavers.own_id
+      any leaver in named.machines {
+        Address.parse(url.text()) == leaver.address and leaver.id == named.own_id
       }
     }
       and every url in options.also_leaving {
-        any leaver in leavers.named { Address.parse(url.text()) == leaver.address }
+        any leaver in named.machines { Address.parse(url.text()) == leaver.address }
       }
   }
 }
@@ -104,7 +104,7 @@ claim before search.look_up(_, _, policy) { is_as_asked(policy) }
 
 spec fn is_as_asked(policy: Policy) -> Bool {
   any cli.read<Options>(_, _, _, _, _) returned options {
-    (options.id is none or options.id == policy.leavers.own_id)
+    (options.id is none or options.id == policy.named_leavers.own_id)
       and policy.copies == options.copies
       and policy.parallel == options.parallel
       and policy.jobs == options.jobs
@@ -215,9 +215,12 @@ fn run(options: Options) -> Bool {
 
 fn settle_policy(options: Options, own: [Machine], others: [Machine]) -> Policy {
   Progress.begin(:greeting)
-  leavers = naming.identify(options.id, own, others) catch refusal { fail Failure.refused(refusal) }
+  named_leavers = naming.identify(options.id, own, others) catch refusal {
+    fail Failure.refused(refusal)
+  }
+
   Policy {
-    leavers,
+    named_leavers,
     copies: options.copies,
     parallel: options.parallel,
     jobs: options.jobs,

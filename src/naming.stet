@@ -1,7 +1,7 @@
 // Asks the machines that the user has named as leaving who they are.
 import ./contact { Address, Contact }
 import ./id { Id }
-import ./leavers { Leavers }
+import ./leavers { NamedLeavers }
 import ./questions
 
 // `words` are the option and the URL, as the user typed them.
@@ -18,25 +18,25 @@ pub fn Refusal.explain(self) -> Text {
 }
 
 // `own` has the addresses of the user's own peer, and `others` those of any other leavers.
-pub fn identify(given_id: Id?, own: [Machine], others: [Machine]) -> Leavers {
+pub fn identify(given_id: Id?, own: [Machine], others: [Machine]) -> NamedLeavers {
   require given_id is not none or not own.is_empty()
 
   // It only goes on if our peer has answered at each address, as the identifier that we'll use.
   claim if succeeds { given_id is none or given_id == result.own_id }
   claim if succeeds {
     every machine in own {
-      result.named.has(Contact { id: result.own_id, address: machine.address })
+      result.machines.has(Contact { id: result.own_id, address: machine.address })
     }
   }
 
   // Every other machine has answered too, and none is left out.
   claim if succeeds {
     every machine in others {
-      any leaver in result.named { leaver.address == machine.address }
+      any leaver in result.machines { leaver.address == machine.address }
     }
   }
 
-  claim if succeeds { have_answered(result.named) }
+  claim if succeeds { have_answered(result.machines) }
 
   var own_id = given_id, named = List<Contact>()
   for machine in own {
@@ -49,7 +49,10 @@ pub fn identify(given_id: Id?, own: [Machine], others: [Machine]) -> Leavers {
   }
 
   for machine in others { _ = meet(machine, edit named) }
-  Leavers { own_id: own_id else panic("it was given, or a machine has answered"), named }
+  NamedLeavers {
+    own_id: own_id else panic("it was given, or a machine has answered"),
+    machines: named,
+  }
 }
 
 pub spec fn have_answered(named: [Contact]) -> Bool {

@@ -1,8 +1,8 @@
 // Gives one peer its turn at one file, at one address.
 import ./conduct { Conduct, Objection }
 import ./contact { Contact }
-import ./directory { Known }
 import ./history { History, Response, Stage }
+import ./leavers { Leaving }
 import ./meter
 import ./network { Network, Parcel, Upload }
 import ./questions
@@ -30,7 +30,7 @@ pub fn offer(peer: Contact, parcel: Parcel, earlier: History = History {}) -> Tu
   // A file only goes to this peer, once it has answered as itself and isn't known to be leaving.
   claim before Network.store(address, _) {
     address == peer.address
-      and last Known.is_leaving(peer) returned false
+      and last Leaving.has(peer) returned false
       and last questions.ask_holds(peer.address, _) returned some(receipt)
       and receipt.id == peer.id
   }
@@ -48,7 +48,7 @@ pub fn offer(peer: Contact, parcel: Parcel, earlier: History = History {}) -> Tu
     }
 
     objection = Conduct.objection(peer.id, content.size)
-    ending = reason_not_to_send(reply, stage, Known.is_leaving(peer), objection)
+    ending = reason_not_to_send(reply, stage, Leaving.has(peer), objection)
       else reason_not_to_ask_again(send(peer, parcel, edit history))
     response = ending else continue
 

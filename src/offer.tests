@@ -1,13 +1,15 @@
 import tasks
 import ./conduct { ConductBook }
 import ./contact { Address }
-import ./directory { Directory }
+import ./directory { Directory, Known }
 import ./fake_network { FakeNetwork, FakePeer, Metered, Storing }
+import ./leavers { KnownLeavers }
 import ./limits { Limits }
 import ./meter { Ledger, Meter }
 import ./samples { address_of, id_of, only_leaver, parcel_for, peer }
 
 with Network = one_peer(),
+  Leaving = KnownLeavers.new(only_leaver(255)),
   Known = Directory.new(only_leaver(255)),
   Conduct = ConductBook.new(),
   Meter = Ledger.new(Limits {})

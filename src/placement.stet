@@ -3,7 +3,7 @@ import tasks
 import ./contact { Contact }
 import ./history { History }
 import ./id { Id }
-import ./leavers { Leavers }
+import ./leavers { NamedLeavers }
 import ./limits { Limit }
 import ./lookup { Lookup }
 import ./network { Network, Parcel }
@@ -34,10 +34,14 @@ pub type Placement {
   pub readonly held_back_by: Limit? = none,
 }
 
-pub fn Placement.new(parcel: Parcel, leavers: Frozen<Leavers>, copies: Count) -> Placement {
-  claim result.tally.leavers == leavers
+pub fn Placement.new(
+  parcel: Parcel,
+  named_leavers: Frozen<NamedLeavers>,
+  copies: Count,
+) -> Placement {
+  claim result.tally.named_leavers == named_leavers
 
-  Placement { parcel, tally: Tally.new(parcel.content, leavers, copies) }
+  Placement { parcel, tally: Tally.new(parcel.content, named_leavers, copies) }
 }
 
 pub fn Placement.add_spare(edit self, spare: Parcel) { @spares.push(spare) }
@@ -164,11 +168,12 @@ fn Placement.offer_in_turn(edit self, ranked: [Contact], aim: Aim) {
     }
   }
 
-  // No leaver is offered the file, by its identifier or by the address that it was named at.
+  // No named leaver is offered the file, by its identifier or by the address that it was named at.
   claim before offer.offer(peer, _, _) {
-    peer.id != (old @tally).leavers.own_id and every leaver in (old @tally).leavers.named {
-      peer.id != leaver.id and peer.address != leaver.address
-    }
+    peer.id != (old @tally).named_leavers.own_id
+      and every leaver in (old @tally).named_leavers.machines {
+        peer.id != leaver.id and peer.address != leaver.address
+      }
   }
 
   claim before Placement.record(_, peer, turn) { offer.offer(peer, _, _) returned turn }
@@ -193,7 +198,7 @@ fn Placement.next_peers(self, ranked: [Contact], wanted: Count) -> List<Contact>
   claim every peer in result {
     ranked.has(peer)
       and not @history_with(peer.id).dead_ends.has(peer.address)
-      and not @tally.leavers.has(peer)
+      and not @tally.named_leavers.has(peer)
   }
 
   // A peer only gets another turn, at another address, if it was absent from the last.

@@ -3,6 +3,7 @@ import ./conduct { Conduct, ConductBook }
 import ./directory { Directory, Known }
 import ./fake_network { FakeNetwork, FakePeer, Slow, seconds_for }
 import ./history { Response }
+import ./leavers { KnownLeavers, Leaving }
 import ./limits { Limits }
 import ./meter { Ledger, Meter }
 import ./network { Network }
@@ -12,6 +13,7 @@ import ./samples {
 }
 
 with Network = FakeNetwork {},
+  Leaving = KnownLeavers.new(only_leaver(255)),
   Known = Directory.new(only_leaver(255)),
   Regions = RegionCache.new(),
   Conduct = ConductBook.new(),
@@ -24,7 +26,7 @@ fn start_network(count: Size) {
 }
 
 fn place(parcel: Parcel, policy: Policy) -> Placement {
-  var placement = Placement.new(parcel, Frozen.of(policy.leavers), policy.copies)
+  var placement = Placement.new(parcel, Frozen.of(policy.named_leavers), policy.copies)
   placement.send_copies(policy)
   placement
 }
@@ -173,7 +175,7 @@ test "a file isn't placed by an earlier lookup once a nearer peer has turned up"
 fn start_lone_peer() -> Placement {
   start_network(1)
   Network.add_alias(1)
-  Placement.new(parcel_for(id_of(0)), Frozen.of(usual_policy.leavers), 1)
+  Placement.new(parcel_for(id_of(0)), Frozen.of(usual_policy.named_leavers), 1)
 }
 
 // As if the holders had been silent at the last checks.

@@ -1,11 +1,11 @@
 // The user's choices for a run.
-import ./leavers { Leavers }
+import ./leavers { NamedLeavers }
 import ./limits { Limits }
 
 pub type Count = Int where it >= 1
 
 pub data Policy {
-  leavers: Leavers,
+  named_leavers: NamedLeavers,
   copies: Count,
   parallel: Count,   // The questions that one lookup has open at a time. This is Kademlia's alpha.
   jobs: Count,       // The files that are worked on at a time.

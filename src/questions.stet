@@ -3,6 +3,7 @@ import tasks
 import ./contact { Address, Contact }
 import ./directory { Known, Standing }
 import ./id { Id }
+import ./leavers { Leaving }
 import ./lookup { Referral }
 import ./network { Network }
 import ./tally { Receipt }
@@ -75,10 +76,10 @@ pub fn ask_identity(address: Address, attempts: Attempts = attempts_if_new) -> I
 // stopped, so silence isn't noted.
 pub fn ask_leaver(address: Address) {
   claim last ask_identity(address, _) returned answer
-    and if answer is some(id) { Known.note_leaver(Contact { id, address }) called }
+    and if answer is some(id) { Leaving.recognize(Contact { id, address }) called }
 
   id = ask_identity(address, attempts_if_met) else return
-  Known.note_leaver(Contact { id, address })
+  Leaving.recognize(Contact { id, address })
 }
 
 pub fn ask_nearest(address: Address, key: Id, count: Size) -> Referral? {

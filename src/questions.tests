@@ -1,10 +1,12 @@
 import sim
 import ./directory { Directory }
 import ./fake_network { FakeNetwork, seconds_for }
-import ./leavers { Leavers }
+import ./leavers { KnownLeavers, NamedLeavers }
 import ./samples { address_of, id_of, only_leaver, peer }
 
-with Network = FakeNetwork {}, Known = Directory.new(only_leaver(255))
+with Network = FakeNetwork {},
+  Leaving = KnownLeavers.new(only_leaver(255)),
+  Known = Directory.new(only_leaver(255))
 
 test "whoever answers is alive, and those that it mentions are only known" {
   Network.add(1, [2, 3])
@@ -52,7 +54,7 @@ test "a machine that's asked who it is gets two tries" {
 test "a named leaver has answered before, so it may miss four questions" {
   Network.add(1, [])
   Network.peers[address_of(1)].misses = 4
-  with Known = Directory.new(Leavers { own_id: id_of(1), named: [peer(1)] }) {
+  with Known = Directory.new(NamedLeavers { own_id: id_of(1), machines: [peer(1)] }) {
     expect ask_nearest(address_of(1), id_of(0), 20) is not none
   }
 }
@@ -62,8 +64,17 @@ test "a leaver that was given up on is asked again at the end, with five tries" 
   Known.note_silence(address_of(1))
   misses = each(4, 5)
   Network.peers[address_of(1)].misses = misses
-  ask_leaver(address_of(1))
-  expect Known.is_leaving(Contact { id: id_of(1), address: address_of(2) }) == (misses == 4)
+
+  // It was named while it was peer 9.
+  named = NamedLeavers {
+    own_id: id_of(255),
+    machines: [Contact { id: id_of(9), address: address_of(1) }],
+  }
+
+  with Leaving = KnownLeavers.new(named) {
+    ask_leaver(address_of(1))
+    expect Leaving.has(Contact { id: id_of(1), address: address_of(2) }) == (misses == 4)
+  }
 }
 
 test "a mention doesn't bring a silent peer back" {

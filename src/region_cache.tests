@@ -1,8 +1,11 @@
 import ./directory { Directory }
+import ./leavers { KnownLeavers, Leaving }
 import ./lookup { Lookup, Referral }
 import ./samples { address_of, id_of, numbers_of, only_leaver, peer }
 
-with Known = Directory.new(only_leaver(255)), Regions = RegionCache.new()
+with Leaving = KnownLeavers.new(only_leaver(255)),
+  Known = Directory.new(only_leaver(255)),
+  Regions = RegionCache.new()
 
 // What a lookup for key 0 settles if it asks these peers, who all answer.
 fn region_of(numbers: [Int], width: Size) -> Region {

@@ -14,7 +14,7 @@ pub fn is_safe_to_leave(inventory: Inventory, outcome: Outcome, policy: Policy) 
     holding is :file(parcel)
       and outcome.placements.get(parcel.content.key) is some(placement)
       and placement.tally.content == parcel.content
-      and placement.tally.leavers.value == policy.leavers
+      and placement.tally.named_leavers.value == policy.named_leavers
       and placement.tally.holders.size >= policy.copies
   }
 
@@ -26,7 +26,7 @@ fn is_safe(holding: Holding, outcome: Outcome, policy: Policy) -> Bool {
   placement = outcome.placements.get(parcel.content.key) else return false
   tally = placement.tally
   tally.content == parcel.content
-    and tally.leavers.value == policy.leavers
+    and tally.named_leavers.value == policy.named_leavers
     and tally.holders.size >= policy.copies
 }
 
@@ -56,7 +56,10 @@ pub fn shown_name(name: Str) -> Text {
 // The holders that a file's line names, in its order.
 pub fn named_holders(tally: Tally, policy: Policy) -> List<Contact> {
   // Nobody is sent to ask a peer that didn't confirm the file, or a machine that has left.
-  claim every named in result { tally.holders.has(named) and not tally.leavers.has(named) }
+  claim every named in result {
+    tally.holders.has(named) and not tally.named_leavers.has(named)
+  }
+
   claim result.size >= min(tally.holders.size, tally.required)
 
   if policy.limits.has_any() { tally.nearest_holders() } else { tally.holders }

@@ -4,7 +4,7 @@ import io
 import system
 import ./contact { Address, Contact }
 import ./id { Id }
-import ./leavers { Leavers }
+import ./leavers { NamedLeavers }
 import ./network { Parcel }
 import ./policy { Policy }
 import ./stamp { Stamp }
@@ -26,11 +26,11 @@ pub fn peer(number: Int) -> Contact { Contact { id: id_of(number), address: addr
 
 pub fn numbers_of(contacts: [Contact]) -> List<Int> { contacts.map(found => number_of(found.id)) }
 
-pub fn only_leaver(number: Int) -> Leavers { Leavers { own_id: id_of(number) } }
+pub fn only_leaver(number: Int) -> NamedLeavers { NamedLeavers { own_id: id_of(number) } }
 
 // Peer 255 is the one that's leaving.
 pub const usual_policy = Policy {
-  leavers: only_leaver(255),
+  named_leavers: only_leaver(255),
   copies: 3,
   parallel: 3,
   jobs: 8,

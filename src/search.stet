@@ -44,12 +44,12 @@ pub fn look_outward(key: Id, policy: Policy, is_enough: fn([Contact]) -> Bool) -
 // Looks for the `width` peers nearest to `key`. It starts from everyone that the run has heard of,
 // so a file near an earlier one is already close to its peers.
 pub fn look_up(key: Id, width: Size, policy: Policy) -> Lookup {
-  claim before Lookup.new(sought, leavers, _, max_questions, _) {
-    sought == key and leavers == policy.leavers and max_questions == policy.max_peers
+  claim before Lookup.new(sought, named_leavers, _, max_questions, _) {
+    sought == key and named_leavers == policy.named_leavers and max_questions == policy.max_peers
   }
 
   heard = tasks.Notify.new()
-  with Current = Lookup.new(key, policy.leavers, width, policy.max_peers, Known.contacts()) {
+  with Current = Lookup.new(key, policy.named_leavers, width, policy.max_peers, Known.contacts()) {
     // Each asker goes on as soon as its own question ends, so a silent peer holds up only one.
     tasks.each_index(min(policy.parallel, width), _ => keep_asking(key, width, heard))
     Current.snapshot()

@@ -1,10 +1,13 @@
 import sim
 import ./directory { Directory }
 import ./fake_network { FakeNetwork, Slow, seconds_for }
+import ./leavers { KnownLeavers, Leaving }
 import ./network { Network }
 import ./samples { id_of, numbers_of, only_leaver, peer, usual_policy }
 
-with Network = FakeNetwork {}, Known = Directory.new(only_leaver(255))
+with Network = FakeNetwork {},
+  Leaving = KnownLeavers.new(only_leaver(255)),
+  Known = Directory.new(only_leaver(255))
 
 test "in any order of tasks, a lookup follows referrals to the nearest living peers" {
   Network.add(128, [64, 129])

@@ -1,8 +1,8 @@
 // Asks the living peers nearest to a file whether they have it.
 import tasks
 import ./contact { Contact }
-import ./directory { Known }
 import ./id { Id }
+import ./leavers { Leaving }
 import ./policy { Policy }
 import ./questions
 import ./region_cache { Regions }
@@ -73,7 +73,7 @@ fn ask(peer: Contact, key: Id) -> Answer? {
   claim if result is some(answer) { was_given(answer) }
 
   receipt = try questions.ask_holds(peer.address, key)
-  if receipt.id == peer.id and not Known.is_leaving(peer) { Answer { peer, receipt } } else { none }
+  if receipt.id == peer.id and not Leaving.has(peer) { Answer { peer, receipt } } else { none }
 }
 
 fn Survey.next_peers(self, ranked: [Contact]) -> List<Contact> {

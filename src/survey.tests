@@ -1,10 +1,14 @@
-import ./directory { Directory }
+import ./directory { Directory, Known }
 import ./fake_network { FakeNetwork }
+import ./leavers { KnownLeavers }
 import ./network { Network }
 import ./region_cache { RegionCache }
 import ./samples { address_of, id_of, numbers_of, only_leaver, peer, usual_policy }
 
-with Network = FakeNetwork {}, Known = Directory.new(only_leaver(255)), Regions = RegionCache.new()
+with Network = FakeNetwork {},
+  Leaving = KnownLeavers.new(only_leaver(255)),
+  Known = Directory.new(only_leaver(255)),
+  Regions = RegionCache.new()
 
 fn one_to(last: Size) -> List<Int> { List.filled_by(last, i => i + 1) }
 

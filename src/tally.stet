@@ -1,7 +1,7 @@
 // Counts the peers that have confirmed holding a file, and decides whether the file is safe.
 import ./contact { Contact, is_ranked, rank }
 import ./id { Id }
-import ./leavers { Leavers }
+import ./leavers { NamedLeavers }
 import ./policy { Count }
 
 // A file as the network knows it. The key is the SHA-256 of its bytes.
@@ -15,15 +15,16 @@ pub data Replica { holder: Contact, content: Content }
 
 pub type Tally {
   pub readonly content: Content,
-  pub readonly leavers: Frozen<Leavers>,  // All the files share this.
+  pub readonly named_leavers: Frozen<NamedLeavers>,  // All the files share this.
   pub readonly required: Count,
   pub readonly holders: List<Contact> = [],
 }
-  // A machine that's leaving never counts, by its identifier or by the address that it was named
-  // at.
-  claim every holder in @holders { holder.id != @leavers.own_id }
+  // A named leaver never counts, by its identifier or by the address that it was named at.
+  claim every holder in @holders { holder.id != @named_leavers.own_id }
   claim every holder in @holders {
-    every leaver in @leavers.named { holder.id != leaver.id and holder.address != leaver.address }
+    every leaver in @named_leavers.machines {
+      holder.id != leaver.id and holder.address != leaver.address
+    }
   }
   // No peer counts twice, whether it has two addresses or has changed its identifier.
   claim every i in 0..@holders.size {
@@ -32,11 +33,13 @@ pub type Tally {
     }
   }
 
-pub fn Tally.new(content: Content, leavers: Frozen<Leavers>, required: Count) -> Tally {
+pub fn Tally.new(content: Content, named_leavers: Frozen<NamedLeavers>, required: Count) -> Tally {
   claim result.holders.is_empty()
-  claim result.content == content and result.leavers == leavers and result.required == required
+  claim result.content == content
+    and result.named_leavers == named_leavers
+    and result.required == required
 
-  Tally { content, leavers, required }
+  Tally { content, named_leavers, required }
 }
 
 // Whether a receipt shows that this very peer has the whole of this very file.
@@ -46,7 +49,7 @@ pub fn Receipt.confirms(self, peer: Contact, content: Content) -> Bool {
 
 // Whether a confirmation from this peer would add a copy.
 pub fn Tally.has_place_for(self, peer: Contact) -> Bool {
-  not @leavers.has(peer)
+  not @named_leavers.has(peer)
     and @holders.all(holder => holder.id != peer.id and holder.address != peer.address)
 }
 
@@ -56,7 +59,7 @@ pub fn Tally.count(edit self, peer: Contact, receipt: Receipt) {
     == if receipt.id == peer.id
         and receipt.key == @content.key
         and receipt.size == @content.size
-        and not @leavers.has(peer)
+        and not @named_leavers.has(peer)
         and every holder in old @holders {
           holder.id != peer.id and holder.address != peer.address
         } {
@@ -99,7 +102,7 @@ pub fn Tally.is_safe(self) -> Bool {
 
   // However it's set up, a safe file outlives the machines that are leaving.
   claim if result {
-    any holder in @holders { not @leavers.has(holder) }
+    any holder in @holders { not @named_leavers.has(holder) }
   }
 
   @holders.size >= @required
