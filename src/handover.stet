@@ -12,6 +12,7 @@ import ./policy { Policy }
 import ./progress { Progress }
 import ./questions
 import ./region_cache { RegionCache, Regions }
+import ./roll_call { call_roll, identify_leavers }
 import ./search
 import ./tally { Replica }
 
@@ -64,12 +65,12 @@ fn place_in_rounds(parcels: [Parcel], policy: Policy) -> Map<Id, Placement> {
   }
 
   // The living leave out the leavers, who had been asked who they are after the last upload.
-  claim after place_all(_, _) returned _ { call_leavers called }
-  claim before call_leavers(addresses, _) {
+  claim after place_all(_, _) returned _ { identify_leavers called }
+  claim before identify_leavers(addresses, _) {
     last Leaving.addresses() returned named and identical(named, addresses)
   }
 
-  claim after call_leavers(_, _) returned _ { Known.living called }
+  claim after identify_leavers(_, _) returned _ { Known.living called }
 
   // Each holder had also confirmed the file once more, after the last upload to anyone.
   claim never uses Network.store except [place_all]
@@ -95,7 +96,7 @@ fn place_in_rounds(parcels: [Parcel], policy: Policy) -> Map<Id, Placement> {
     // takes a while too, so the quick roll call comes last.
     Progress.begin(:checking)
     confirmed = confirm_again(replicas_in(placements), policy)
-    call_leavers(Leaving.addresses(), policy)
+    identify_leavers(Leaving.addresses(), policy)
     call_roll(holder_addresses(placements), policy)
     living = Known.living()
     for _, edit placement in placements {
@@ -227,22 +228,4 @@ fn holder_addresses(placements: Map<Id, Placement>) -> Set<Address> {
   }
 
   addresses
-}
-
-// A leaver may have restarted under a new identifier, and become a holder at another address.
-fn call_leavers(addresses: Set<Address>, policy: Policy) {
-  claim every address in addresses { questions.ask_leaver(address) returned _ }
-
-  _ = tasks.map(addresses.keys(), max_tasks: policy.jobs, address => questions.ask_leaver(address))
-}
-
-// Finds out who is at each address now. Any question would do, so this asks the smallest.
-fn call_roll(addresses: Set<Address>, policy: Policy) {
-  claim every address in addresses { questions.ask_nearest(address, _, _) returned _ }
-
-  _ = tasks.map(
-    addresses.keys(),
-    max_tasks: policy.jobs,
-    address => questions.ask_nearest(address, policy.named_leavers.own_id, 1),
-  )
 }

@@ -159,21 +159,6 @@ test "a holder that leaves while other copies are being confirmed again is repla
   expect outcome.holders_of(1) == [2]
 }
 
-test "the roll call reaches every address, as many at a time as there are jobs" {
-  sim.set_max_delay(0ms)
-  numbers = List.filled_by(120, i => i + 1)
-  for number in numbers { Network.add(number, []) }
-  jobs = each(1, 8)
-
-  with Network = Slow {},
-      Leaving = KnownLeavers.new(only_leaver(255)),
-      Known = Directory.new(only_leaver(255)) {
-    addresses = Set.of(numbers.map(number => address_of(number)))
-    expect seconds_for(() => call_roll(addresses, Policy { ..usual_policy, jobs })) == 120 / jobs
-    expect Known.living().size == 120
-  }
-}
-
 test "if holders keep leaving, the run ends, and none of them counts" {
   Network.add_group([1, 2, 3, 4, 5, 6])
   for number in 1..=6 {

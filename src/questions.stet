@@ -3,7 +3,6 @@ import tasks
 import ./contact { Address, Contact }
 import ./directory { Known, Standing }
 import ./id { Id }
-import ./leavers { Leaving }
 import ./lookup { Referral }
 import ./network { Network }
 import ./tally { Receipt }
@@ -13,7 +12,7 @@ const first_pause = 200ms
 // Routing tables are full of dead peers, so a stranger gets little patience. A peer that has
 // answered gets more, or over thousands of files a lossy link would silence every one of them.
 const attempts_if_new = 2
-const attempts_if_met = 5
+pub const attempts_if_met = 5
 
 type Attempts = Int where it >= 1
 
@@ -70,16 +69,6 @@ pub fn ask_identity(address: Address, attempts: Attempts = attempts_if_new) -> I
   )
 
   referral.id
-}
-
-// Finds out who a leaver is now, even if its address has been given up on. It's free to have
-// stopped, so silence isn't noted.
-pub fn ask_leaver(address: Address) {
-  claim last ask_identity(address, _) returned answer
-    and if answer is some(id) { Leaving.recognize(Contact { id, address }) called }
-
-  id = ask_identity(address, attempts_if_met) else return
-  Leaving.recognize(Contact { id, address })
 }
 
 pub fn ask_nearest(address: Address, key: Id, count: Size) -> Referral? {

@@ -1,7 +1,7 @@
 import sim
 import ./directory { Directory }
 import ./fake_network { FakeNetwork, seconds_for }
-import ./leavers { KnownLeavers, NamedLeavers }
+import ./leavers { KnownLeavers, Leaving, NamedLeavers }
 import ./samples { address_of, id_of, only_leaver, peer }
 
 with Network = FakeNetwork {},
@@ -56,24 +56,6 @@ test "a named leaver has answered before, so it may miss four questions" {
   Network.peers[address_of(1)].misses = 4
   with Known = Directory.new(NamedLeavers { own_id: id_of(1), machines: [peer(1)] }) {
     expect ask_nearest(address_of(1), id_of(0), 20) is not none
-  }
-}
-
-test "a leaver that was given up on is asked again at the end, with five tries" {
-  Network.add(1, [])
-  Known.note_silence(address_of(1))
-  misses = each(4, 5)
-  Network.peers[address_of(1)].misses = misses
-
-  // It was named while it was peer 9.
-  named = NamedLeavers {
-    own_id: id_of(255),
-    machines: [Contact { id: id_of(9), address: address_of(1) }],
-  }
-
-  with Leaving = KnownLeavers.new(named) {
-    ask_leaver(address_of(1))
-    expect Leaving.has(Contact { id: id_of(1), address: address_of(2) }) == (misses == 4)
   }
 }
 
