@@ -11,6 +11,7 @@ import ./meter { Meter }
 import ./network { Network, Parcel, Upload }
 import ./stamp
 import ./tally { Content, Receipt }
+import ./throttle
 
 // A peer may have to hash and sync a large file before it answers an upload.
 const upload_patience = 12
@@ -141,14 +142,14 @@ fn HttpNetwork.put(self, address: Address, content: Content, file: io.File) -> U
 // Returns the file's next bytes once they may go out, or none at its end.
 fn next_piece(file: io.File, edit at: Size) -> List<u8>? {
   claim if succeeds and result is some(piece) {
-    last meter.wait_for_rate(_) returned some(allowed) and piece.size <= allowed
+    last throttle.wait_for_rate(_) returned some(allowed) and piece.size <= allowed
   }
 
   var ahead = at
   var piece = try file.next_at(edit ahead)
 
   Countdown.pause()
-  allowed = meter.wait_for_rate(piece.size)
+  allowed = throttle.wait_for_rate(piece.size)
   Countdown.resume()
 
   piece.truncate(allowed else fail web.SendResult.canceled(none))

@@ -5,9 +5,10 @@ import ./inventory
 import ./limits { ByteCount, Limits }
 import ./meter { Ledger, Meter }
 import ./samples { Meddling, address_of, id_of, peer }
+import ./throttle { RateQueue, Throttle }
 
 with Fs, Disk, FileInfo, FileControl = FakeDisk.new()
-with Meter = Ledger.new(Limits {})
+with Meter = Ledger.new(Limits {}), Throttle = RateQueue.new(none)
 with web.Http = web.FakeHttp {}, Network = HttpNetwork { allowed: [], timeout: 5s }
 
 fn mention(number: Int) -> Text {
@@ -275,7 +276,8 @@ fn upload_while(parcel: Parcel, other: concurrent fn()) -> Upload {
 
 test "under --rate, an upload has just as long for the link, and its waits are extra" {
   parcel = saved_parcel("a".repeat(1024))
-  with Meter = Ledger.new(Limits { rate: ByteCount { bytes: 1 } }) {
+  rate = ByteCount { bytes: 1 }
+  with Meter = Ledger.new(Limits { rate }), Throttle = RateQueue.new(rate) {
     // The link takes a tenth of a second for each byte, so its 61 s are gone after 610 of them.
     (upload, seconds) = upload_slowly(parcel, 10, timeout: 5s)
     expect upload == :stalled and 609 <= seconds <= 611

@@ -32,6 +32,7 @@ import ./record
 import ./report
 import ./search
 import ./tally { Tally }
+import ./throttle { RateQueue, Throttle }
 
 // Holders are only counted where that's proved to take the peer's own answer.
 claim never uses Tally.count except [Placement.offer_in_turn, Placement.count_existing_copies]
@@ -46,6 +47,10 @@ claim never uses offer.offer except [Placement.offer_in_turn]
 // Uploads are only made where that's proved to charge them, against the limits that were given.
 claim never uses web.upload except [HttpNetwork.send_file]
 claim before Ledger.new(limits) { are_as_asked(limits) }
+
+claim before RateQueue.new(rate) {
+  any cli.read<Options>(_, _, _, _, _) returned options { rate == options.rate }
+}
 
 spec fn are_as_asked(limits: Limits) -> Bool {
   any cli.read<Options>(_, _, _, _, _) returned options {
@@ -201,7 +206,8 @@ fn run(options: Options) -> Bool {
   // The report tells of silent peers, so the client needn't log each one.
   with Http = client.new_pool(quiet: true),
       Calls = Semaphore.new(max_calls),
-      Meter = Ledger.new(options.limits()) {
+      Meter = Ledger.new(options.limits()),
+      Throttle = RateQueue.new(options.rate) {
     with Network = HttpNetwork { allowed, timeout: options.timeout } {
       with Network = Rationed {} {
         tasks.cancel_when(

@@ -1,10 +1,8 @@
 // Keeps all of a run's uploads within the user's limits. They share one `Meter`.
-import semaphore { Semaphore }
 import tasks
 import ./id { Id }
 import ./limits { Limit, Limits }
 import ./network { Upload }
-import ./pace { Pace }
 import ./tally { Content }
 
 pub shared port Meter = Ledger {
@@ -16,9 +14,6 @@ pub shared port Meter = Ledger {
   leave_line,
   is_turn_of,
   changes,
-  piece_size,
-  admit,
-  queue_for_rate,
 }
 
 pub type Ledger {
@@ -29,11 +24,8 @@ pub type Ledger {
   // The files that are being worked on and haven't started an upload, in order.
   line: Set<Id> = Set(),
   changed: tasks.Notify,
-  pace: Pace?,
-  rate_queue: Semaphore,  // The pieces that wait for the rate go in the order that they came.
 }
   claim if @limits.max_upload is some(most) { @charged <= most.bytes }
-  claim @pace?.bytes_per_second == @limits.rate?.bytes
   claim every method {
     @limits == old @limits and @started == old @started and @charged >= old @charged
   }
@@ -42,13 +34,7 @@ pub type Ledger {
 pub fn Ledger.new(limits: Limits) -> Ledger {
   claim result.limits == limits and result.charged == 0
 
-  Ledger {
-    limits,
-    started: Clock.monotonic(),
-    changed: tasks.Notify.new(),
-    pace: limits.rate.map(rate => Pace.new(rate.bytes)),
-    rate_queue: Semaphore.new(1),
-  }
+  Ledger { limits, started: Clock.monotonic(), changed: tasks.Notify.new() }
 }
 
 fn Ledger.bytes_charged(self) -> Int { @charged }
@@ -159,37 +145,3 @@ fn send_in_time(send: fn() -> Upload) -> Upload {
 }
 
 fn time_left() -> Duration? { Meter.time_left(Clock.monotonic()) }
-
-fn Ledger.piece_size(self) -> Int? { (try @pace).piece_size() }
-
-fn Ledger.queue_for_rate(edit self, request: semaphore.Request) -> semaphore.Response {
-  @rate_queue.handle(request)
-}
-
-// Returns 0s if `size` bytes may go out now, or else how long to wait.
-fn Ledger.admit(edit self, size: Size, now: MonotonicTime) -> Duration {
-  edit pace = @pace else return 0s
-  1us * pace.admit(size, (now - @started).micros())
-}
-
-// Waits until the first of the `ready` bytes may go out, and returns how many may. It returns none
-// if the upload is canceled meanwhile.
-pub fn wait_for_rate(ready: Size) -> Size? {
-  claim if result is some(size) {
-    Meter.piece_size() returned none or last Meter.admit(size, _) returned 0s
-  }
-
-  size = min(ready, Meter.piece_size() else return ready)
-  semaphore.with_permit_from(
-    request => Meter.queue_for_rate(request),
-    () => {
-      loop {
-        wait = Meter.admit(size, Clock.monotonic())
-        if wait == 0s { return some(size) }
-        if tasks.sleep(wait) is not :woke { return none }
-      }
-    },
-  ) catch _ {
-    none
-  }
-}

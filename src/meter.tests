@@ -1,5 +1,6 @@
 import ./limits { ByteCount }
 import ./samples { id_of }
+import ./throttle { RateQueue, Throttle, wait_for_rate }
 
 fn file_of(size: Size) -> Content { Content { key: id_of(0), size } }
 
@@ -26,7 +27,8 @@ test "an upload is refused by the first limit that it breaks, to the byte and th
 
 test "the largest limits hold nothing back" {
   most = ByteCount { bytes: Int.max_value() }
-  with Meter = Ledger.new(Limits { max_upload: most, rate: most, stop_after: forever }) {
+  with Meter = Ledger.new(Limits { max_upload: most, rate: most, stop_after: forever }),
+      Throttle = RateQueue.new(most) {
     expect upload(file_of(Size.largest()), () => :accepted) == :accepted
     expect wait_for_rate(1 << 20) == 1 << 20
   }
@@ -40,7 +42,7 @@ test "uploads that run at once stay within all three limits together" (sizes: Li
   }
 
   start = Clock.monotonic()
-  with Meter = Ledger.new(limits) {
+  with Meter = Ledger.new(limits), Throttle = RateQueue.new(limits.rate) {
     pieces = tasks.map(sizes, size => send_pieces(size, start)).flat_map(sent => sent)
     expect pieces.sum(((_, size)) => size) <= Meter.bytes_charged() <= most
     for (from, _) in pieces {
