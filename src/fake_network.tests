@@ -2,8 +2,8 @@
 import tasks
 import ./contact { Address, Contact }
 import ./id { Id }
+import ./line
 import ./lookup { Referral }
-import ./meter
 import ./network { Network, Parcel }
 import ./samples { alias_of, peer }
 import ./tally { Content, Receipt }
@@ -151,7 +151,7 @@ pub data Metered {}
 
 pub Metered is Network {
   fn store(self, address: Address, parcel: Parcel) -> Network.store {
-    :ok(meter.upload(parcel.content, () => {
+    :ok(line.take_turn(parcel.content, () => {
       if Network.store(address, parcel) is :ok(ended) { ended } else { :broke_off }
     }))
   }

@@ -5,6 +5,7 @@ import ./contact { Address }
 import ./directory { Directory, Known }
 import ./id { Id }
 import ./leavers { KnownLeavers, Leaving }
+import ./line
 import ./meter { Meter }
 import ./network { Network, Parcel }
 import ./placement { Aim, Placement }
@@ -128,7 +129,7 @@ fn place_all(edit placements: [Placement], policy: Policy) {
   if policy.limits.has_any() {
     place_rarest_first(edit placements, policy)
   } else {
-    work_toward(:safety, edit placements, policy)
+    work_on_each(edit placements, "", policy, placement => place(edit placement, policy, :safety))
   }
 }
 
@@ -140,23 +141,19 @@ fn place_rarest_first(edit placements: [Placement], policy: Policy) {
   // A file that gets no copy in its round has nowhere left to go, and drops out.
   for copies in 1..=policy.copies {
     if placements.all(placement => placement.tally.holders.size < copies - 1) { break }
-    work_toward(:copies(copies), edit placements, policy)
+    send_in_order(:copies(copies), ", sending copy {copies}", edit placements, policy)
   }
 
-  work_toward(:nearest_holders, edit placements, policy)
+  send_in_order(:nearest_holders, ", sending to nearer peers", edit placements, policy)
 }
 
-fn work_toward(aim: Aim, edit placements: [Placement], policy: Policy) {
-  Progress.begin(:placing(0, placements.count(placement => placement.is_due(aim)), describe(aim)))
+// Takes each file that's due toward the aim. Their first uploads start in the files' order.
+fn send_in_order(aim: Aim, step: Str, edit placements: [Placement], policy: Policy) {
+  Progress.begin(:placing(0, placements.count(placement => placement.is_due(aim)), step))
   tasks.each(edit placements, max_tasks: policy.jobs, (_, placement) => {
     if not placement.is_due(aim) { return }
-    if aim is :safety {
-      place(edit placement, policy, aim)
-    } else {
-      key = placement.tally.content.key
-      meter.in_line(key, () => place(edit placement, policy, aim))
-    }
-
+    key = placement.tally.content.key
+    line.hold_place(key, () => place(edit placement, policy, aim))
     Progress.count_file()
   })
 }
@@ -166,20 +163,24 @@ fn place(edit placement: Placement, policy: Policy, aim: Aim) {
   while placement.switch_to_spare() { placement.send_copies(policy, aim) }
 }
 
-fn describe(aim: Aim) -> Text {
-  match aim {
-    :safety => ""
-    :copies(count) => ", sending copy {count}"
-    :nearest_holders => ", sending to nearer peers"
-  }
-}
-
 fn count_existing_copies(edit placements: [Placement], policy: Policy) {
   claim never uses Network.store
 
-  Progress.begin(:placing(0, placements.size, ", looking for copies"))
-  tasks.each(edit placements, max_tasks: policy.jobs, (_, placement) => {
+  work_on_each(edit placements, ", looking for copies", policy, placement => {
     placement.count_existing_copies(policy)
+  })
+}
+
+// `step` is what the progress lines say of the work.
+fn work_on_each(
+  edit placements: [Placement],
+  step: Str,
+  policy: Policy,
+  work: concurrent fn(edit Placement),
+) {
+  Progress.begin(:placing(0, placements.size, step))
+  tasks.each(edit placements, max_tasks: policy.jobs, (_, placement) => {
+    work(edit placement)
     Progress.count_file()
   })
 }

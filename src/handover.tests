@@ -5,6 +5,7 @@ import ./contact { Contact }
 import ./fake_network { FakeNetwork, FakePeer, Metered, Slow, Storing, plain_distance, seconds_for }
 import ./leavers { NamedLeavers }
 import ./limits { ByteCount, Limits }
+import ./line { Line, WaitingFiles }
 import ./meter { Ledger, Meter }
 import ./network { Network }
 import ./report
@@ -12,7 +13,7 @@ import ./samples {
   address_of, alias_of, id_of, number_of, numbers_of, only_leaver, parcel_for, usual_policy,
 }
 
-with Network = FakeNetwork {}, Meter = Ledger.new(Limits {})
+with Network = FakeNetwork {}, Meter = Ledger.new(Limits {}), Line = WaitingFiles.new()
 
 fn hand_over_keys(keys: [Int], policy: Policy = usual_policy) -> Outcome {
   hand_over(keys.map(key => parcel_for(id_of(key))), [address_of(1)], policy)

@@ -6,6 +6,7 @@ import web
 import ./contact { Address, Contact }
 import ./countdown { Countdown, Timer }
 import ./id { Id }
+import ./line
 import ./lookup { Referral }
 import ./meter { Meter }
 import ./network { Network, Parcel, Upload }
@@ -108,7 +109,7 @@ fn HttpNetwork.send_file(self, address: Address, parcel: Parcel) -> Upload {
   stamp.while_unchanged(file, now => {
     // Other bytes must not go out under this key.
     if now != parcel.stamp { fail file.error(:changed) }
-    meter.upload(parcel.content, () => {
+    line.take_turn(parcel.content, () => {
       @put(address, parcel.content, file) catch io.Error(_) { :unreadable }
     })
   })

@@ -3,12 +3,13 @@ import system { FakeDisk }
 import tasks
 import ./inventory
 import ./limits { ByteCount, Limits }
+import ./line { Line, WaitingFiles }
 import ./meter { Ledger, Meter }
 import ./samples { Meddling, address_of, id_of, peer }
 import ./throttle { RateQueue, Throttle }
 
 with Fs, Disk, FileInfo, FileControl = FakeDisk.new()
-with Meter = Ledger.new(Limits {}), Throttle = RateQueue.new(none)
+with Meter = Ledger.new(Limits {}), Line = WaitingFiles.new(), Throttle = RateQueue.new(none)
 with web.Http = web.FakeHttp {}, Network = HttpNetwork { allowed: [], timeout: 5s }
 
 fn mention(number: Int) -> Text {

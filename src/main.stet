@@ -19,6 +19,7 @@ import ./id { Id }
 import ./inventory
 import ./leavers { NamedLeavers }
 import ./limits { ByteCount, Limits, Rate }
+import ./line { Line, WaitingFiles }
 import ./meter { Ledger, Meter }
 import ./naming { Machine, Refusal }
 import ./network { Network }
@@ -207,7 +208,8 @@ fn run(options: Options) -> Bool {
   with Http = client.new_pool(quiet: true),
       Calls = Semaphore.new(max_calls),
       Meter = Ledger.new(options.limits()),
-      Throttle = RateQueue.new(options.rate) {
+      Throttle = RateQueue.new(options.rate),
+      Line = WaitingFiles.new() {
     with Network = HttpNetwork { allowed, timeout: options.timeout } {
       with Network = Rationed {} {
         tasks.cancel_when(

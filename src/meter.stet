@@ -1,29 +1,16 @@
 // Keeps all of a run's uploads within the user's limits. They share one `Meter`.
 import tasks
-import ./id { Id }
 import ./limits { Limit, Limits }
 import ./network { Upload }
 import ./tally { Content }
 
-pub shared port Meter = Ledger {
-  charge,
-  finish,
-  bytes_charged,
-  time_left,
-  join_line,
-  leave_line,
-  is_turn_of,
-  changes,
-}
+pub shared port Meter = Ledger { charge, finish, bytes_charged, time_left, would_crowd_others }
 
 pub type Ledger {
   limits: Limits,
   started: MonotonicTime,
   charged: Int = 0,
   under_way: Int = 0,  // The part of that which is for uploads that haven't ended.
-  // The files that are being worked on and haven't started an upload, in order.
-  line: Set<Id> = Set(),
-  changed: tasks.Notify,
 }
   claim if @limits.max_upload is some(most) { @charged <= most.bytes }
   claim every method {
@@ -34,40 +21,14 @@ pub type Ledger {
 pub fn Ledger.new(limits: Limits) -> Ledger {
   claim result.limits == limits and result.charged == 0
 
-  Ledger { limits, started: Clock.monotonic(), changed: tasks.Notify.new() }
+  Ledger { limits, started: Clock.monotonic() }
 }
 
 fn Ledger.bytes_charged(self) -> Int { @charged }
 
-fn Ledger.changes(self) -> tasks.Notify { @changed }
-
-fn Ledger.join_line(edit self, key: Id) { @line.add(key) }
-
-fn Ledger.leave_line(edit self, key: Id) {
-  if not @line.has(key) { return }
-  @line.retain(other => other != key)
-  @changed.wake_all()
-}
-
-fn Ledger.is_turn_of(self, content: Content, now: MonotonicTime) -> Bool {
-  @line.position(content.key) is none | some(0) and not @would_crowd_others(content.size, now)
-}
-
 // Uploads share the rate, so several that each have time enough could all be broken off.
 fn Ledger.would_crowd_others(self, size: Size, now: MonotonicTime) -> Bool {
   @refusal(size, now) is none and not @has_time_for(@under_way + size, now)
-}
-
-// Files are worked on side by side, and a large one's peer may answer sooner than a small one's.
-// So the first upload in `work` waits for those of the files that came here before it.
-pub fn in_line(key: Id, work: fn()) {
-  Meter.join_line(key)
-  work()
-  Meter.leave_line(key)
-}
-
-pub fn wait_for_turn(content: Content) {
-  _ = Meter.changes().wait_until(() => Meter.is_turn_of(content, Clock.monotonic()))
 }
 
 // Charges for an upload that starts now, or else returns the limit that forbids it.
@@ -97,10 +58,7 @@ spec fn is_too_late(limits: Limits, size: Int, elapsed_micros: Int) -> Bool {
         and size * 1_000_000 > rate.bytes * (time.micros() - elapsed_micros))
 }
 
-fn Ledger.finish(edit self, content: Content) {
-  @under_way -= content.size
-  @changed.wake_all()
-}
+fn Ledger.finish(edit self, content: Content) { @under_way -= content.size }
 
 fn Ledger.refusal(self, size: Size, now: MonotonicTime) -> Limit? {
   if @limits.max_upload is some(most) and size > most.bytes - @charged { return :max_upload }
@@ -121,7 +79,6 @@ fn Ledger.time_left(self, now: MonotonicTime) -> Duration? {
 
 // Makes one upload by calling `send`, if the limits allow it.
 pub fn upload(content: Content, send: fn() -> Upload) -> Upload {
-  Meter.leave_line(content.key)
   if Meter.charge(content, Clock.monotonic()) is some(limit) { return :held_back(limit) }
   ended = send_in_time(send)
   Meter.finish(content)

@@ -3,7 +3,7 @@ import ./conduct { Conduct, Objection }
 import ./contact { Contact }
 import ./history { History, Response, Stage }
 import ./leavers { Leaving }
-import ./meter
+import ./line
 import ./network { Network, Parcel, Upload }
 import ./questions
 import ./tally { Content, Receipt }
@@ -44,7 +44,7 @@ pub fn offer(peer: Contact, parcel: Parcel, earlier: History = History {}) -> Tu
 
     // Others may find out meanwhile that the peer is leaving or full, so the wait comes first.
     if reply is :other_peer | :lacks_it and stage is not :out_of_time {
-      meter.wait_for_turn(content)
+      line.wait_for_turn(content)
     }
 
     objection = Conduct.objection(peer.id, content.size)

@@ -5,6 +5,7 @@ import ./directory { Directory, Known }
 import ./fake_network { FakeNetwork, FakePeer, Metered, Storing }
 import ./leavers { KnownLeavers }
 import ./limits { Limits }
+import ./line { Line, WaitingFiles }
 import ./meter { Ledger, Meter }
 import ./samples { address_of, id_of, only_leaver, parcel_for, peer }
 
@@ -12,7 +13,8 @@ with Network = one_peer(),
   Leaving = KnownLeavers.new(only_leaver(255)),
   Known = Directory.new(only_leaver(255)),
   Conduct = ConductBook.new(),
-  Meter = Ledger.new(Limits {})
+  Meter = Ledger.new(Limits {}),
+  Line = WaitingFiles.new()
 
 fn one_peer() -> FakeNetwork {
   var network = FakeNetwork {}

@@ -5,6 +5,7 @@ import ./fake_network { FakeNetwork, FakePeer, Slow, seconds_for }
 import ./history { Response }
 import ./leavers { KnownLeavers, Leaving }
 import ./limits { Limits }
+import ./line { Line, WaitingFiles }
 import ./meter { Ledger, Meter }
 import ./network { Network }
 import ./region_cache { RegionCache }
@@ -17,7 +18,8 @@ with Network = FakeNetwork {},
   Known = Directory.new(only_leaver(255)),
   Regions = RegionCache.new(),
   Conduct = ConductBook.new(),
-  Meter = Ledger.new(Limits {})
+  Meter = Ledger.new(Limits {}),
+  Line = WaitingFiles.new()
 
 // Peers 1 to `count` all know each other, and we know the last.
 fn start_network(count: Size) {

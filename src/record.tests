@@ -1,10 +1,11 @@
 import ./fake_network { FakeNetwork }
 import ./limits { ByteCount, Limits }
+import ./line { Line, WaitingFiles }
 import ./meter { Ledger, Meter }
 import ./network { Network }
 import ./samples { address_of, id_of, parcel_for, usual_policy }
 
-with Network = FakeNetwork {}, Meter = Ledger.new(Limits {})
+with Network = FakeNetwork {}, Meter = Ledger.new(Limits {}), Line = WaitingFiles.new()
 
 // Returns the report and the record.
 fn write_both(holdings: [(Text, Holding)], policy: Policy = usual_policy) -> (Text, Text) {
