@@ -1,4 +1,4 @@
-import ./limits { ByteCount }
+import tasks
 import ./samples { id_of }
 import ./throttle { RateQueue, Throttle, wait_for_rate }
 
@@ -21,7 +21,7 @@ test "an upload is refused by the first limit that it breaks, to the byte and th
     stop_after: 10s,
   })
 
-  expect ledger.charge(file_of(size), ledger.started + elapsed) == refusal
+  expect ledger.charge(file_of(size), ledger.deadline().started + elapsed) == refusal
   expect ledger.bytes_charged() == if refusal is none { size } else { 0 }
 }
 
