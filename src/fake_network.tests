@@ -1,11 +1,12 @@
 // A network of peers in memory.
 import tasks
 import ./contact { Address, Contact }
+import ./directory { Known }
 import ./id { Id }
 import ./line
 import ./lookup { Referral }
 import ./network { Network, Parcel }
-import ./samples { alias_of, peer }
+import ./samples { alias_of, one_to, peer }
 import ./tally { Content, Receipt }
 
 pub type Storing =
@@ -40,6 +41,14 @@ pub shared type FakeNetwork {
   pub aliases: Map<Address, Address> = Map(),  // Each leads to the peer at another address.
   pub calls_left: Map<Address, Int> = Map(),  // Then the address is silent, whoever is behind it.
   pub arrivals: List<(Id, Id)> = [],  // the peer and the key of each upload that reached one
+}
+
+with Network = FakeNetwork {}
+
+// Peers 1 to `count` all know each other, and we know the last.
+pub fn start_network(count: Size) {
+  Network.add_group(one_to(count))
+  Known.note_mentions([peer(count)])
 }
 
 // Adds peers that all know each other.

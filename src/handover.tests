@@ -8,9 +8,10 @@ import ./limits { ByteCount, Limits }
 import ./line { Line, WaitingFiles }
 import ./meter { Ledger, Meter }
 import ./network { Network }
-import ./report
+import ./sample_run { file_holding, run_on }
 import ./samples {
-  address_of, alias_of, id_of, number_of, numbers_of, only_leaver, parcel_for, usual_policy,
+  FewCopies, address_of, alias_of, id_of, number_of, numbers_of, one_to, only_leaver, parcel_for,
+  usual_policy,
 }
 
 with Network = FakeNetwork {}, Meter = Ledger.new(Limits {}), Line = WaitingFiles.new()
@@ -204,7 +205,7 @@ fn hand_over_within(max_upload: Size, parcels: [Parcel], policy: Policy = usual_
 
 test "a copy is found on the twentieth nearest peer, but not on the next" {
   (holder, found) = each((20, true), (21, false))
-  Network.add_group(List.filled_by(60, i => i + 1))
+  Network.add_group(one_to(60))
   Network.peers[address_of(holder)].files[id_of(0)] = 10
   expect hand_over_within(0, [parcel_for(id_of(0))]).holders_of(0).has(holder) == found
 }
@@ -226,7 +227,7 @@ test "a farther copy stands in for a holder that's lost" {
 }
 
 test "a limit doesn't stop the search past full peers" {
-  Network.add_group(List.filled_by(120, i => i + 1))
+  Network.add_group(one_to(120))
   for number in 1..=100 { Network.peers[address_of(number)].room = 0 }
   expect hand_over_within(9000, [parcel_for(id_of(0))]).holders_of(0) == [101, 102, 103]
 }
@@ -238,7 +239,8 @@ type DrawnFiles = List<DrawnFile> where it.size <= 6
 // It's on each of peers 1 to 6 for which `is_on` is true.
 data DrawnFile { size: Bytes, is_on: [Bool; 6] }
 
-// The ticket's order of uploads, worked out plainly. Each is a file's key and a peer's number.
+// The order of uploads that README.md gives, worked out plainly. Each is a file's key and a peer's
+// number.
 fn plain_uploads(
   files: [DrawnFile],
   refuses: [Bool; 6],
@@ -374,7 +376,6 @@ test "uploads run side by side within a round, but a round ends before the next 
 
 type PeerCount = Int where 2 <= it <= 150
 type Percent = Int where 0 <= it <= 40
-type FewCopies = Int where 1 <= it <= 5
 
 fn random_id(edit rng: random.Rng) -> Id {
   Id.from_bytes(sha256.sha256("{rng.below(1 << 60)}")) else panic("a SHA-256 has 32 bytes")
@@ -552,7 +553,7 @@ test "whenever a named machine restarts, the files end up on the nearest of the 
   jobs: FewCopies,
 ) {
   // There are too many others for a lookup to come back to the address that it was named at.
-  others = List.filled_by(24, i => i + 1)
+  others = one_to(24)
   Network.add_group(others)
   Network.add(255, others)
   Network.aliases[alias_of(255)] = address_of(255)
@@ -611,14 +612,6 @@ type Habit = Storing where it is not :dies | :confirms_and_dies | :unreadable
 type Habits = List<(Habit, Few)> where it.size <= 4  // with the room that each has
 type Sizes = List<Bytes> where it.size <= 6
 
-fn report_on(parcels: [Parcel], outcome: Outcome, policy: Policy) -> Text {
-  report.write_up(
-    Map.of(parcels, parcel => ("{parcel.content.key}", :file(parcel))),
-    outcome,
-    policy,
-  )
-}
-
 test "second addresses change neither the uploads nor the report" (
   habits: Habits,
   has_alias: [Bool; 4],
@@ -626,24 +619,21 @@ test "second addresses change neither the uploads nor the report" (
   copies: FewCopies,
   budget: Budget?,
 ) {
-  parcels = List.filled_by(sizes.size, key => parcel_for(id_of(key), sizes[key]))
+  holdings = List.filled_by(sizes.size, key => ("{key}", file_holding(key, sizes[key])))
   limits = Limits { max_upload: budget.map(bytes => ByteCount { bytes }) }
   policy = Policy { ..usual_policy, copies, jobs: 1, limits }
   runs = [[false; 4], has_alias].map(aliased => {
     Network.arrivals.clear()
-    Network.add_group(List.filled_by(habits.size, i => i + 1))
+    Network.add_group(one_to(habits.size))
     for i, (storing, room) in habits {
       Network.peers[address_of(i + 1)].storing = storing
       Network.peers[address_of(i + 1)].room = 3 * room
       if aliased[i] { Network.add_alias(i + 1) }
     }
 
-    outcome = with Meter = Ledger.new(limits), Network = Metered {} {
-      hand_over(parcels, [address_of(1)], policy)
-    }
-
+    run = with Meter = Ledger.new(limits), Network = Metered {} { run_on(holdings, policy) }
     uploads = Network.arrivals.map(((id, key)) => (number_of(id), number_of(key)))
-    (uploads.sorted(), report_on(parcels, outcome, policy))
+    (uploads.sorted(), run.report())
   })
 
   expect runs[1] == runs[0]
@@ -663,11 +653,13 @@ test "a peer that goes silent at one address is used at the other, and gets no m
   if had_first_file { Network.peers[address_of(1)].files[id_of(0)] = 10 }
   Network.calls_left[if is_alias_cut { alias_of(1) } else { address_of(1) }] = calls
 
-  parcels = [0, 1].map(key => parcel_for(id_of(key)))
   policy = Policy { ..usual_policy, copies: 1, jobs: 1 }
-  outcome = hand_over(parcels, [address_of(1), alias_of(1)], policy)
+  run = run_on([("a", file_holding(0)), ("b", file_holding(1))], policy, seeds: [
+    address_of(1),
+    alias_of(1),
+  ])
 
-  lines = report_on(parcels, outcome, policy).lines().filter(line => line.contains(" of 1 copy"))
+  lines = run.report().lines().filter(line => line.contains(" of 1 copy"))
   expect lines.size == 2 and lines.all(line => line.count(",") <= 1 and not line.contains(", 2"))
   for key in [0, 1] {
     most = if key == 0 and had_first_file {
@@ -680,7 +672,7 @@ test "a peer that goes silent at one address is used at the other, and gets no m
 
     expect Network.arrivals.count(((_, sent)) => sent == id_of(key)) <= most
     is_held = Network.peers[address_of(1)].files.has(id_of(key))
-    expect (outcome.holders_of(key) == [1]) == is_held
+    expect (run.outcome.holders_of(key) == [1]) == is_held
     if habit is :properly | :loses_reply { expect is_held }
   }
 }

@@ -249,7 +249,7 @@ test "however a file is written to, it isn't sent or charged afterward" (meddlin
     == if meddling is :reads { (:accepted, 1, 3) } else { (:unreadable, 0, 0) }
 }
 
-test "nor is it taken to have arrived if that happens on its way" (meddling: Meddling) {
+test "a file that's overwritten on its way isn't taken to have arrived" (meddling: Meddling) {
   parcel = saved_parcel("a".repeat(10_240))
   upload = upload_while(parcel, () => meddling.apply("held/a") catch e { panic("{e}") })
 

@@ -92,7 +92,7 @@ test "whatever is done to a file, under any name, it's marked just if it was wri
   expect inventory["deep/.empty"] is :file(_)
 }
 
-test "a hidden file that appears is marked too" {
+test "a hidden file that appears is marked as changed" {
   fill_folder()
   var inventory = take_stock("held")
   name = each(".late", ".cache/late", "deep/.late")

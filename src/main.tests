@@ -10,7 +10,7 @@ import server/scenarios {
   run_command, set_peer, start_command, wait, write_file,
 }
 import ./fake_network { plain_distance, seconds_for }
-import ./samples { Meddling, id_of }
+import ./samples { FewCopies, Meddling, id_of }
 
 with scenarios
 
@@ -572,7 +572,6 @@ test "progress tells of the wait for --self" {
 }
 
 type Digit = Int where 0 <= it < 64
-type FewCopies = Int where 1 <= it <= 5
 type Typed = right | wrong_at(Digit)
 type Health = running | restarts | down | hangs | gives_errors
 

@@ -1,7 +1,7 @@
 import sim
 import ./conduct { Conduct, ConductBook }
 import ./directory { Directory, Known }
-import ./fake_network { FakeNetwork, FakePeer, Slow, seconds_for }
+import ./fake_network { FakeNetwork, FakePeer, Slow, seconds_for, start_network }
 import ./history { Response }
 import ./leavers { KnownLeavers, Leaving }
 import ./limits { Limits }
@@ -10,7 +10,7 @@ import ./meter { Ledger, Meter }
 import ./network { Network }
 import ./region_cache { RegionCache }
 import ./samples {
-  address_of, alias_of, id_of, numbers_of, only_leaver, parcel_for, peer, usual_policy,
+  address_of, alias_of, id_of, numbers_of, one_to, only_leaver, parcel_for, peer, usual_policy,
 }
 
 with Network = FakeNetwork {},
@@ -20,12 +20,6 @@ with Network = FakeNetwork {},
   Conduct = ConductBook.new(),
   Meter = Ledger.new(Limits {}),
   Line = WaitingFiles.new()
-
-// Peers 1 to `count` all know each other, and we know the last.
-fn start_network(count: Size) {
-  Network.add_group(List.filled_by(count, i => i + 1))
-  Known.note_mentions([peer(count)])
-}
 
 fn place(parcel: Parcel, policy: Policy) -> Placement {
   var placement = Placement.new(parcel, Frozen.of(policy.named_leavers), policy.copies)
@@ -85,8 +79,7 @@ test "a file is offered to all of its peers at once" {
 
 test "more copies can be asked for than a lookup's usual width" {
   start_network(40)
-  expect place_file(Policy { ..usual_policy, copies: 25 }).numbers()
-    == List.filled_by(25, i => i + 1)
+  expect place_file(Policy { ..usual_policy, copies: 25 }).numbers() == one_to(25)
 }
 
 test "with too few other peers, the file gets what there is and isn't safe" {

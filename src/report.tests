@@ -3,20 +3,13 @@ import ./limits { Limits }
 import ./line { Line, WaitingFiles }
 import ./meter { Ledger, Meter }
 import ./network { Network }
-import ./samples { address_of, id_of, parcel_for, usual_policy }
+import ./sample_run { file_holding, run_on }
+import ./samples { address_of, id_of, usual_policy }
 
 with Network = FakeNetwork {}, Meter = Ledger.new(Limits {}), Line = WaitingFiles.new()
 
-fn report_on(holdings: [(Text, Holding)], policy: Policy = usual_policy) -> Text {
-  stock = Map.of_pairs(holdings)
-  outcome = handover.hand_over(inventory.parcels_in(stock), [address_of(1)], policy)
-  write_up(stock, outcome, policy)
-}
-
-fn file(key: Int, size: Size = 10) -> Holding { :file(parcel_for(id_of(key), size)) }
-
 test "an empty folder is safe" {
-  expect report_on([]) == "Safe to leave: the folder holds no files.\n"
+  expect run_on([]).report() == "Safe to leave: the folder holds no files.\n"
 }
 
 test "a report names each file's holders, and puts the unsafe ones last" {
@@ -24,7 +17,7 @@ test "a report names each file's holders, and puts the unsafe ones last" {
   Network.peers[address_of(2)].room = 10
   Network.peers[address_of(4)].storing = :forgets
   Network.peers[address_of(5)].storing = :dies
-  expect report_on([("big", file(0, size: 99)), ("small\n", file(1))]) == """
+  expect run_on([("big", file_holding(0, size: 99)), ("small\n", file_holding(1))]).report() == """
     safe      small\u{FFFD}: 3 of 3 copies on 01000000 03000000 02000000, 3 sent
     NOT SAFE  big: 2 of 3 copies on 01000000 03000000, 2 sent, 1 full, 1 refused, 1 went silent
     4 other peers answered, and 1 address didn't. (Private addresses are only tried if --allow lists them.)
@@ -36,14 +29,16 @@ test "a report names each file's holders, and puts the unsafe ones last" {
 test "a holder that left before the end isn't reported as a copy" {
   Network.add_group([1, 2, 3])
   Network.peers[address_of(2)].storing = :confirms_and_dies
-  expect report_on([("a", file(0))])
+  expect run_on([("a", file_holding(0))])
+    .report()
     .starts_with("NOT SAFE  a: 2 of 3 copies on 01000000 03000000, 2 sent, 1 went silent\n")
 }
 
-test "nor is one that has lost the file, though it's still there" {
+test "a holder that has lost the file isn't reported as a copy, though it still answers" {
   Network.add_group([1, 2, 3])
   Network.peers[address_of(2)].successor = id_of(2)
-  expect report_on([("a", file(0))])
+  expect run_on([("a", file_holding(0))])
+    .report()
     .starts_with("NOT SAFE  a: 2 of 3 copies on 01000000 03000000, 2 sent, 1 lost it\n")
 }
 
@@ -54,13 +49,16 @@ test "anything that can't be handed over makes leaving unsafe" {
     (:unreadable("denied"), "can't be read (denied)"),
     (:changed, "appeared or changed during the run"),
   )
-  expect report_on([("a", file(0)), ("b", holding)]).ends_with(
-    "NOT SAFE  b: {words}\n3 other peers answered.\nNOT SAFE to leave: 1 of 2 files could be lost.\n"
-  )
+  expect run_on([("a", file_holding(0)), ("b", holding)])
+    .report()
+    .ends_with(
+      "NOT SAFE  b: {words}\n3 other peers answered.\nNOT SAFE to leave: 1 of 2 files could be lost.\n"
+    )
 }
 
 test "a search that was stopped says so" {
   Network.add_group([1, 2, 3])
-  expect report_on([("a", file(0))], Policy { ..usual_policy, max_peers: 2 })
+  expect run_on([("a", file_holding(0))], Policy { ..usual_policy, max_peers: 2 })
+    .report()
     .starts_with("NOT SAFE  a: 0 of 3 copies; the search was stopped by --max-peers\n")
 }

@@ -3,7 +3,7 @@ import ./directory { Directory, Known }
 import ./fake_network { FakeNetwork, Slow, seconds_for }
 import ./leavers { KnownLeavers, NamedLeavers }
 import ./network { Network }
-import ./samples { address_of, id_of, only_leaver, usual_policy }
+import ./samples { address_of, id_of, one_to, only_leaver, usual_policy }
 
 with Network = FakeNetwork {},
   Leaving = KnownLeavers.new(only_leaver(255)),
@@ -11,7 +11,7 @@ with Network = FakeNetwork {},
 
 test "the roll call reaches every address, as many at a time as there are jobs" {
   sim.set_max_delay(0ms)
-  numbers = List.filled_by(120, i => i + 1)
+  numbers = one_to(120)
   for number in numbers { Network.add(number, []) }
   jobs = each(1, 8)
 

@@ -28,6 +28,11 @@ pub fn numbers_of(contacts: [Contact]) -> List<Int> { contacts.map(found => numb
 
 pub fn only_leaver(number: Int) -> NamedLeavers { NamedLeavers { own_id: id_of(number) } }
 
+// The numbers of copies that generated tests ask for.
+pub type FewCopies = Int where 1 <= it <= 5
+
+pub fn one_to(last: Size) -> List<Int> { List.filled_by(last, i => i + 1) }
+
 // Peer 255 is the one that's leaving.
 pub const usual_policy = Policy {
   named_leavers: only_leaver(255),

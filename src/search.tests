@@ -3,7 +3,7 @@ import ./directory { Directory }
 import ./fake_network { FakeNetwork, Slow, seconds_for }
 import ./leavers { KnownLeavers, Leaving }
 import ./network { Network }
-import ./samples { id_of, numbers_of, only_leaver, peer, usual_policy }
+import ./samples { id_of, numbers_of, one_to, only_leaver, peer, usual_policy }
 
 with Network = FakeNetwork {},
   Leaving = KnownLeavers.new(only_leaver(255)),
@@ -23,7 +23,7 @@ test "in any order of tasks, a lookup follows referrals to the nearest living pe
 
 test "a lookup asks as many peers at a time as it may, and no more" {
   sim.set_max_delay(0ms)
-  numbers = List.filled_by(12, i => i + 1)
+  numbers = one_to(12)
   Network.add_group(numbers)
   Known.note_mentions(numbers.map(number => peer(number)))
 

@@ -1,21 +1,14 @@
 import ./directory { Directory, Known }
-import ./fake_network { FakeNetwork }
+import ./fake_network { FakeNetwork, start_network }
 import ./leavers { KnownLeavers }
 import ./network { Network }
 import ./region_cache { RegionCache }
-import ./samples { address_of, id_of, numbers_of, only_leaver, peer, usual_policy }
+import ./samples { address_of, id_of, numbers_of, one_to, only_leaver, usual_policy }
 
 with Network = FakeNetwork {},
   Leaving = KnownLeavers.new(only_leaver(255)),
   Known = Directory.new(only_leaver(255)),
   Regions = RegionCache.new()
-
-fn one_to(last: Size) -> List<Int> { List.filled_by(last, i => i + 1) }
-
-fn start_network(count: Size) {
-  Network.add_group(one_to(count))
-  Known.note_mentions([peer(count)])
-}
 
 // The key is 0, so a peer's number is its distance.
 fn numbers_answering(policy: Policy = usual_policy) -> List<Int>? {
