@@ -73,10 +73,10 @@ class Peer:
         return 201, {}
 
 
-def start(count, first_port=None):
+def start(count, first_port=None, peer_type=Peer):
     """Starts `count` peers in the background, on free ports unless `first_port` is given."""
     loop, rng = asyncio.new_event_loop(), random.Random(1)
-    peers = [Peer(number) for number in range(count)]
+    peers = [peer_type(number) for number in range(count)]
     for number, peer in enumerate(peers):
         port = first_port + number if first_port else 0
         server = loop.run_until_complete(asyncio.start_server(peer.serve, "127.0.0.1", port))

@@ -1,4 +1,4 @@
-#!/usr/bin/env python3
+#!/usr/bin/env -S python3 -B
 """Times uploads to slow and stopped peers, with the default --timeout. It takes 15 minutes.
 
     PROGRAM=tmp/main slow/uploads.py
@@ -7,9 +7,8 @@ import sys
 from concurrent.futures import ThreadPoolExecutor
 from pathlib import Path
 
-sys.dont_write_bytecode = True
 sys.path.insert(0, str(Path(__file__).resolve().parent.parent / "test"))
-from slow_peer import hand_over
+from helpers.slow_peer import hand_over
 
 
 def check(size, bytes_per_second, expected_code, tries, seconds):

@@ -1,17 +1,15 @@
-#!/usr/bin/env python3
+#!/usr/bin/env -S python3 -B
 """Runs the built program against peers that speak only https, over real TLS."""
 import asyncio
 import os
 import socket
 import ssl
 import subprocess
-import sys
 import threading
 from pathlib import Path
 
-sys.dont_write_bytecode = True
-sys.path.insert(0, str(Path(__file__).resolve().parent.parent / "demo"))
-import network
+from helpers import program
+from helpers.peers import start_peers
 
 TLS_HANDSHAKE = b"\x16"
 
@@ -52,11 +50,10 @@ def serve_tls(peer, listener):
             connection.close()
 
 
-mine, *secure = network.start(4)
+mine, *secure = start_peers(4)
 for peer in secure:
     listener = socket.create_server(("127.0.0.1", 0))
     peer.url = f"https://127.0.0.1:{listener.getsockname()[1]}"
-    peer.is_full = False
     threading.Thread(target=serve_tls, args=(peer, listener), daemon=True).start()
 
 os.mkdir("held")
@@ -66,11 +63,7 @@ Path("held/b").write_text("world\n")
 
 def hand_over(trusted, shown, *options):
     context.load_cert_chain(f"{shown}.pem", f"{shown}.key")
-    ended = subprocess.run(
-        [os.environ["PROGRAM"], "held", "--allow", "127.0.0.1", *options],
-        env=os.environ | {"SSL_CERT_FILE": os.path.abspath(f"{trusted}.pem")},
-        capture_output=True, text=True, timeout=120,
-    )
+    ended = program.run(*options, variables={"SSL_CERT_FILE": os.path.abspath(f"{trusted}.pem")})
     assert not in_the_clear, in_the_clear
     return ended
 

@@ -1,21 +1,17 @@
-#!/usr/bin/env python3
+#!/usr/bin/env -S python3 -B
 """Runs the built program with limits, and times the bytes that arrive over real sockets."""
 import asyncio
 import os
 import shutil
-import subprocess
-import sys
 import time
 from pathlib import Path
 
-sys.dont_write_bytecode = True
-sys.path.insert(0, str(Path(__file__).resolve().parent.parent / "demo"))
-import network
+from helpers import program
+from helpers.peers import start_peers
 
 uploads = []   # the size that each upload announced
 arrivals = []  # when each piece of a file arrived, and its size
 answers_uploads = True
-respond = network.Peer.respond
 
 
 class TimedReader:
@@ -33,18 +29,15 @@ class TimedReader:
         return data
 
 
-async def respond_timed(peer, target, headers, reader):
-    if target.path.startswith("/files/"):
-        uploads.append(int(headers["content-length"]))
+async def time_uploads(request):
+    if request.kind == "files":
+        uploads.append(int(request.headers["content-length"]))
+        request.reader = TimedReader(request.reader)
         if not answers_uploads:
             await asyncio.sleep(600)
-    return await respond(peer, target, headers, TimedReader(reader))
 
 
-network.Peer.respond = respond_timed
-peers = network.start(4)
-for peer in peers:
-    peer.is_full = False
+peers = start_peers(4, watch=time_uploads)
 
 
 def hand_over(sizes, options):
@@ -56,9 +49,8 @@ def hand_over(sizes, options):
     for record in [uploads, arrivals] + [peer.sizes for peer in peers]:
         record.clear()
 
-    command = [os.environ["PROGRAM"], "held", "--self", peers[0].url, "--allow", "127.0.0.1"]
     started = time.monotonic()
-    ended = subprocess.run(command + options.split(), capture_output=True, text=True, timeout=120)
+    ended = program.run("--self", peers[0].url, *options.split())
     seconds = time.monotonic() - started
     assert f"Bytes sent: {sum(uploads):,}. " in ended.stdout, (uploads, ended)
     return ended, seconds

@@ -1,22 +1,16 @@
-#!/usr/bin/env python3
+#!/usr/bin/env -S python3 -B
 """Runs the built program under a low limit on open files."""
-import hashlib
 import itertools
 import os
-import subprocess
-import sys
 from pathlib import Path
 
-sys.dont_write_bytecode = True
-sys.path.insert(0, str(Path(__file__).resolve().parent.parent / "demo"))
-import network
+from helpers import program
+from helpers.peers import key_of, ranked, start_peers
 
 # The runtime keeps files open for each core, so the lowest limit that will do depends on those.
 os.sched_setaffinity(0, sorted(os.sched_getaffinity(0))[:4])
 
-peers = network.start(60)
-for peer in peers:
-    peer.is_full = peer.is_silent = False
+peers = start_peers(60)
 leaver, *others = peers
 
 os.mkdir("held")
@@ -24,16 +18,14 @@ keys = []
 for number in range(300):
     data = b"file %d" % number
     Path(f"held/{number}").write_bytes(data)
-    keys.append(hashlib.sha256(data).hexdigest())
+    keys.append(key_of(data))
 
 
 def hand_over(limit, options=""):
     for peer in peers:
         peer.sizes.clear()
-    limited = ["sh", "-c", f'ulimit -n {limit} && exec "$@"', "sh", os.environ["PROGRAM"]]
-    arguments = ["held", "--id", leaver.hex_id, "--peer", leaver.url, "--allow", "127.0.0.1"]
-    command = limited + arguments + options.split()
-    return subprocess.run(command, capture_output=True, text=True, timeout=300)
+    naming = ["--id", leaver.hex_id, "--peer", leaver.url]
+    return program.run(*naming, *options.split(), open_files=limit, timeout=300)
 
 
 def check_hand_over(limit, jobs, parallel, copies, more=""):
@@ -43,7 +35,7 @@ def check_hand_over(limit, jobs, parallel, copies, more=""):
     story = f"{limit} open files, {options}:\n{ended.stdout[-500:]}{ended.stderr}"
     assert ended.returncode == 0, story
     for key in keys:
-        nearest = sorted(others, key=lambda peer: peer.id ^ int(key, 16))[:copies]
+        nearest = ranked(key, others)[:copies]
         assert {peer for peer in peers if key in peer.sizes} == set(nearest), story
 
 

@@ -1,37 +1,28 @@
-#!/usr/bin/env python3
+#!/usr/bin/env -S python3 -B
 """Runs the built program with --record, over real sockets and on a real disk."""
-import hashlib
 import os
 import shutil
 import signal
-import subprocess
-import sys
 from pathlib import Path
 
-sys.dont_write_bytecode = True
-sys.path.insert(0, str(Path(__file__).resolve().parent.parent / "demo"))
-import network
+from helpers import program
+from helpers.peers import key_of, ranked, start_peers
 
 process = None
 at_upload = None  # what happens as an upload begins
-respond = network.Peer.respond
 
 
-async def respond_watched(peer, target, headers, reader):
+async def watch(request):
     # An upload that comes before this run has called --self is left over from the last run.
-    if at_upload and leaver.calls and target.path.startswith("/files/"):
+    if at_upload and leaver.calls and request.kind == "files":
         at_upload()
-    return await respond(peer, target, headers, reader)
 
 
-network.Peer.respond = respond_watched
-leaver, *others = network.start(9)
-for peer in others:
-    peer.is_full = peer.is_silent = False
+leaver, *others = start_peers(9, watch)
 
 data = b"z" * 1500
-key = hashlib.sha256(data).hexdigest()
-ranked = sorted(others, key=lambda peer: peer.id ^ int(key, 16))
+key = key_of(data)
+ranking = ranked(key, others)
 record = Path("out/where.tsv")
 os.mkdir("held")
 os.mkdir("out")
@@ -41,19 +32,17 @@ Path("held/z").write_bytes(data)
 def hand_over(file, *options, copies_at=()):
     """Returns the exit code, the report and standard error."""
     global process
-    for place, peer in enumerate(ranked, 1):
+    for place, peer in enumerate(ranking, 1):
         peer.sizes = {key: len(data)} if place in copies_at else {}
         peer.calls.clear()
-    command = [os.environ["PROGRAM"], "held", "--self", leaver.url, "--allow", "127.0.0.1"]
-    pipes = dict(stdout=subprocess.PIPE, stderr=subprocess.PIPE, text=True)
-    process = subprocess.Popen([*command, "--record", file, *options], **pipes)
-    report, errors = process.communicate(timeout=120)
+    process = program.start("--self", leaver.url, "--record", file, *options)
+    ended = program.finish(process)
     leaver.calls.clear()
-    return process.returncode, report, errors
+    return ended.returncode, ended.stdout, ended.stderr
 
 
 def line_for(*places):
-    return f"{key}\t1500\t{' '.join(ranked[place - 1].url for place in places)}\tz\n"
+    return f"{key}\t1500\t{' '.join(ranking[place - 1].url for place in places)}\tz\n"
 
 
 # A name's tab, line break or stray byte can't add a field or a line.

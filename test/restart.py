@@ -1,44 +1,30 @@
-#!/usr/bin/env python3
+#!/usr/bin/env -S python3 -B
 """Runs the built program while a machine that's named as leaving restarts, or stops."""
-import hashlib
 import os
 import random
-import subprocess
-import sys
 from pathlib import Path
 
-sys.dont_write_bytecode = True
-sys.path.insert(0, str(Path(__file__).resolve().parent.parent / "demo"))
-import network
+from helpers import program
+from helpers.peers import key_of, ranked, start_peers
 
 at_first_upload = []
 stopped = set()
-respond = network.Peer.respond
 
 
-async def respond_watched(peer, target, headers, reader):
-    if peer in stopped:
+async def watch(request):
+    if request.peer in stopped:
         raise ConnectionError
-    if at_first_upload and target.path.startswith("/files/"):
+    if at_first_upload and request.kind == "files":
         at_first_upload.pop()()
-    return await respond(peer, target, headers, reader)
 
 
-network.Peer.respond = respond_watched
-peers = network.start(200)
-for peer in peers:
-    peer.is_full = peer.is_silent = False
+peers = start_peers(200, watch)
 
 os.mkdir("held")
 keys = []
 for name in "bd":
     Path("held", name).write_text(name)
-    keys.append(hashlib.sha256(name.encode()).hexdigest())
-
-
-def ranked(key, among):
-    return sorted(among, key=lambda peer: peer.id ^ int(key, 16))
-
+    keys.append(key_of(name.encode()))
 
 # These are far from both files and from each other, so no referral leads to them.
 own, machine = ranked(keys[0], peers)[110], ranked(keys[0], peers)[-1]
@@ -59,9 +45,7 @@ def hand_over(event, leavers, *options):
     for peer in peers:
         peer.sizes.clear()
     at_first_upload.append(event)
-    command = [os.environ["PROGRAM"], "held", "--allow", "127.0.0.1", "--jobs", "1", *options]
-    command += ["--record", "where.tsv"]
-    ended = subprocess.run(command, capture_output=True, text=True, timeout=120)
+    ended = program.run(*options, "--jobs", "1", "--record", "where.tsv")
     assert ended.returncode == 0 and not at_first_upload, ended
     assert machine.hex_id[:8] not in ended.stdout, ended.stdout
 

@@ -1,27 +1,21 @@
-#!/usr/bin/env python3
+#!/usr/bin/env -S python3 -B
 """Runs the built program while one of its files is rewritten or read, on a real disk."""
 import os
-import subprocess
-import sys
 from pathlib import Path
 
-sys.dont_write_bytecode = True
-sys.path.insert(0, str(Path(__file__).resolve().parent.parent / "demo"))
-import network
+from helpers import program
+from helpers.peers import start_peers
 
 after_uploads = []
-respond = network.Peer.respond
 
 
-async def respond_watched(peer, target, headers, reader):
+async def watch(request):
     # The roll call is the only question for referrals that follows the uploads.
-    if after_uploads and target.path.startswith("/nearest/") and peer.sizes:
+    if after_uploads and request.kind == "nearest" and request.peer.sizes:
         after_uploads.pop()()
-    return await respond(peer, target, headers, reader)
 
 
-network.Peer.respond = respond_watched
-peers = network.start(4)
+peers = start_peers(4, watch)
 file = Path("held/a")
 file.parent.mkdir()
 
@@ -30,11 +24,9 @@ def hand_over(event):
     """Returns the exit code and the file's line."""
     file.write_bytes(b"a" * 100)
     for peer in peers:
-        peer.is_full = False
         peer.sizes.clear()
     after_uploads.append(event)
-    command = [os.environ["PROGRAM"], "held", "--self", peers[0].url, "--allow", "127.0.0.1"]
-    ended = subprocess.run(command, capture_output=True, text=True, timeout=120)
+    ended = program.run("--self", peers[0].url)
     assert not after_uploads, ended
     return ended.returncode, ended.stdout.splitlines()[0]
 

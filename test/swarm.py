@@ -1,21 +1,19 @@
-#!/usr/bin/env python3
+#!/usr/bin/env -S python3 -B
 """Runs the built program against the demo's network, over real sockets.
 
 It takes the numbers of peers and files, and the size of the largest file in megabytes.
 """
-import hashlib
 import os
-import subprocess
 import sys
 import time
+from collections import Counter
 from pathlib import Path
 
-sys.dont_write_bytecode = True
-sys.path.insert(0, str(Path(__file__).resolve().parent.parent / "demo"))
-import network
+from helpers import program
+from helpers.peers import key_of, ranked, start_peers
 
 peer_count, file_count, megabytes = map(int, sys.argv[1:] or [100, 1000, 32])
-peers = network.start(peer_count)
+peers = start_peers(peer_count, are_all_willing=False)
 leaver = peers[0]
 willing = [peer for peer in peers[1:] if not peer.is_full and not peer.is_silent]
 
@@ -27,7 +25,7 @@ for number in range(file_count):
     path = Path(os.fsdecode(folders[number % len(folders)] + b"%d" % (number // len(folders))))
     path.parent.mkdir(exist_ok=True)
     path.write_bytes(data)
-    keys[path] = hashlib.sha256(data).hexdigest()
+    keys[path] = key_of(data)
 
 
 def hand_over(*limits):
@@ -35,13 +33,12 @@ def hand_over(*limits):
     for peer in peers:
         peer.calls.clear()
     started = time.monotonic()
-    command = [os.environ["PROGRAM"], "held", "--id", leaver.hex_id, "--peer", leaver.url]
-    options = ["--allow", "127.0.0.1", "--timeout", "2s", *limits]
-    ended = subprocess.run(command + options, capture_output=True, text=True, timeout=900)
+    naming = ["--id", leaver.hex_id, "--peer", leaver.url]
+    ended = program.run(*naming, "--timeout", "2s", *limits, timeout=900)
     assert ended.returncode == 0, ended.stdout[-2000:] + ended.stderr
     verdict = f"Safe to leave: {file_count:,} files, each confirmed by 3 other peers.\n"
     assert ended.stdout.endswith(verdict), ended.stdout[-2000:]
-    calls = sum((peer.calls for peer in peers), network.Counter())
+    calls = sum((peer.calls for peer in peers), Counter())
     print(f"{time.monotonic() - started:.1f} s, {dict(calls)}")
     return calls
 
@@ -52,8 +49,7 @@ for limits in [["--max-upload", "100GB", "--rate", "1GB", "--stop-after", "1h"],
         peer.sizes.clear()
     calls = hand_over(*limits)
     for key in keys.values():
-        number = int(key, 16)
-        nearest = sorted(willing, key=lambda peer: peer.id ^ number)[:3]
+        nearest = ranked(key, willing)[:3]
         assert {peer for peer in peers if key in peer.sizes} == set(nearest), key
 
     # A lookup of its own would take about 20 questions for each file.
@@ -73,4 +69,4 @@ for key, _, urls, _ in lines:
 
 # Our own files are just as they were.
 held = [path for path in Path("held").rglob("*") if path.is_file()]
-assert {path: hashlib.sha256(path.read_bytes()).hexdigest() for path in held} == keys
+assert {path: key_of(path.read_bytes()) for path in held} == keys

@@ -2,12 +2,13 @@
 import hashlib
 import json
 import os
-import subprocess
 import tempfile
 import threading
 import time
 from http.server import BaseHTTPRequestHandler, ThreadingHTTPServer
 from pathlib import Path
+
+from . import program
 
 
 class Handler(BaseHTTPRequestHandler):
@@ -51,8 +52,7 @@ def hand_over(size, bytes_per_second, *options):
     threading.Thread(target=server.serve_forever, daemon=True).start()
     with tempfile.TemporaryDirectory() as folder:
         Path(folder, "a").write_bytes(os.urandom(size))
-        command = [os.environ["PROGRAM"], folder, "--id", "2" * 64, "--copies", "1", *options]
-        command += ["--peer", f"http://127.0.0.1:{server.server_port}"]
-        code = subprocess.run(command, capture_output=True, timeout=1200).returncode
+        naming = ["--id", "2" * 64, "--peer", f"http://127.0.0.1:{server.server_port}"]
+        ended = program.run(*naming, "--copies", "1", *options, folder=folder, allow=None, timeout=1200)
     times = server.upload_starts + [time.monotonic()]
-    return code, [end - start for start, end in zip(times, times[1:])]
+    return ended.returncode, [end - start for start, end in zip(times, times[1:])]
