@@ -65,10 +65,10 @@ fn place_in_rounds(parcels: [Parcel], policy: Policy) -> Map<Id, Placement> {
     }
   }
 
-  // The living leave out the leavers, who had been asked who they are after the last upload.
+  // The living leave out the known leavers, who had been asked who they are after the last upload.
   claim after place_all(_, _) returned _ { identify_leavers called }
   claim before identify_leavers(addresses, _) {
-    last Leaving.addresses() returned named and identical(named, addresses)
+    last Leaving.addresses() returned known and identical(known, addresses)
   }
 
   claim after identify_leavers(_, _) returned _ { Known.living called }

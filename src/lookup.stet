@@ -121,7 +121,7 @@ pub fn Lookup.hear(edit self, address: Address, answer: Referral?) {
 // Whether everyone in the window has answered or been given up on.
 pub fn Lookup.is_complete(self) -> Bool { @awaited.is_empty() and @nearest_unasked() is none }
 
-// The other peers in the window that answered for themselves, nearest first.
+// The peers in the window that answered for themselves, nearest first, without the named leavers.
 pub fn Lookup.living(self) -> List<Contact> {
   claim every contact in result { @answered.has(contact) and not @named_leavers.has(contact) }
   claim every contact in @window {
