@@ -20,7 +20,8 @@ pub shared port Known = Directory {
 pub type Directory { heard_of: Set<Contact> = Set(), standings: Map<Address, Standing> }
 
 pub fn Directory.new(named: NamedLeavers) -> Directory {
-  // Only the named leavers have answered so far.
+  // The named leavers have answered so far, and nobody else.
+  claim every leaver in named.machines { result.standings.has(leaver.address) }
   claim every address, standing in result.standings {
     standing is :alive(id) and named.machines.has(Contact { id, address })
   }
